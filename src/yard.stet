@@ -1,0 +1,130 @@
+// The fenced yard, and which parts of it the chain has cut off. It's a grid of square tiles, with
+// the fence just outside them.
+
+// A tile is two characters wide, so with the fence and two lines of text this fills 80 by 24.
+pub const columns = 39
+pub const rows = 20
+pub const tile_count = columns * rows
+
+// Tiles are numbered row by row from the top left.
+pub type Tile = Int where 0 <= it < tile_count
+
+// Says of each tile whether it's in the set.
+pub type TileSet = [Bool; tile_count]
+
+pub fn no_tiles() -> TileSet { [false; tile_count] }
+
+pub fn tile_at(column: Int, row: Int) -> Tile {
+  require 0 <= column < columns and 0 <= row < rows
+
+  row * columns + column
+}
+
+pub fn column_of(tile: Tile) -> Size { tile % columns }
+
+pub fn row_of(tile: Tile) -> Size { tile / columns }
+
+// Tiles that only meet at a corner aren't side by side, so a diagonal line of arms is a wall.
+pub spec fn are_side_by_side(a: Int, b: Int) -> Bool {
+  (a % columns - b % columns).abs() + (a / columns - b / columns).abs() == 1
+}
+
+// Returns the tiles to the left, right, above and below. Where the fence is, it's `tile` itself.
+pub fn sides(tile: Tile) -> [Tile; 4] {
+  claim every other: Tile {
+    if are_side_by_side(tile, other) { result.has(other) }
+  }
+
+  [
+    if column_of(tile) > 0 { tile - 1 } else { tile },
+    if column_of(tile) < columns - 1 { tile + 1 } else { tile },
+    if row_of(tile) > 0 { tile - columns } else { tile },
+    if row_of(tile) < rows - 1 { tile + columns } else { tile },
+  ]
+}
+
+// No step leads out of `area`, except onto a wall.
+spec fn is_sealed(area: TileSet, walls: TileSet) -> Bool {
+  every from: Tile, to: Tile {
+    if area[from] and are_side_by_side(from, to) { area[to] or walls[to] }
+  }
+}
+
+// Returns all the tiles that can be walked to from `start`.
+fn patch_around(start: Tile, walls: TileSet) -> TileSet {
+  claim result[start] and is_sealed(result, walls)
+
+  var patch = no_tiles(), to_visit: List<Tile> = [start]
+  patch[start] = true
+  while not to_visit.is_empty() {
+    invariant patch[start]
+    invariant every from: Tile, to: Tile {
+      if patch[from] and are_side_by_side(from, to) { patch[to] or walls[to] or to_visit.has(from) }
+    }
+
+    tile = to_visit.remove(to_visit.size - 1)
+    for side in sides(tile) {
+      if not walls[side] and not patch[side] {
+        patch[side] = true
+        to_visit.push(side)
+      }
+    }
+  }
+
+  patch
+}
+
+// Returns the largest patch that the walls leave, or all of the largest if there's a tie.
+pub fn open_yard(walls: TileSet) -> TileSet {
+  claim is_sealed(result, walls)
+
+  var open = no_tiles(), seen = walls, largest = 0
+  for start in 0..tile_count {
+    invariant is_sealed(open, walls)
+
+    if seen[start] { continue }
+    patch = patch_around(start, walls)
+    seen = union(seen, patch)
+    size = patch.count(is_in => is_in)
+    if size > largest {
+      (open, largest) = (patch, size)
+    } else if size == largest {
+      open = union(open, patch)
+    }
+  }
+
+  open
+}
+
+fn union(a: TileSet, b: TileSet) -> TileSet {
+  claim every tile: Tile { result[tile] == (a[tile] or b[tile]) }
+
+  var both = a
+  for tile in 0..tile_count { both[tile] = a[tile] or b[tile] }
+  both
+}
+
+// Returns the tiles on which a runner is surrounded.
+pub fn cut_off(walls: TileSet) -> TileSet {
+  claim every tile: Tile {
+    result[tile] == (not walls[tile] and not open_yard(walls)[tile])
+  }
+
+  open = open_yard(walls)
+  var pockets = no_tiles()
+  for tile in 0..tile_count { pockets[tile] = not walls[tile] and not open[tile] }
+  pockets
+}
+
+pub spec fn is_clear_path(path: [Tile], walls: TileSet) -> Bool {
+  (every tile in path { not walls[tile] })
+    and every i in 1..path.size { are_side_by_side(path[i - 1], path[i]) }
+}
+
+// However long and winding it is, no path leads from a tile that's cut off to the open yard.
+pub proof fn no_way_out(walls: TileSet, path: [Tile]) {
+  require path.size > 0 and is_clear_path(path, walls)
+  claim if cut_off(walls)[path[0]] { not open_yard(walls)[path[path.size - 1]] }
+
+  if path.size > 1 { no_way_out(walls, path[..path.size - 1]) }
+}
