@@ -1,0 +1,136 @@
+// How the chain moves: the player steers one end, and the rest are pulled along behind it.
+import ./body { Body, Vector, at_most, direction, distance, still, tick_seconds }
+import ./chain { Chain, Child, End }
+import ./yard { Tile, TileSet }
+
+// How far apart two children can be while they hold hands.
+pub const arm_span = 2.0
+
+// How far a child at an end can stretch their free hand.
+pub const reach = 1.6
+
+const smallest_ring = 4
+const acceleration = 70.0
+
+// `heading` is where the lead end is told to run, and is `still` if it's told to stand.
+pub type Catchers {
+  pub readonly chain: Chain = Chain.new(),
+  pub readonly lead: End = :front,
+  pub readonly heading: Vector = still,
+}
+
+pub fn Catchers.new() -> Catchers { Catchers {} }
+
+pub fn Catchers.steer(edit self, toward: Vector) { @heading = toward.normalize_or_zero() }
+
+// The new leader stands until they're steered, so that they don't drag the other end out of place.
+pub fn Catchers.swap_ends(edit self) {
+  claim @lead != old @lead and @chain == old @chain
+
+  @lead = @lead.other()
+  @heading = still
+}
+
+pub fn Catchers.join(edit self, child: Child, end: End) {
+  require @chain.is_whole() and not @chain.order.has(child)
+
+  @chain.join(child, end)
+}
+
+// A long chain is heavier to pull.
+fn Catchers.top_speed(self) -> F64 { 6.5 + 12.0 / F64(@chain.order.size + 3) }
+
+// Returns the children in order, starting with the leader.
+fn Catchers.from_lead(self) -> List<Child> {
+  if @lead is :front { @chain.order } else { @chain.order.reversed() }
+}
+
+// Moves everyone in the chain by one tick. `bodies` has the whole class.
+pub fn Catchers.advance(edit self, edit bodies: [Body]) {
+  claim @chain.order == old @chain.order and @lead == old @lead
+
+  children = @from_lead()
+  before = children.map(child => bodies[child])
+  var line = copy before
+  line[0].accelerate(@heading * @top_speed(), acceleration)
+  for place in 1..line.size { line[place].velocity = following_velocity(before, place) }
+  for edit each in line { each.position = each.next_position() }
+  for place in 1..line.size { pull(edit line, place, toward: place - 1) }
+
+  for place, child in children {
+    position = line[place].position
+    bodies[child] = Body { position, velocity: (position - before[place].position) / tick_seconds }
+  }
+}
+
+// A child runs along the curve of the line, and not straight at the child ahead, which would cut
+// every corner and shrink a ring to nothing. They slow down when the arm ahead goes slack.
+fn following_velocity(line: [Body], place: Size) -> Vector {
+  own = line[place]
+  ahead = arm_direction(line, place)
+  behind = arm_direction(line, min(place + 1, line.size - 1))
+  further_ahead = arm_direction(line, max(place - 1, 1))
+
+  // These weights estimate the curve's tangent in a way that damps any zigzag.
+  along = (behind * 2.0 + ahead * 5.0 - further_ahead).normalize_or_zero()
+  is_slack = distance(own.position, line[place - 1].position) < arm_span * 0.9
+  pace = if is_slack { 0.0 } else { max(line[place - 1].velocity.dot(further_ahead), 0.0) }
+  own.velocity.mix(along * pace, 0.7)
+}
+
+// Returns the direction from a child to the one ahead of them.
+fn arm_direction(line: [Body], place: Size) -> Vector {
+  direction(line[place].position, line[place - 1].position)
+}
+
+// Drags a child to within an arm span of a neighbor.
+fn pull(edit line: [Body], place: Size, toward: Size) {
+  anchor = line[toward].position
+  line[place].position = anchor + at_most(line[place].position - anchor, arm_span)
+}
+
+// Two children whose hands are joined.
+pub data Hold { from: Child, to: Child, strain: Size }
+
+// Returns every pair of joined hands. The two ends take each other's free hand when they can reach
+// it, which closes a ring.
+pub fn Catchers.holds(self, bodies: [Body]) -> List<Hold> {
+  var holds = List<Hold>()
+  for grip, strain in @chain.strains {
+    if @chain.gap == grip { continue }
+    holds.push(Hold { from: @chain.order[grip], to: @chain.order[grip + 1], strain })
+  }
+
+  (front, back) = (@chain.child_from(:front), @chain.child_from(:back))
+  can_reach = distance(bodies[front].position, bodies[back].position) <= 2.0 * reach
+  if can_reach and @chain.is_whole() and @chain.order.size >= smallest_ring {
+    holds.push(Hold { from: back, to: front, strain: 0 })
+  }
+
+  holds
+}
+
+// Returns the tiles under the arms, including the two that the children stand on.
+pub fn Hold.tiles(self, bodies: [Body]) -> List<Tile> {
+  tiles_between(bodies[@from].tile(), bodies[@to].tile())
+}
+
+// Each tile touches the next, at least at a corner.
+fn tiles_between(a: Tile, b: Tile) -> List<Tile> {
+  (from, to) = (body.middle_of(a), body.middle_of(b))
+  steps =
+    max((yard.column_of(a) - yard.column_of(b)).abs(), (yard.row_of(a) - yard.row_of(b)).abs())
+  if steps == 0 { return [a] }
+  List.filled_by(steps + 1, step => body.tile_under(from + (to - from) * F64(step) / F64(steps)))
+}
+
+// Returns the tiles that runners can't enter, which are those with a catcher or joined arms.
+pub fn Catchers.walls(self, bodies: [Body]) -> TileSet {
+  var walls = yard.no_tiles()
+  for child in @chain.order { walls[bodies[child].tile()] = true }
+  for hold in @holds(bodies) {
+    for tile in hold.tiles(bodies) { walls[tile] = true }
+  }
+
+  walls
+}
