@@ -1,0 +1,103 @@
+// Draws the yard. It's drawn on the same tiles that the rules use, so a ring that looks closed is.
+import extra/tui { Color, Frame, Style }
+import ./body { Vector }
+import ./catchers { Hold }
+import ./chain { Child }
+import ./recess { Recess, name_of }
+import ./yard { Tile, column_of, row_of }
+
+// These include the fence.
+pub const width = yard.columns * 2 + 2
+pub const height = yard.rows + 2
+
+const asphalt: Color = :numbered(235)
+const orange: Color = :numbered(208)
+const yellow: Color = :numbered(226)
+const white: Color = :numbered(231)
+
+pub fn draw(edit frame: Frame, game: Recess) {
+  draw_ground(edit frame)
+  draw_pointer(edit frame, game)
+  for hold in game.catchers.holds(game.bodies) { draw_arms(edit frame, game, hold) }
+  draw_catchers(edit frame, game)
+}
+
+fn put(edit frame: Frame, tile: Tile, text: Str, style: Style) {
+  frame.put(1 + 2 * column_of(tile), 1 + row_of(tile), text, style)
+}
+
+fn on_ground(color: Color) -> Style { Style { color, background: asphalt } }
+
+fn draw_ground(edit frame: Frame) {
+  fence = on_ground(:numbered(66))
+  for row in [0, height - 1] { frame.put(0, row, "╬" + "╪".repeat(width - 2) + "╬", fence) }
+  for row in 1..height - 1 {
+    for column in [0, width - 1] { frame.put(column, row, "╫", fence) }
+  }
+
+  for tile in 0..yard.tile_count {
+    has_pebble = (column_of(tile) + 2 * row_of(tile)) % 6 == 0 and row_of(tile) % 2 == 1
+    put(edit frame, tile, if has_pebble { "· " } else { "  " }, on_ground(:numbered(239)))
+  }
+}
+
+table arm_glyph(across: Int, down: Int) -> Str {
+  _  | 0  => "━━"
+  0  | _  => "▐▌"
+  1  | 1  => "▀▄"
+  -1 | -1 => "▀▄"
+  _  | _  => "▄▀"
+}
+
+fn draw_arms(edit frame: Frame, game: Recess, hold: Hold) {
+  tiles = hold.tiles(game.bodies)
+  for i in 1..tiles.size - 1 {
+    across = (column_of(tiles[i + 1]) - column_of(tiles[i - 1])).sign()
+    down = (row_of(tiles[i + 1]) - row_of(tiles[i - 1])).sign()
+    put(edit frame, tiles[i], arm_glyph(across, down), on_ground(:numbered(223)))
+  }
+}
+
+// Reverse video and the leader's capitals tell the children apart on a terminal with no colors.
+fn draw_catchers(edit frame: Frame, game: Recess) {
+  line = game.catchers.chain
+  for child in line.order {
+    draw_catcher(edit frame, game, child, name_of(child), orange)
+  }
+
+  (leader, tail) =
+    (line.child_from(game.catchers.lead), line.child_from(game.catchers.lead.other()))
+  draw_catcher(edit frame, game, tail, name_of(tail), yellow)
+  draw_catcher(edit frame, game, leader, name_of(leader).upper_ascii(), white)
+}
+
+fn draw_catcher(edit frame: Frame, game: Recess, child: Child, name: Str, color: Color) {
+  style = Style { color, background: :numbered(16), reverse: true }
+  put(edit frame, game.bodies[child].tile(), name, style)
+}
+
+table pointer_glyph(across: Int, down: Int) -> Str {
+  1  | 0  => "→ "
+  -1 | 0  => " ←"
+  0  | -1 => "↑ "
+  0  | 1  => "↓ "
+  1  | -1 => "↗ "
+  -1 | -1 => " ↖"
+  1  | 1  => "↘ "
+  _  | _  => " ↙"
+}
+
+fn sign(x: F64) -> Int {
+  if x > 0.0 { 1 } else if x < 0.0 { -1 } else { 0 }
+}
+
+// An arrow just ahead of the leader shows which way they've been told to run.
+fn draw_pointer(edit frame: Frame, game: Recess) {
+  heading: Vector = game.catchers.heading
+  (across, down) = (sign(heading.x), sign(heading.y))
+  leader = game.bodies[game.catchers.chain.child_from(game.catchers.lead)].tile()
+  (column, row) = (column_of(leader) + across, row_of(leader) + down)
+  if heading != body.still and 0 <= column < yard.columns and 0 <= row < yard.rows {
+    put(edit frame, yard.tile_at(column, row), pointer_glyph(across, down), on_ground(white))
+  }
+}
