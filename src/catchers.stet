@@ -12,11 +12,20 @@ pub const reach = 1.6
 const smallest_ring = 4
 const acceleration = 70.0
 
+// A grip's strain is its recent tugs added up, and this much of it is left after each tick.
+const strain_kept = 0.93
+const tug_scale = 20.0
+
+// After a break the loose half stumbles, and then runs back faster than any leader.
+const stumble_ticks = body.ticks_per_second
+const rejoining_speed = 11.0
+
 // `heading` is where the lead end is told to run, and is `still` if it's told to stand.
 pub type Catchers {
   pub readonly chain: Chain = Chain.new(),
   pub readonly lead: End = :front,
   pub readonly heading: Vector = still,
+  stumble_left: Size = 0,
 }
 
 pub fn Catchers.new() -> Catchers { Catchers {} }
@@ -45,22 +54,75 @@ fn Catchers.from_lead(self) -> List<Child> {
   if @lead is :front { @chain.order } else { @chain.order.reversed() }
 }
 
+// Returns how many children are still attached to the leader, counting the leader.
+fn Catchers.led_count(self) -> Size {
+  gap = @chain.gap else return @chain.order.size
+  if @lead is :front { gap + 1 } else { @chain.strains.size - gap }
+}
+
 // Moves everyone in the chain by one tick. `bodies` has the whole class.
 pub fn Catchers.advance(edit self, edit bodies: [Body]) {
   claim @chain.order == old @chain.order and @lead == old @lead
 
   children = @from_lead()
-  before = children.map(child => bodies[child])
-  var line = copy before
-  line[0].accelerate(@heading * @top_speed(), acceleration)
+  var line = children.map(child => bodies[child])
+  led = @led_count()
+  haul(edit line[..led], @heading * @top_speed())
+  if @chain.is_whole() {
+    @chain.bear(@strains_in(line))
+    if not @chain.is_whole() { @stumble_left = stumble_ticks }
+  } else if @stumble_left > 0 {
+    @stumble_left -= 1
+    haul(edit line[led..], still)
+  } else {
+    partner = line[led - 1].position
+    haul(edit line[led..], direction(line[led].position, partner) * rejoining_speed)
+    if distance(line[led].position, partner) <= arm_span { @chain.mend() }
+  }
+
+  for place, child in children { bodies[child] = line[place] }
+}
+
+// Moves children who are holding hands. The first tries to run at `wanted`, and pulls the others.
+fn haul(edit line: [Body], wanted: Vector) {
+  before = copy line
+  line[0].accelerate(wanted, acceleration)
   for place in 1..line.size { line[place].velocity = following_velocity(before, place) }
   for edit each in line { each.position = each.next_position() }
   for place in 1..line.size { pull(edit line, place, toward: place - 1) }
-
-  for place, child in children {
-    position = line[place].position
-    bodies[child] = Body { position, velocity: (position - before[place].position) / tick_seconds }
+  for place in 0..line.size {
+    line[place].velocity = (line[place].position - before[place].position) / tick_seconds
   }
+}
+
+// Returns each grip's strain after this tick. `line` starts with the leader.
+fn Catchers.strains_in(self, line: [Body]) -> List<Size> {
+  var strains = @chain.strains
+  for place in 1..line.size {
+    grip = @chain.grip_from(@lead, place - 1)
+    strain = F64(strains[grip]) * strain_kept + tug(line, place)
+    strains[grip] = strain.to_int(0, Size.largest()) else panic("a tug is never negative or huge")
+  }
+
+  strains
+}
+
+// Returns how hard a child is tugged by the one ahead. That grows with the speed, with the bend in
+// the line at that child, and with the number of children on both sides of the grip.
+fn tug(line: [Body], place: Size) -> F64 {
+  if place == line.size - 1 or is_slack(line, place) { return 0.0 }
+
+  // Children who have just joined may be on one spot, and there's no bend between those.
+  if distance(line[place].position, line[place + 1].position) < 0.5 { return 0.0 }
+
+  // This is 0 for a straight line, 1 for a right angle and 2 for a line that doubles back.
+  bend = 1.0 - arm_direction(line, place).dot(arm_direction(line, place + 1))
+  weight = F64(place * (line.size - place)) / F64(line.size)
+  tug_scale * line[place - 1].velocity.length() * min(bend * bend, 1.0) * weight
+}
+
+fn is_slack(line: [Body], place: Size) -> Bool {
+  distance(line[place].position, line[place - 1].position) < arm_span * 0.9
 }
 
 // A child runs along the curve of the line, and not straight at the child ahead, which would cut
@@ -73,8 +135,12 @@ fn following_velocity(line: [Body], place: Size) -> Vector {
 
   // These weights estimate the curve's tangent in a way that damps any zigzag.
   along = (behind * 2.0 + ahead * 5.0 - further_ahead).normalize_or_zero()
-  is_slack = distance(own.position, line[place - 1].position) < arm_span * 0.9
-  pace = if is_slack { 0.0 } else { max(line[place - 1].velocity.dot(further_ahead), 0.0) }
+  pace = if is_slack(line, place) {
+    0.0
+  } else {
+    max(line[place - 1].velocity.dot(further_ahead), 0.0)
+  }
+
   own.velocity.mix(along * pace, 0.7)
 }
 

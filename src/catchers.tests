@@ -61,6 +61,70 @@ test "running in a square closes a ring" {
   expect largest >= 12
 }
 
+// Returns whether a grip broke, and stops there if one did.
+fn Field.breaks_on(edit self, legs: [(Vector, Int)]) -> Bool {
+  for (toward, ticks) in legs {
+    for _ in 0..ticks {
+      @run(toward, 1)
+      if not @catchers.chain.is_whole() { return true }
+    }
+  }
+
+  false
+}
+
+const hairpin: List<(Vector, Int)> = [(right, 15), (up, 5), (left, 50)]
+
+test "right angles and wide turns hold, however long the chain" {
+  var field = field_of(each(2..=16))
+  expect not field.breaks_on([(right, 15), (up, 20), (left, 20), (down, 20), (right, 20)])
+}
+
+test "a hairpin breaks a long chain at its most strained grip, and keeps the order" {
+  var field = field_of(each(6..=16))
+  order = field.catchers.chain.order
+  expect field.breaks_on(hairpin)
+
+  chain = field.catchers.chain
+  expect chain.gap is some(gap) and chain.strains[gap] == chain.strains.max()
+  expect chain.order == order
+}
+
+test "doubling back breaks a long chain, but swapping ends to go back doesn't" {
+  var field = field_of(10)
+  expect field.breaks_on([(right, 15), (left, 60)])
+
+  field = field_of(10)
+  field.run(right, 40)
+  field.catchers.swap_ends()
+  expect not field.breaks_on([(left, 60)])
+}
+
+test "a short chain can turn as it likes" {
+  var field = field_of(each(2, 3))
+  expect not field.breaks_on(hairpin)
+}
+
+test "the break is near whichever end is leading" {
+  var field = field_of(12)
+  field.run(right, 50)
+  field.catchers.swap_ends()
+  expect field.breaks_on([(left, 15), (up, 5), (right, 50)])
+  expect field.catchers.chain.gap is some(gap) and gap >= 7
+}
+
+test "a broken grip is no wall, until the loose half catches up" {
+  var field = field_of(10)
+  expect field.breaks_on(hairpin)
+  if each(false, true) { field.catchers.swap_ends() }
+  field.run(up, 15)
+  expect field.catchers.holds(field.bodies).size == 8
+
+  field.wait(75)
+  expect field.catchers.chain.is_whole()
+    and field.catchers.chain.order == List.filled_by(10, i => i)
+}
+
 type Slope = Int where -1 <= it <= 1
 type Move = run(Slope, Slope, Ticks) | swap
 type Ticks = Int where 1 <= it <= 30
