@@ -16,6 +16,11 @@ const acceleration = 70.0
 const strain_kept = 0.93
 const tug_scale = 20.0
 
+// At a swap, the end that's let go is flung on at this many times its speed, and then slows.
+const whip_boost = 2.0
+const whip_speed_kept = 0.97
+const min_whip_speed = 8.0
+
 // After a break the loose half stumbles, and then runs back faster than any leader.
 const stumble_ticks = body.ticks_per_second
 const rejoining_speed = 11.0
@@ -26,6 +31,7 @@ pub type Catchers {
   pub readonly lead: End = :front,
   pub readonly heading: Vector = still,
   stumble_left: Size = 0,
+  whip_speed: F64? = none,
 }
 
 pub fn Catchers.new() -> Catchers { Catchers {} }
@@ -33,9 +39,12 @@ pub fn Catchers.new() -> Catchers { Catchers {} }
 pub fn Catchers.steer(edit self, toward: Vector) { @heading = toward.normalize_or_zero() }
 
 // The new leader stands until they're steered, so that they don't drag the other end out of place.
-pub fn Catchers.swap_ends(edit self) {
+// The old one is flung on the way that they were going, and swings round if the chain is taut.
+pub fn Catchers.swap_ends(edit self, bodies: [Body]) {
   claim @lead != old @lead and @chain == old @chain
 
+  speed = bodies[@chain.child_from(@lead)].velocity.length()
+  @whip_speed = min(speed, @top_speed()) * whip_boost
   @lead = @lead.other()
   @heading = still
 }
@@ -44,6 +53,7 @@ pub fn Catchers.join(edit self, child: Child, end: End) {
   require @chain.is_whole() and not @chain.order.has(child)
 
   @chain.join(child, end)
+  if end != @lead { @whip_speed = none }
 }
 
 // A long chain is heavier to pull.
@@ -67,7 +77,8 @@ pub fn Catchers.advance(edit self, edit bodies: [Body]) {
   children = @from_lead()
   var line = children.map(child => bodies[child])
   led = @led_count()
-  haul(edit line[..led], @heading * @top_speed())
+  @slow_whip(line[line.size - 1])
+  haul(edit line[..led], @heading * @top_speed(), @whip_speed)
   if @chain.is_whole() {
     @chain.bear(@strains_in(line))
     if not @chain.is_whole() { @stumble_left = stumble_ticks }
@@ -84,15 +95,41 @@ pub fn Catchers.advance(edit self, edit bodies: [Body]) {
 }
 
 // Moves children who are holding hands. The first tries to run at `wanted`, and pulls the others.
-fn haul(edit line: [Body], wanted: Vector) {
+// If the last is being whipped, they keep to `whip_speed` and pull too, but can't move the first.
+fn haul(edit line: [Body], wanted: Vector, whip_speed: F64? = none) {
   before = copy line
+  last = line.size - 1
   line[0].accelerate(wanted, acceleration)
-  for place in 1..line.size { line[place].velocity = following_velocity(before, place) }
+  if whip_speed is some(speed) {
+    // The middle swings freely, so that the whole line sweeps round and not just its tip.
+    line[last].velocity = before[last].velocity.normalize_or_zero() * speed
+  } else {
+    for place in 1..line.size { line[place].velocity = following_velocity(before, place) }
+  }
+
   for edit each in line { each.position = each.next_position() }
+  if whip_speed is not none { draw_out(edit line) }
   for place in 1..line.size { pull(edit line, place, toward: place - 1) }
   for place in 0..line.size {
     line[place].velocity = (line[place].position - before[place].position) / tick_seconds
   }
+}
+
+// Lets the last child straighten the line, without moving the first. Pulling from each end in turn
+// settles on a shape that reaches both, if there is one.
+fn draw_out(edit line: [Body]) {
+  last = line.size - 1
+  for _ in 0..20 {
+    for place in 1..last { pull(edit line, place, toward: place - 1) }
+    for place in reverse 1..last { pull(edit line, place, toward: place + 1) }
+  }
+}
+
+// A whip slows down, and ends early if the fence or a straight pull stops the far end short.
+fn Catchers.slow_whip(edit self, far_end: Body) {
+  speed = @whip_speed else return
+  is_over = speed < min_whip_speed or far_end.velocity.length() < speed * 0.25
+  @whip_speed = if is_over or not @chain.is_whole() { none } else { speed * whip_speed_kept }
 }
 
 // Returns each grip's strain after this tick. `line` starts with the leader.

@@ -24,6 +24,8 @@ fn Field.run(edit self, toward: Vector, ticks: Size) {
   @wait(ticks)
 }
 
+fn Field.swap_ends(edit self) { @catchers.swap_ends(@bodies) }
+
 fn Field.tiles_cut_off(self) -> Int { yard.cut_off(@catchers.walls(@bodies)).count(is_in => is_in) }
 
 test "the middle is pulled along behind the leader" {
@@ -37,7 +39,7 @@ test "the middle is pulled along behind the leader" {
 
 test "after a swap, the other end is the one that's steered" {
   var field = field_of(6)
-  field.catchers.swap_ends()
+  field.swap_ends()
   field.run(up, 10)
   expect field.bodies[5].position.y < 13.5 and field.bodies[0].position.y > 15.4
 }
@@ -59,6 +61,26 @@ test "running in a square closes a ring" {
   }
 
   expect largest >= 12
+}
+
+test "a swap just after a turn whips the old leader round, faster than they can run" {
+  var field = field_of(6)
+  field.run(right, 15)
+  field.run(up, 6)
+  var steered = copy field
+  steered.wait(10)
+  anchor = field.bodies[5].position
+  field.swap_ends()
+  field.wait(10)
+  expect field.bodies[0].position.y < steered.bodies[0].position.y - 1.0
+  expect distance(field.bodies[5].position, anchor) < 0.5
+}
+
+test "a swap leaves an end that's standing where it is" {
+  var field = field_of(6)
+  field.swap_ends()
+  field.wait(30)
+  expect field.bodies == field_of(6).bodies
 }
 
 // Returns whether a grip broke, and stops there if one did.
@@ -96,7 +118,7 @@ test "doubling back breaks a long chain, but swapping ends to go back doesn't" {
 
   field = field_of(10)
   field.run(right, 40)
-  field.catchers.swap_ends()
+  field.swap_ends()
   expect not field.breaks_on([(left, 60)])
 }
 
@@ -108,7 +130,7 @@ test "a short chain can turn as it likes" {
 test "the break is near whichever end is leading" {
   var field = field_of(12)
   field.run(right, 50)
-  field.catchers.swap_ends()
+  field.swap_ends()
   expect field.breaks_on([(left, 15), (up, 5), (right, 50)])
   expect field.catchers.chain.gap is some(gap) and gap >= 7
 }
@@ -116,7 +138,7 @@ test "the break is near whichever end is leading" {
 test "a broken grip is no wall, until the loose half catches up" {
   var field = field_of(10)
   expect field.breaks_on(hairpin)
-  if each(false, true) { field.catchers.swap_ends() }
+  if each(false, true) { field.swap_ends() }
   field.run(up, 15)
   expect field.catchers.holds(field.bodies).size == 8
 
@@ -152,7 +174,7 @@ test "however it's steered, joined hands stay in reach and leave no hole" (
   var field = field_of(size)
   for move in moves {
     match move {
-      :swap => field.catchers.swap_ends()
+      :swap => field.swap_ends()
       :run(x, y, ticks) => for _ in 0..ticks {
         field.run(vec2(F64(x), F64(y)), 1)
         field.expect_unbroken_walls()

@@ -21,6 +21,6 @@ pub fn Recess.new() -> Recess {
 
 pub fn Recess.steer(edit self, toward: Vector) { @catchers.steer(toward) }
 
-pub fn Recess.swap_ends(edit self) { @catchers.swap_ends() }
+pub fn Recess.swap_ends(edit self) { @catchers.swap_ends(@bodies) }
 
 pub fn Recess.tick(edit self) { @catchers.advance(edit @bodies) }
