@@ -13,6 +13,7 @@ pub const height = yard.rows + 2
 const asphalt: Color = :numbered(235)
 const orange: Color = :numbered(208)
 const yellow: Color = :numbered(226)
+const red: Color = :numbered(196)
 const white: Color = :numbered(231)
 
 pub fn draw(edit frame: Frame, game: Recess) {
@@ -49,24 +50,34 @@ table arm_glyph(across: Int, down: Int) -> Str {
   _  | _  => "▄▀"
 }
 
+// Arms turn red as they near the breaking strain.
+pub fn strain_color(strain: Size) -> Color {
+  match strain * 100 / chain.breaking_strain {
+    0..=29 => :numbered(223)
+    30..=59 => yellow
+    else => red
+  }
+}
+
 fn draw_arms(edit frame: Frame, game: Recess, hold: Hold) {
   tiles = hold.tiles(game.bodies)
   for i in 1..tiles.size - 1 {
     across = (column_of(tiles[i + 1]) - column_of(tiles[i - 1])).sign()
     down = (row_of(tiles[i + 1]) - row_of(tiles[i - 1])).sign()
-    put(edit frame, tiles[i], arm_glyph(across, down), on_ground(:numbered(223)))
+    put(edit frame, tiles[i], arm_glyph(across, down), on_ground(strain_color(hold.strain)))
   }
 }
 
 // Reverse video and the leader's capitals tell the children apart on a terminal with no colors.
 fn draw_catchers(edit frame: Frame, game: Recess) {
   line = game.catchers.chain
-  for child in line.order {
-    draw_catcher(edit frame, game, child, name_of(child), orange)
+  for place, child in line.order {
+    has_let_go = line.gap == place or line.gap is some(gap) and gap + 1 == place
+    draw_catcher(edit frame, game, child, name_of(child), if has_let_go { red } else { orange })
   }
 
-  (leader, tail) =
-    (line.child_from(game.catchers.lead), line.child_from(game.catchers.lead.other()))
+  leader = line.child_from(game.catchers.lead)
+  tail = line.child_from(game.catchers.lead.other())
   draw_catcher(edit frame, game, tail, name_of(tail), yellow)
   draw_catcher(edit frame, game, leader, name_of(leader).upper_ascii(), white)
 }
@@ -101,3 +112,5 @@ fn draw_pointer(edit frame: Frame, game: Recess) {
     put(edit frame, yard.tile_at(column, row), pointer_glyph(across, down), on_ground(white))
   }
 }
+
+expect strain_color(0) != yellow and strain_color(300) == yellow and strain_color(999) == red
