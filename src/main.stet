@@ -10,7 +10,11 @@ import ./app { App }
 import ./view
 
 // Lead a playground chain, and catch everyone before recess ends.
-data Options is cli.Cli {}
+data Options {
+  seed: Int?,  // start the runners in the same places each time
+}
+
+Options is cli.Cli
 
 // How long the program has to finish after a signal such as SIGTERM.
 const time_to_stop = 5s
@@ -30,8 +34,8 @@ fn run_on_screen(edit app: App) -> ui.Ending {
 }
 
 fn main() -> u8 {
-  _ = cli.read<Options>("crack-the-chain") catch e { return cli.report(e) }
-  var app = App.new()
+  options = cli.read<Options>("crack-the-chain") catch e { return cli.report(e) }
+  var app = App.new(options.seed else Random.below(Int.max_value()))
   ending = run_on_screen(edit app) catch e {
     return io.report(1, "crack-the-chain: can't use the terminal: {e}")
   }

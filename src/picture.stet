@@ -21,6 +21,7 @@ pub fn draw(edit frame: Frame, game: Recess) {
   draw_pointer(edit frame, game)
   for hold in game.catchers.holds(game.bodies) { draw_arms(edit frame, game, hold) }
   draw_catchers(edit frame, game)
+  draw_runners(edit frame, game)
 }
 
 fn put(edit frame: Frame, tile: Tile, text: Str, style: Style) {
@@ -87,6 +88,20 @@ fn draw_catcher(edit frame: Frame, game: Recess, child: Child, name: Str, color:
   put(edit frame, game.bodies[child].tile(), name, style)
 }
 
+// Runners are brighter while they sprint.
+fn draw_runners(edit frame: Frame, game: Recess) {
+  for child in game.runners() {
+    is_alarmed = game.minds[child].is_alarmed
+    style = Style {
+      color: white,
+      background: :numbered(if is_alarmed { 33 } else { 25 }),
+      bold: is_alarmed,
+    }
+
+    put(edit frame, game.bodies[child].tile(), name_of(child), style)
+  }
+}
+
 table pointer_glyph(across: Int, down: Int) -> Str {
   1  | 0  => "→ "
   -1 | 0  => " ←"
@@ -106,7 +121,7 @@ fn sign(x: F64) -> Int {
 fn draw_pointer(edit frame: Frame, game: Recess) {
   heading: Vector = game.catchers.heading
   (across, down) = (sign(heading.x), sign(heading.y))
-  leader = game.bodies[game.catchers.chain.child_from(game.catchers.lead)].tile()
+  leader = game.end_body(game.catchers.lead).tile()
   (column, row) = (column_of(leader) + across, row_of(leader) + down)
   if heading != body.still and 0 <= column < yard.columns and 0 <= row < yard.rows {
     put(edit frame, yard.tile_at(column, row), pointer_glyph(across, down), on_ground(white))

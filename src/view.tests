@@ -3,7 +3,7 @@
 type Player { app: App, session: ui.Session }
 
 fn Player.new(size: (Int, Int) = (80, 24)) -> Player {
-  var player = Player { app: App.new(), session: ui.Session.new(size) }
+  var player = Player { app: App.new(1), session: ui.Session.new(size) }
   _ = player.look()
   player
 }
@@ -48,4 +48,10 @@ test "play waits while the window is too small" {
   expect player.play("w", 15).contains("The yard needs a window of 80 by 24")
   player.session.resize((80, 24))
   expect row_with(player.look(), "AL") == 12
+}
+
+test "the runners are in the yard, and move about by themselves" {
+  var player = Player.new()
+  before = player.look()
+  expect before.contains("Cy") and player.play("", 25) != before
 }

@@ -1,0 +1,108 @@
+// How a runner decides where to go, and how the chain gets in their way.
+import math { tau }
+import vectors { vec2 }
+import ./body { Body, Vector, direction, distance, still, tick_seconds, tile_under, within_fence }
+import ./yard { Tile, TileSet }
+
+const acceleration = 35.0
+const strolling_speed = 2.5
+
+// A runner sprints while one of the chain's ends is this close.
+const alarm_distance = 5.0
+
+// Sprinting uses up breath, and with none left a runner has this share of their top speed.
+const seconds_of_breath = 3.0
+const winded_share = 0.65
+
+// What a runner goes by. `hands` are the chain's two ends, and `hangout` is where their friends
+// are.
+pub data Outlook { walls: TileSet, hands: [Vector; 2], others: [Vector], hangout: Vector }
+
+pub type Runner {
+  pub readonly heading: Vector = still,
+  pub readonly is_alarmed: Bool = false,
+  breath: F64 = 1.0,
+}
+
+pub fn Runner.new() -> Runner { Runner {} }
+
+// Picks the best of standing still and running in each of 16 directions.
+pub fn Runner.think(edit self, position: Vector, outlook: Outlook) {
+  @is_alarmed = outlook.hands.any(hand => distance(hand, position) < alarm_distance)
+  stride = if @is_alarmed { 6 } else { 2 }
+  var best = comfort(position, outlook)
+  @heading = still
+  for turn in 0..16 {
+    angle = tau * F64(turn) / 16.0
+    heading = vec2(angle.cos(), angle.sin())
+    spot = look_along(position, heading, stride, outlook.walls)
+
+    // A safe spot is no good if the way there passes a hand.
+    value =
+      comfort(spot, outlook) - danger(position.mix(spot, 0.4), outlook) + danger(position, outlook)
+    if value > best { (best, @heading) = (value, heading) }
+  }
+}
+
+// Returns how far a runner would get in this many half tiles.
+fn look_along(from: Vector, heading: Vector, half_tiles: Size, walls: TileSet) -> Vector {
+  var spot = from
+  for _ in 0..half_tiles { spot = step(spot, heading * 0.5, walls) }
+  spot
+}
+
+fn danger(spot: Vector, outlook: Outlook) -> F64 {
+  var total = 0.0
+  for hand in outlook.hands {
+    total += max(alarm_distance + 1.5 - distance(spot, hand), 0.0).powi(2)
+  }
+
+  total
+}
+
+// Runners like to be near their friends, but not on top of them, by the fence or near a hand.
+fn comfort(spot: Vector, outlook: Outlook) -> F64 {
+  var crowding = 0.0
+  for other in outlook.others { crowding += max(1.6 - distance(spot, other), 0.0) }
+  across = min(spot.x, F64(yard.columns) - spot.x)
+  down = min(spot.y, F64(yard.rows) - spot.y)
+  cornering = max(3.0 - across, 0.0).powi(2) + max(3.0 - down, 0.0).powi(2)
+  loneliness = max(distance(spot, outlook.hangout) - 1.5, 0.0)
+  -(danger(spot, outlook) + 3.0 * crowding + 0.8 * cornering + 0.8 * loneliness)
+}
+
+// Moves by less than a tile, first across and then down, and never onto a wall. Taking the two in
+// turn means that a runner only ever passes between tiles that are side by side.
+fn step(from: Vector, by: Vector, walls: TileSet) -> Vector {
+  var spot = from
+  for part in [vec2(by.x, 0.0), vec2(0.0, by.y)] {
+    next = within_fence(spot + part)
+    if not walls[tile_under(next)] { spot = next }
+  }
+
+  spot
+}
+
+// Moves a runner by one tick.
+pub fn Runner.run(edit self, edit own: Body, top_speed: F64, walls: TileSet) {
+  change = tick_seconds / seconds_of_breath
+  @breath = (@breath + (if @is_alarmed { -change } else { change })).clamp(0.0, 1.0)
+  sprint = top_speed * (winded_share + (1.0 - winded_share) * @breath)
+  own.accelerate(@heading * (if @is_alarmed { sprint } else { strolling_speed }), acceleration)
+
+  position = step(own.position, own.velocity * tick_seconds, walls)
+  own = Body { position, velocity: (position - own.position) / tick_seconds }
+}
+
+// If the chain has moved onto a runner, it shoves them to the nearest clear tile. A tile that the
+// chain has only just left doesn't count, so it sweeps runners ahead of it.
+pub fn shove(edit own: Body, walls: TileSet, previous_walls: TileSet) {
+  if not walls[own.tile()] { return }
+  var clear = List<Vector>()
+  for tile in 0..yard.tile_count {
+    if not walls[tile] and not previous_walls[tile] { clear.push(body.middle_of(tile)) }
+  }
+
+  nearest = clear.min_by(spot => distance(spot, own.position))
+  own.position = nearest else panic("no chain is long enough to fill the yard")
+}
