@@ -21,7 +21,15 @@ const ticks_between_moves = 3 * body.ticks_per_second
 // A runner takes this long to notice what has changed.
 const reaction_ticks = 5
 
-pub data Setup { runner_count: Size, runner_speed: F64 }
+// A new catcher takes this long to get a grip, and can't tag until then.
+const ticks_to_take_hold = 15
+
+pub const points_per_runner = 100
+pub const points_per_spare_second = 10
+
+pub data Setup { runner_count: Size, runner_speed: F64, seconds: Size }
+
+pub type Outcome = caught_everyone | bell_rang
 
 // `bodies` and `minds` have the whole class, in the order of the register. A runner is any child
 // who isn't in the chain.
@@ -31,6 +39,9 @@ pub type Recess {
   pub readonly bodies: List<Body>,
   pub readonly minds: List<Runner>,
   pub readonly ticks: Size = 0,
+  pub readonly points: Size = 0,
+  front_ready_at: Size = 0,
+  back_ready_at: Size = 0,
   hangouts: List<Vector>,
   rng: Rng,
 }
@@ -51,24 +62,97 @@ fn random_spot(edit rng: Rng, first_column: Int) -> Vector {
   body.middle_of(yard.tile_at(column, rng.between(4, yard.rows - 5)))
 }
 
+pub fn Recess.is_runner(self, child: Child) -> Bool {
+  child < @bodies.size and not @catchers.chain.order.has(child)
+}
+
 pub fn Recess.runners(self) -> List<Child> {
+  claim every child: Child { result.has(child) == @is_runner(child) }
+
   var runners = List<Child>()
   for child in 0..@bodies.size {
-    if not @catchers.chain.order.has(child) { runners.push(child) }
+    if @is_runner(child) { runners.push(child) }
   }
 
   runners
 }
+
+pub fn Recess.ticks_left(self) -> Int { @setup.seconds * body.ticks_per_second - @ticks }
+
+// A second that has begun still shows on the clock.
+pub fn Recess.seconds_left(self) -> Int { @ticks_left().ceil_div(body.ticks_per_second) }
+
+// Returns none while play goes on.
+pub fn Recess.outcome(self) -> Outcome? {
+  claim (result == :caught_everyone)
+    == every child in 0..@bodies.size { @catchers.chain.order.has(child) }
+  claim if @ticks >= @setup.seconds * body.ticks_per_second { result is not none }
+  claim if result == :bell_rang { @ticks >= @setup.seconds * body.ticks_per_second }
+
+  if @runners().is_empty() {
+    :caught_everyone
+  } else if @ticks_left() <= 0 {
+    :bell_rang
+  } else {
+    none
+  }
+}
+
+pub fn Recess.time_bonus(self) -> Int {
+  if @outcome() == :caught_everyone { @seconds_left() * points_per_spare_second } else { 0 }
+}
+
+pub fn Recess.score(self) -> Int { @points + @time_bonus() }
 
 pub fn Recess.steer(edit self, toward: Vector) { @catchers.steer(toward) }
 
 pub fn Recess.swap_ends(edit self) { @catchers.swap_ends(@bodies) }
 
 pub fn Recess.tick(edit self) {
+  // Nothing is caught or scored once it's over.
+  claim if (old self).outcome() is not none { identical(self, old self) }
+  claim if (old self).outcome() is none { @ticks == old @ticks + 1 }
+
+  if @outcome() is not none { return }
   @ticks += 1
   previous_walls = @catchers.walls(@bodies)
   @catchers.advance(edit @bodies)
   @move_runners(@catchers.walls(@bodies), previous_walls)
+
+  // As on any playground, a broken chain can't catch.
+  if @catchers.chain.is_whole() { @tag_runners() }
+}
+
+fn Recess.tag_runners(edit self) {
+  for child in @runners() {
+    if @tagging_end(child) is some(end) { @catch_runner(child, end) }
+  }
+}
+
+// Only the ends have a hand free. If both can reach a runner, the nearer one tags them.
+fn Recess.tagging_end(self, child: Child) -> End? {
+  ends = End.all.filter(end => @is_ready(end) and @distance_to(end, child) <= catchers.reach)
+  ends.min_by(end => @distance_to(end, child))
+}
+
+fn Recess.is_ready(self, end: End) -> Bool {
+  @ticks >= if end is :front { @front_ready_at } else { @back_ready_at }
+}
+
+fn Recess.distance_to(self, end: End, child: Child) -> F64 {
+  body.distance(@end_body(end).position, @bodies[child].position)
+}
+
+// The runner starts from the end's own spot, so that a catch doesn't jerk the chain aside.
+fn Recess.catch_runner(edit self, child: Child, end: End) {
+  claim @catchers.chain.child_from(end) == child
+  claim @points == old @points + 100
+
+  @bodies[child] = @end_body(end)
+  @catchers.join(child, end)
+  @points += points_per_runner
+  ready_at = @ticks + ticks_to_take_hold
+  if end is :front { @front_ready_at = ready_at } else { @back_ready_at = ready_at }
 }
 
 fn Recess.move_runners(edit self, walls: TileSet, previous_walls: TileSet) {

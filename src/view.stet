@@ -5,12 +5,16 @@ import extra/tui { Frame, Key, Style }
 import ./app { App }
 import ./body { Vector }
 import ./picture
+import ./recess { Recess }
+import ./chain
 
 const tick = 1s / body.ticks_per_second
 
 // There's a line of text above the yard and another below it.
 const width = picture.width
 const height = picture.height + 2
+
+const meter_width = 10
 
 // The digits are laid out as on a number pad.
 table heading_for(key: Key) -> Vector? {
@@ -59,6 +63,22 @@ fn screen(app: App) -> Frame {
   var frame = Frame.new((width, height)), yard_frame = Frame.new((picture.width, picture.height))
   picture.draw(edit yard_frame, app.game)
   frame.put_frame(0, 1, yard_frame)
+  draw_status(edit frame, app.game)
   frame.put(1, height - 1, "arrows steer  space swap ends  x stand  q quit", Style { dim: true })
   frame
+}
+
+fn draw_status(edit frame: Frame, game: Recess) {
+  seconds = game.seconds_left()
+  clock = Style { bold: true, color: if seconds <= 10 { :red } else { :usual } }
+  frame.put(13, 0, "Bell in {seconds / 60}:{(seconds % 60).zero_pad(2)}", clock)
+  frame.put(29, 0, "{game.runners().size} to catch", Style { bold: true })
+  frame.put(44, 0, "Grip", Style {})
+
+  // The meter shows the most strained grip, and is full when that breaks.
+  strain = game.catchers.chain.strains.max() else panic("a chain has a grip")
+  filled = min(strain * meter_width / chain.breaking_strain, meter_width)
+  frame.put(49, 0, "░".repeat(meter_width), Style { dim: true })
+  frame.put(49, 0, "█".repeat(filled), Style { color: picture.strain_color(strain) })
+  frame.put(63, 0, "Score {game.score().with_commas()}".pad_start(16), Style { bold: true })
 }

@@ -55,3 +55,9 @@ test "the runners are in the yard, and move about by themselves" {
   before = player.look()
   expect before.contains("Cy") and player.play("", 25) != before
 }
+
+test "the top line has the clock, the runners left and the score" {
+  var player = Player.new()
+  top = player.play("", 26).lines()[0].words().list().join(" ")
+  expect top == "Bell in 0:59 8 to catch Grip ░░░░░░░░░░ Score 0"
+}
