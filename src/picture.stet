@@ -18,6 +18,7 @@ const white: Color = :numbered(231)
 
 pub fn draw(edit frame: Frame, game: Recess) {
   draw_ground(edit frame)
+  draw_ring(edit frame, game)
   draw_pointer(edit frame, game)
   for hold in game.catchers.holds(game.bodies) { draw_arms(edit frame, game, hold) }
   draw_catchers(edit frame, game)
@@ -40,6 +41,18 @@ fn draw_ground(edit frame: Frame) {
   for tile in 0..yard.tile_count {
     has_pebble = (column_of(tile) + 2 * row_of(tile)) % 6 == 0 and row_of(tile) % 2 == 1
     put(edit frame, tile, if has_pebble { "· " } else { "  " }, on_ground(:numbered(239)))
+  }
+}
+
+// The ground inside a ring sparkles for a moment, and thins out.
+fn draw_ring(edit frame: Frame, game: Recess) {
+  ring = game.last_ring else return
+  age = game.ticks - ring.tick
+  for tile, is_inside in ring.tiles {
+    if is_inside and age < 10 + tile * 7 % 13 {
+      glyph = if (tile + age / 3) % 2 == 0 { "* " } else { " +" }
+      put(edit frame, tile, glyph, Style { color: yellow, background: :numbered(28) })
+    }
   }
 }
 

@@ -29,6 +29,22 @@ pub const points_per_spare_second = 10
 
 pub data Setup { runner_count: Size, runner_speed: F64, seconds: Size }
 
+// This is on top of the points for each runner.
+pub fn ring_bonus(count: Size) -> Size {
+  claim (result > 0) == (count >= 2)
+
+  points_per_runner * count * (count - 1)
+}
+
+// It always pays to surround two groups at once, and not one after the other.
+pub proof fn one_ring_beats_two(a: Size, b: Size) {
+  require 1 <= a <= 1000 and 1 <= b <= 1000
+  claim ring_bonus(a + b) > ring_bonus(a) + ring_bonus(b)
+}
+
+// Some runners who were surrounded at once, and the tiles that were cut off.
+pub data Ring { tick: Size, count: Size, tiles: TileSet }
+
 pub type Outcome = caught_everyone | bell_rang
 
 // `bodies` and `minds` have the whole class, in the order of the register. A runner is any child
@@ -40,6 +56,7 @@ pub type Recess {
   pub readonly minds: List<Runner>,
   pub readonly ticks: Size = 0,
   pub readonly points: Size = 0,
+  pub readonly last_ring: Ring? = none,
   front_ready_at: Size = 0,
   back_ready_at: Size = 0,
   hangouts: List<Vector>,
@@ -120,7 +137,23 @@ pub fn Recess.tick(edit self) {
   @move_runners(@catchers.walls(@bodies), previous_walls)
 
   // As on any playground, a broken chain can't catch.
-  if @catchers.chain.is_whole() { @tag_runners() }
+  if @catchers.chain.is_whole() {
+    @catch_surrounded()
+    @tag_runners()
+  }
+}
+
+fn Recess.pockets(self) -> TileSet { yard.cut_off(@catchers.walls(@bodies)) }
+
+// Everyone who is cut off from the open yard is caught at once, by the end that's being steered.
+fn Recess.catch_surrounded(edit self) {
+  tiles = @pockets()
+  surrounded = @runners().filter(child => tiles[@bodies[child].tile()])
+  if surrounded.is_empty() { return }
+
+  for child in surrounded { @catch_runner(child, @catchers.lead) }
+  @points += ring_bonus(surrounded.size)
+  @last_ring = Ring { tick: @ticks, count: surrounded.size, tiles }
 }
 
 fn Recess.tag_runners(edit self) {

@@ -84,3 +84,87 @@ test "a catch on the last tick counts, and one after the bell doesn't" {
   expect (game.outcome(), game.score())
     == if is_late { (:bell_rang, 0) } else { (:caught_everyone, 100) }
 }
+
+// A diamond around (20.5, 10.5), with both ends at its top.
+const diamond: List<(F64, F64)> = [
+  (20.5, 6.5),
+  (21.5, 7.5),
+  (22.5, 8.5),
+  (23.5, 9.5),
+  (24.5, 10.5),
+  (23.5, 11.5),
+  (22.5, 12.5),
+  (21.5, 13.5),
+  (20.5, 14.5),
+  (19.5, 13.5),
+  (18.5, 12.5),
+  (17.5, 11.5),
+  (16.5, 10.5),
+  (17.5, 9.5),
+  (18.5, 8.5),
+]
+
+test "everyone in a ring is caught at once, joins at the steered end and earns a bonus" {
+  var game = scene(diamond, [(19.5, 11.5), (30.5, 10.5), (20.5, 10.5), (21.5, 11.5)])
+  line = game.order()
+  leads_with_back = each(false, true)
+  if leads_with_back { game.swap_ends() }
+  game.tick()
+  expect game.order() == if leads_with_back { line + [15, 17, 18] } else { [18, 17, 15] + line }
+  expect game.runners() == [16] and game.score() == 300 + 600 and game.last_ring?.count == 3
+}
+
+test "a ring whose ends can't reach each other catches nobody" {
+  var game = scene(diamond[..14], [(19.5, 11.5), (20.5, 10.5)])
+  game.tick()
+  expect game.runners().size == 2 and game.last_ring is none
+}
+
+test "a corner can be fenced off, and one runner alone earns no bonus" {
+  line = List.filled_by(7, i => (6.5 - F64(i), 0.5 + F64(i)))
+  var game = scene(line, [(1.5, 1.5), (30.5, 10.5)])
+  game.tick()
+  expect game.runners() == [8] and game.score() == 100
+
+  // Without the last child, there's a way out along the fence.
+  game = scene(line[..6], [(1.5, 1.5), (30.5, 10.5)])
+  game.tick()
+  expect game.runners() == [6, 7]
+}
+
+test "a line across the yard catches those on its smaller side" {
+  line = List.filled_by(11, i => (15.5, 0.5 + 1.9 * F64(i)))
+  var game = scene(line, [(5.5, 5.5), (30.5, 10.5), (13.5, 10.5), (17.5, 10.5)])
+  game.tick()
+  expect game.runners() == [12, 14] and game.score() == 200 + 200
+}
+
+expect [0, 1, 2, 3, 5].map(count => ring_bonus(count)) == [0, 0, 200, 600, 2000]
+
+type Slope = Int where -1 <= it <= 1
+type Ticks = Int where 1 <= it <= 25
+type Move = run(Slope, Slope, Ticks) | swap
+type RunnerCount = Int where 1 <= it <= 22
+
+test "whatever the player does, the chain only grows at its ends, and nobody is lost" (
+  runner_count: RunnerCount,
+  seed: Int,
+  moves: List<Move>,
+) {
+  var game = Recess.new(Setup { runner_count, runner_speed: 3.0, seconds: 20 }, seed)
+  for move in moves {
+    match move {
+      :swap => game.swap_ends()
+      :run(x, y, ticks) => for _ in 0..ticks {
+        before = game.order()
+        game.steer(vec2(F64(x), F64(y)))
+        game.tick()
+
+        after = game.order()
+        expect after.find(before[0]) is some(at)
+          and after[at..].first_items(before.size) == before[..]
+        expect (after + game.runners()).sorted() == List.filled_by(runner_count + 2, i => i)
+      }
+    }
+  }
+}
