@@ -14,7 +14,7 @@ const acceleration = 70.0
 
 // A grip's strain is its recent tugs added up, and this much of it is left after each tick.
 const strain_kept = 0.93
-const tug_scale = 20.0
+const tug_scale = 15.0
 
 // At a swap, the end that's let go is flung on at this many times its speed, and then slows.
 const whip_boost = 2.0

@@ -16,7 +16,7 @@ pub fn name_of(child: Child) -> Text { names[child] }
 
 // Runners hang around in this many groups of friends, and a group moves on every so often.
 const group_count = 3
-const ticks_between_moves = 3 * body.ticks_per_second
+const ticks_between_moves = 4 * body.ticks_per_second
 
 // A runner takes this long to notice what has changed.
 const reaction_ticks = 5
@@ -194,7 +194,7 @@ fn Recess.move_runners(edit self, walls: TileSet, previous_walls: TileSet) {
   }
 
   runners = @runners()
-  hands = [@end_body(:front).position, @end_body(:back).position]
+  hands = [@looming_hand(:front), @looming_hand(:back)]
   for child in runners {
     runner.shove(edit @bodies[child], walls, previous_walls)
     if (@ticks + child) % reaction_ticks == 0 {
@@ -205,6 +205,12 @@ fn Recess.move_runners(edit self, walls: TileSet, previous_walls: TileSet) {
 
     @minds[child].run(edit @bodies[child], @setup.runner_speed, walls)
   }
+}
+
+// Runners watch where an end is about to be. So they scatter from one that comes straight at them,
+// and take less notice of one that circles them.
+fn Recess.looming_hand(self, end: End) -> Vector {
+  @end_body(end).position + @end_body(end).velocity * 0.15
 }
 
 pub fn Recess.end_body(self, end: End) -> Body { @bodies[@catchers.chain.child_from(end)] }

@@ -168,3 +168,25 @@ test "whatever the player does, the chain only grows at its ends, and nobody is 
     }
   }
 }
+
+test "runners let an end circle them, so a ring can be closed in real play" {
+  var game = Recess.new(Setup { runner_count: 15, runner_speed: 8.0, seconds: 60 }, 1)
+  for child in 2..14 { game.catchers.join(child, :back) }
+  for child in 0..14 {
+    game.bodies[child] = Body { position: vec2(14.5 - F64(child), 14.5) }
+  }
+
+  for child in 14..17 {
+    game.bodies[child] = Body { position: vec2(F64(child) + 5.5, 10.5) }
+  }
+
+  game.hangouts = List.filled(group_count, vec2(20.5, 10.5))
+
+  legs = [(vec2(1.0, 0.0), 36), (vec2(0.0, -1.0), 28), (vec2(-1.0, 0.0), 28), (vec2(0.0, 1.0), 30)]
+  for (toward, ticks) in legs {
+    game.steer(toward)
+    for _ in 0..ticks { game.tick() }
+  }
+
+  expect game.last_ring is some(ring) and ring.count >= 2
+}

@@ -4,11 +4,11 @@ import vectors { vec2 }
 import ./body { Body, Vector, direction, distance, still, tick_seconds, tile_under, within_fence }
 import ./yard { Tile, TileSet }
 
-const acceleration = 35.0
-const strolling_speed = 2.5
+const acceleration = 50.0
+const strolling_speed = 2.0
 
 // A runner sprints while one of the chain's ends is this close.
-const alarm_distance = 5.0
+const alarm_distance = 3.5
 
 // Sprinting uses up breath, and with none left a runner has this share of their top speed.
 const seconds_of_breath = 3.0
@@ -54,10 +54,10 @@ fn look_along(from: Vector, heading: Vector, half_tiles: Size, walls: TileSet) -
 fn danger(spot: Vector, outlook: Outlook) -> F64 {
   var total = 0.0
   for hand in outlook.hands {
-    total += max(alarm_distance + 1.5 - distance(spot, hand), 0.0).powi(2)
+    total += max(alarm_distance + 0.7 - distance(spot, hand), 0.0).powi(2)
   }
 
-  total
+  3.0 * total
 }
 
 // Runners like to be near their friends, but not on top of them, by the fence or near a hand.

@@ -28,7 +28,7 @@ test "a runner who's left alone strolls over to their friends" {
 test "a runner keeps away from a hand, even one that's at their hangout" {
   hand = vec2(20.0, 10.0)
   outlook = Outlook { walls: yard.no_tiles(), hands: [far_away, hand], others: [], hangout: hand }
-  expect distance(after(each(1, 5), vec2(22.0, 10.0), outlook), hand) > 4.5
+  expect distance(after(each(1, 5), vec2(22.0, 10.0), outlook), hand) > 4.0
 }
 
 test "a runner who keeps sprinting slows down" {
