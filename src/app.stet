@@ -1,8 +1,84 @@
-// The state of the whole program. This module knows nothing about the screen.
+// A school week of recesses, each harder than the last. This module knows nothing about the screen.
+import ./body { Vector }
 import ./recess { Recess, Setup }
 
-pub data App { game: Recess }
+pub table Day | title: Str  | runner_count: Size | runner_speed: F64 | seconds: Size {
+  monday      | "Monday"    | 10                 | 6.5               | 90
+  tuesday     | "Tuesday"   | 13                 | 7.3               | 90
+  wednesday   | "Wednesday" | 16                 | 7.8               | 100
+  thursday    | "Thursday"  | 19                 | 8.2               | 110
+  friday      | "Friday"    | 22                 | 8.5               | 120
+}
 
-pub fn App.new(seed: Int) -> App {
-  App { game: Recess.new(Setup { runner_count: 8, runner_speed: 7.0, seconds: 60 }, seed) }
+pub fn Day.next(self) -> Day? { Day.all.get(Int(self) + 1) }
+
+pub type Phase = ready | playing | paused | over(recess.Outcome)
+
+// `banked` is the score from the days that have been won before this one.
+pub type App {
+  pub readonly day: Day = :monday,
+  pub readonly game: Recess,
+  pub readonly banked: Int = 0,
+  has_begun: Bool = false,
+  is_paused: Bool = false,
+  seed: Int,
+}
+
+pub fn App.new(seed: Int) -> App { App { game: recess_on(:monday, seed), seed } }
+
+fn recess_on(day: Day, seed: Int) -> Recess {
+  setup = Setup {
+    runner_count: day.runner_count,
+    runner_speed: day.runner_speed,
+    seconds: day.seconds,
+  }
+
+  Recess.new(setup, seed)
+}
+
+pub fn App.phase(self) -> Phase {
+  if @game.outcome() is some(outcome) { return :over(outcome) }
+  if not @has_begun { :ready } else if @is_paused { :paused } else { :playing }
+}
+
+pub fn App.score(self) -> Int { @banked + @game.score() }
+
+pub fn App.tick(edit self) {
+  if @phase() is :playing { @game.tick() }
+}
+
+pub fn App.steer(edit self, toward: Vector) {
+  if @phase() is :playing { @game.steer(toward) }
+}
+
+pub fn App.swap_ends(edit self) {
+  // Nothing that happens in play, such as a break or a whip, can stop a swap.
+  claim if (old self).phase() is :playing { @game.catchers.lead != old @game.catchers.lead }
+  claim @game.catchers.chain == old @game.catchers.chain
+
+  if @phase() is :playing { @game.swap_ends() }
+}
+
+pub fn App.toggle_pause(edit self) {
+  if @phase() is :playing | :paused { @is_paused = not @is_paused }
+}
+
+// Goes on from whichever message is showing.
+pub fn App.proceed(edit self) {
+  match @phase() {
+    :ready => @has_begun = true
+    :playing => {}
+    :paused => @is_paused = false
+    :over(:bell_rang) => @line_up(@day, @banked)
+    :over(:caught_everyone) => if @day.next() is some(day) {
+      @line_up(day, @score())
+    } else {
+      @line_up(:monday, 0)
+    }
+  }
+}
+
+fn App.line_up(edit self, day: Day, banked: Int) {
+  seed = @seed +% 1
+  self = App { day, game: recess_on(day, seed), banked, seed }
 }

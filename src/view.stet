@@ -5,7 +5,7 @@ import extra/tui { Frame, Key, Style }
 import ./app { App }
 import ./body { Vector }
 import ./picture
-import ./recess { Recess }
+import ./card
 import ./chain
 
 const tick = 1s / body.ticks_per_second
@@ -39,7 +39,7 @@ pub fn show(edit app: App) {
       return
     }
 
-    if ui.every("tick", tick) { app.game.tick() }
+    if app.phase() is :playing and ui.every("tick", tick) { app.tick() }
     ui.canvas((edit frame) => {
       frame.put_frame((columns - width) / 2, (rows - height) / 2, screen(app))
     })
@@ -51,9 +51,11 @@ fn press(edit app: App, typed: Key) -> Bool {
   // Caps Lock makes no difference.
   key: Key = if typed is :char(letter) { :char(letter.lower_ascii()) } else { typed }
   match key {
-    :char(' ') => app.game.swap_ends()
+    :char(' ') => app.swap_ends()
+    :enter => app.proceed()
+    :char('p') | :escape => app.toggle_pause()
     :char('q') => ui.quit()
-    else => app.game.steer(heading_for(key) else return false)
+    else => app.steer(heading_for(key) else return false)
   }
 
   true
@@ -63,12 +65,22 @@ fn screen(app: App) -> Frame {
   var frame = Frame.new((width, height)), yard_frame = Frame.new((picture.width, picture.height))
   picture.draw(edit yard_frame, app.game)
   frame.put_frame(0, 1, yard_frame)
-  draw_status(edit frame, app.game)
-  frame.put(1, height - 1, "arrows steer  space swap ends  x stand  q quit", Style { dim: true })
+  draw_status(edit frame, app)
+  if card.card_for(app) is some(message) {
+    shown = message.picture()
+    frame.put_frame((width - shown.columns) / 2, (height - shown.rows) / 2, shown)
+  }
+
+  frame.put(1, height - 1, "arrows steer  space swap ends  x stand  p pause  q quit", Style {
+    dim: true,
+  })
+
   frame
 }
 
-fn draw_status(edit frame: Frame, game: Recess) {
+fn draw_status(edit frame: Frame, app: App) {
+  game = app.game
+  frame.put(1, 0, app.day.title, Style { bold: true })
   seconds = game.seconds_left()
   clock = Style { bold: true, color: if seconds <= 10 { :red } else { :usual } }
   frame.put(13, 0, "Bell in {seconds / 60}:{(seconds % 60).zero_pad(2)}", clock)
@@ -80,5 +92,5 @@ fn draw_status(edit frame: Frame, game: Recess) {
   filled = min(strain * meter_width / chain.breaking_strain, meter_width)
   frame.put(49, 0, "░".repeat(meter_width), Style { dim: true })
   frame.put(49, 0, "█".repeat(filled), Style { color: picture.strain_color(strain) })
-  frame.put(63, 0, "Score {game.score().with_commas()}".pad_start(16), Style { bold: true })
+  frame.put(63, 0, "Score {app.score().with_commas()}".pad_start(16), Style { bold: true })
 }

@@ -2,9 +2,10 @@
 
 type Player { app: App, session: ui.Session }
 
+// Play has just begun.
 fn Player.new(size: (Int, Int) = (80, 24)) -> Player {
   var player = Player { app: App.new(1), session: ui.Session.new(size) }
-  _ = player.look()
+  _ = player.play("\r")
   player
 }
 
@@ -59,5 +60,27 @@ test "the runners are in the yard, and move about by themselves" {
 test "the top line has the clock, the runners left and the score" {
   var player = Player.new()
   top = player.play("", 26).lines()[0].words().list().join(" ")
-  expect top == "Bell in 0:59 8 to catch Grip ░░░░░░░░░░ Score 0"
+  expect top == "Monday Bell in 1:29 10 to catch Grip ░░░░░░░░░░ Score 0"
+}
+
+test "the rules show first, and only Enter starts the clock" {
+  var player = Player { app: App.new(1), session: ui.Session.new((80, 24)) }
+  screen = player.play(" w", 30)
+  expect screen.contains("CRACK THE CHAIN")
+    and screen.contains("Catch all 10 runners in 90 seconds.")
+  expect screen.contains("Bell in 1:30") and player.play("\r", 30).contains("Bell in 1:29")
+}
+
+test "a pause stops the clock" {
+  var player = Player.new()
+  screen = player.play("p", 50)
+  expect screen.contains("Paused") and screen.contains("Bell in 1:30")
+  expect player.play(each("p", "\r"), 30).contains("Bell in 1:29")
+}
+
+test "the bell ends play, and keys that are still being hit don't dismiss it" {
+  var player = Player.new()
+  for _ in 0..90 * 25 { player.app.tick() }
+  expect player.play(" wp").contains("Recess is over")
+  expect player.play("\r").contains("Enter to start")
 }

@@ -1,0 +1,83 @@
+import vectors { vec2 }
+import ./chain
+
+// Chases the nearest runner about four times a second, from the nearer end, with only four keys.
+fn App.chase(edit self) {
+  @proceed()
+  while @phase() is :playing {
+    (from, to) = @closest_pair(@game.catchers.lead)
+    (other_from, other_to) = @closest_pair(@game.catchers.lead.other())
+    way = to - from
+    if (other_to - other_from).length() + 2.0 < way.length() {
+      @swap_ends()
+    } else {
+      @steer(if way.x.abs() > way.y.abs() { vec2(way.x, 0.0) } else { vec2(0.0, way.y) })
+    }
+
+    for _ in 0..6 { @tick() }
+  }
+}
+
+// Returns where an end is, and where the nearest runner is about to be.
+fn App.closest_pair(self, end: chain.End) -> (Vector, Vector) {
+  from = @game.end_body(end).position
+  spots =
+    @game.runners().map(child => @game.bodies[child].position + @game.bodies[child].velocity * 0.25)
+  (from, spots.min_by(spot => body.distance(from, spot)) else panic("play is over"))
+}
+
+test "the whole week can be won, the scores add up, and then it starts again" {
+  set_time_limit(120s)
+  var app = App.new(1), total = 0
+  for day in Day.all {
+    for _ in 0..5 {
+      expect app.day == day and app.phase() == :ready and app.score() == total
+      app.chase()
+      if app.phase() == :over(:caught_everyone) { break }
+      app.proceed()
+    }
+
+    expect app.phase() == :over(:caught_everyone) and app.game.score() >= 100 * day.runner_count
+    total += app.game.score()
+    expect app.score() == total
+    app.proceed()
+  }
+
+  expect app.day == :monday and app.score() == 0
+}
+
+test "a day that's lost is played again, without its points" {
+  var app = App.new(1)
+  app.line_up(:tuesday, 1500)
+  app.proceed()
+  while app.game.points == 0 and app.phase() is :playing {
+    (from, to) = app.closest_pair(:front)
+    app.steer(to - from)
+    app.tick()
+  }
+
+  app.steer(body.still)
+  for _ in 0..90 * 25 { app.tick() }
+  expect app.phase() == :over(:bell_rang) and app.score() > 1500
+
+  app.proceed()
+  expect app.day == :tuesday and app.phase() == :ready and app.score() == 1500
+}
+
+test "nothing moves before the start or during a pause" {
+  var app = App.new(1)
+  if each(false, true) {
+    app.proceed()
+    app.toggle_pause()
+  }
+
+  app.steer(vec2(1.0, 0.0))
+  app.swap_ends()
+  app.tick()
+  expect app.game.ticks == 0 and app.game.catchers == App.new(1).game.catchers
+}
+
+test "every child on every day has a name of their own" {
+  count = each(Day.all).runner_count + 2
+  expect Set.of(List.filled_by(count, child => recess.name_of(child))).size == count
+}
