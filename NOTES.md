@@ -2,7 +2,7 @@
 
 ## Open questions about the spec
 - **Which side of the chain is "the open yard"?** The chain and the fence cut the yard into patches, and the largest is taken to be open. If several tie for largest, they're all open.
-- **Which end caught a runner who was surrounded?** The end that the player is steering at that moment.
+- **Which end caught a runner who was surrounded?** The end that's being whipped round, if one is, and otherwise the end that's being steered.
 - **What follows a break?** The spec only says where it happens. Here the two halves keep their order, the loose half runs to rejoin, and nobody can be caught until it has.
 
 ## Rules that must always hold

@@ -56,6 +56,11 @@ pub fn Catchers.join(edit self, child: Child, end: End) {
   if end != @lead { @whip_speed = none }
 }
 
+// Returns the end that gets the credit for closing a ring.
+pub fn Catchers.closing_end(self) -> End {
+  if @whip_speed is none { @lead } else { @lead.other() }
+}
+
 // A long chain is heavier to pull.
 fn Catchers.top_speed(self) -> F64 { 6.5 + 12.0 / F64(@chain.order.size + 3) }
 

@@ -145,13 +145,14 @@ pub fn Recess.tick(edit self) {
 
 fn Recess.pockets(self) -> TileSet { yard.cut_off(@catchers.walls(@bodies)) }
 
-// Everyone who is cut off from the open yard is caught at once, by the end that's being steered.
+// Everyone who is cut off from the open yard is caught at once, by the end that closed the ring.
 fn Recess.catch_surrounded(edit self) {
   tiles = @pockets()
   surrounded = @runners().filter(child => tiles[@bodies[child].tile()])
   if surrounded.is_empty() { return }
 
-  for child in surrounded { @catch_runner(child, @catchers.lead) }
+  end = @catchers.closing_end()
+  for child in surrounded { @catch_runner(child, end) }
   @points += ring_bonus(surrounded.size)
   @last_ring = Ring { tick: @ticks, count: surrounded.size, tiles }
 }

@@ -114,6 +114,15 @@ test "everyone in a ring is caught at once, joins at the steered end and earns a
   expect game.runners() == [16] and game.score() == 300 + 600 and game.last_ring?.count == 3
 }
 
+test "a ring that's closed by a whip is joined at the whipped end" {
+  line = List.filled_by(8, i => (10.5 - 1.4 * F64(i), 5.5 + 0.4 * F64(i)))
+  var game = scene(line, [(2.5, 2.5), (4.5, 2.5), (30.5, 10.5)])
+  game.bodies[0].velocity = vec2(0.0, -8.0)
+  game.swap_ends()
+  for _ in 0..15 { game.tick() }
+  expect game.catchers.lead == :back and game.order() == [9, 8, 0, 1, 2, 3, 4, 5, 6, 7]
+}
+
 test "a ring whose ends can't reach each other catches nobody" {
   var game = scene(diamond[..14], [(19.5, 11.5), (20.5, 10.5)])
   game.tick()
