@@ -4,9 +4,10 @@ import extra/term_ui as ui
 import extra/tui { Frame, Key, Style }
 import ./app { App }
 import ./body { Vector }
-import ./picture
 import ./card
 import ./chain
+import ./picture
+import ./recess { Recess, name_of }
 
 const tick = 1s / body.ticks_per_second
 
@@ -15,6 +16,8 @@ const width = picture.width
 const height = picture.height + 2
 
 const meter_width = 10
+const ring_news_ticks = 3 * body.ticks_per_second
+const key_help = "arrows steer  space swap ends  x stand  p pause  q quit"
 
 // The digits are laid out as on a number pad.
 table heading_for(key: Key) -> Vector? {
@@ -71,10 +74,7 @@ fn screen(app: App) -> Frame {
     frame.put_frame((width - shown.columns) / 2, (height - shown.rows) / 2, shown)
   }
 
-  frame.put(1, height - 1, "arrows steer  space swap ends  x stand  p pause  q quit", Style {
-    dim: true,
-  })
-
+  draw_news(edit frame, app.game)
   frame
 }
 
@@ -93,4 +93,24 @@ fn draw_status(edit frame: Frame, app: App) {
   frame.put(49, 0, "░".repeat(meter_width), Style { dim: true })
   frame.put(49, 0, "█".repeat(filled), Style { color: picture.strain_color(strain) })
   frame.put(63, 0, "Score {app.score().with_commas()}".pad_start(16), Style { bold: true })
+}
+
+// The bottom line tells of a break or a ring, and otherwise lists the keys.
+fn draw_news(edit frame: Frame, game: Recess) {
+  line = game.catchers.chain
+  (text, style): (Text, Style) = if line.gap is some(gap) {
+    pair = "{name_of(line.order[gap])} and {name_of(line.order[gap + 1])}"
+    ("CRACK! {pair} let go. No catching until they join hands.", Style { color: :red, bold: true })
+  } else if game.last_ring is some(ring) and game.ticks - ring.tick < ring_news_ticks {
+    (ring_news(ring.count), Style { color: :green, bold: true })
+  } else {
+    (key_help, Style { dim: true })
+  }
+
+  frame.put(1, height - 1, text, style)
+}
+
+fn ring_news(count: Size) -> Text {
+  if count == 1 { return "Surrounded one! Get several at once for a bonus." }
+  "Surrounded {count} at once! Bonus {recess.ring_bonus(count).with_commas()}"
 }

@@ -84,3 +84,35 @@ test "the bell ends play, and keys that are still being hit don't dismiss it" {
   expect player.play(" wp").contains("Recess is over")
   expect player.play("\r").contains("Enter to start")
 }
+
+// Steers straight at the nearest runner, with one of four keys.
+fn key_to_chase(game: Recess) -> Str {
+  from = game.end_body(game.catchers.lead).position
+  ways = game.runners().map(child => game.bodies[child].position - from)
+  way = ways.min_by(each => each.length()) else panic("play is over")
+  if way.x.abs() > way.y.abs() {
+    if way.x > 0.0 { "d" } else { "a" }
+  } else {
+    if way.y > 0.0 { "s" } else { "w" }
+  }
+}
+
+test "a whole game shows who let go at a break, and ends with the tally" {
+  var player = Player.new(), breaks_seen = 0
+  while player.app.phase() is :playing {
+    shown = player.play(key_to_chase(player.app.game), 6)
+    bottom = shown.lines()[23].trim_start()
+    line = player.app.game.catchers.chain
+    expect bottom.starts_with("CRACK!") == not line.is_whole()
+    if line.gap is some(gap) {
+      expect bottom.contains("{name_of(line.order[gap])} and {name_of(line.order[gap + 1])} let go")
+      breaks_seen += 1
+    }
+  }
+
+  screen = player.look()
+  expect breaks_seen > 0 and screen.contains("Everyone's caught!")
+  expect screen.contains("This week          {player.app.score().with_commas()}")
+}
+
+expect ring_news(4) == "Surrounded 4 at once! Bonus 1,200"
