@@ -20,7 +20,13 @@ pub type Chain {
   pub readonly gap: Size? = none,
 }
   claim @order.size >= 2 and @strains.size == @order.size - 1
-  claim if @gap is some(grip) { grip < @strains.size }
+
+  // Only the most strained grip is ever broken, and only if it's at the limit.
+  claim if @gap is some(grip) {
+    grip < @strains.size
+      and @strains[grip] >= breaking_strain
+      and every strain in @strains { strain <= @strains[grip] }
+  }
 
   // Nobody is in the chain twice.
   claim every child in @order { @order.count(each => each == child) == 1 }

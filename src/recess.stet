@@ -125,11 +125,31 @@ pub fn Recess.steer(edit self, toward: Vector) { @catchers.steer(toward) }
 
 pub fn Recess.swap_ends(edit self) { @catchers.swap_ends(@bodies) }
 
+// `before` is all in `after`, in one piece and in the same order, starting at `at`.
+spec fn is_kept_at(before: [Child], after: [Child], at: Int) -> Bool {
+  0 <= at <= after.size - before.size and after[at..at + before.size] == before
+}
+
+spec fn only_grew_at_ends(before: [Child], after: [Child]) -> Bool {
+  any at: Int { is_kept_at(before, after, at) }
+}
+
+proof fn grew_twice(a: [Child], b: [Child], c: [Child], at: Int) {
+  require is_kept_at(a, b, at)
+  claim every later: Int {
+    if is_kept_at(b, c, later) { is_kept_at(a, c, later + at) }
+  }
+}
+
 pub fn Recess.tick(edit self) {
+  claim only_grew_at_ends(old @catchers.chain.order, @catchers.chain.order)
+
   // Nothing is caught or scored once it's over.
   claim if (old self).outcome() is not none { identical(self, old self) }
   claim if (old self).outcome() is none { @ticks == old @ticks + 1 }
 
+  spec before = @catchers.chain.order
+  prove is_kept_at(before, before, 0)
   if @outcome() is not none { return }
   @ticks += 1
   previous_walls = @catchers.walls(@bodies)
@@ -138,33 +158,74 @@ pub fn Recess.tick(edit self) {
 
   // As on any playground, a broken chain can't catch.
   if @catchers.chain.is_whole() {
+    spec at = if @catchers.closing_end() is :front { @surrounded().size } else { 0 }
     @catch_surrounded()
+    spec ringed = @catchers.chain.order
     @tag_runners()
+    proof grew_twice(before, ringed, @catchers.chain.order, at)
   }
 }
 
 fn Recess.pockets(self) -> TileSet { yard.cut_off(@catchers.walls(@bodies)) }
 
+fn Recess.surrounded(self) -> List<Child> {
+  claim every child: Child {
+    result.has(child) == (@is_runner(child) and @pockets()[@bodies[child].tile()])
+  }
+
+  tiles = @pockets()
+  @runners().filter(child => tiles[@bodies[child].tile()])
+}
+
 // Everyone who is cut off from the open yard is caught at once, by the end that closed the ring.
 fn Recess.catch_surrounded(edit self) {
-  tiles = @pockets()
-  surrounded = @runners().filter(child => tiles[@bodies[child].tile()])
+  claim @catchers.chain.order
+    == if (old @catchers).closing_end() is :front {
+      (old self).surrounded().reversed() + old @catchers.chain.order
+    } else {
+      old @catchers.chain.order + (old self).surrounded()
+    }
+
+  claim @points
+    == old @points + 100 * (old self).surrounded().size + ring_bonus((old self).surrounded().size)
+
+  (tiles, surrounded) = (@pockets(), @surrounded())
   if surrounded.is_empty() { return }
 
   end = @catchers.closing_end()
-  for child in surrounded { @catch_runner(child, end) }
+  for at, child in surrounded {
+    invariant @points == old @points + 100 * at
+    invariant @catchers.chain.order
+      == if end is :front {
+        surrounded[..at].reversed() + old @catchers.chain.order
+      } else {
+        old @catchers.chain.order + surrounded[..at]
+      }
+
+    @catch_runner(child, end)
+  }
+
   @points += ring_bonus(surrounded.size)
   @last_ring = Ring { tick: @ticks, count: surrounded.size, tiles }
 }
 
 fn Recess.tag_runners(edit self) {
+  claim only_grew_at_ends(old @catchers.chain.order, @catchers.chain.order)
+
+  spec var joined_front = 0
   for child in @runners() {
-    if @tagging_end(child) is some(end) { @catch_runner(child, end) }
+    invariant is_kept_at(old @catchers.chain.order, @catchers.chain.order, joined_front)
+
+    end = @tagging_end(child) else continue
+    @catch_runner(child, end)
+    spec joined_front += if end is :front { 1 } else { 0 }
   }
 }
 
 // Only the ends have a hand free. If both can reach a runner, the nearer one tags them.
 fn Recess.tagging_end(self, child: Child) -> End? {
+  claim if result is some(end) { @distance_to(end, child) <= catchers.reach }
+
   ends = End.all.filter(end => @is_ready(end) and @distance_to(end, child) <= catchers.reach)
   ends.min_by(end => @distance_to(end, child))
 }
@@ -179,10 +240,18 @@ fn Recess.distance_to(self, end: End, child: Child) -> F64 {
 
 // The runner starts from the end's own spot, so that a catch doesn't jerk the chain aside.
 fn Recess.catch_runner(edit self, child: Child, end: End) {
-  claim @catchers.chain.child_from(end) == child
+  claim @catchers.chain.order
+    == if end is :front {
+      [child] + old @catchers.chain.order
+    } else {
+      old @catchers.chain.order + [child]
+    }
+
   claim @points == old @points + 100
 
   @bodies[child] = @end_body(end)
+
+  // allow(slow-guard): it looks through at most 24 children, once for each catch
   @catchers.join(child, end)
   @points += points_per_runner
   ready_at = @ticks + ticks_to_take_hold
