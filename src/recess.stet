@@ -149,7 +149,6 @@ pub fn Recess.tick(edit self) {
   claim if (old self).outcome() is none { @ticks == old @ticks + 1 }
 
   spec before = @catchers.chain.order
-  prove is_kept_at(before, before, 0)
   if @outcome() is not none { return }
   @ticks += 1
   previous_walls = @catchers.walls(@bodies)
@@ -194,7 +193,6 @@ fn Recess.catch_surrounded(edit self) {
 
   end = @catchers.closing_end()
   for at, child in surrounded {
-    invariant @points == old @points + 100 * at
     invariant @catchers.chain.order
       == if end is :front {
         surrounded[..at].reversed() + old @catchers.chain.order
@@ -214,6 +212,7 @@ fn Recess.tag_runners(edit self) {
 
   spec var joined_front = 0
   for child in @runners() {
+    // The old chain is still there, behind those who have joined its front.
     invariant is_kept_at(old @catchers.chain.order, @catchers.chain.order, joined_front)
 
     end = @tagging_end(child) else continue

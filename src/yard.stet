@@ -57,7 +57,6 @@ fn patch_around(start: Tile, walls: TileSet) -> TileSet {
   var patch = no_tiles(), to_visit: List<Tile> = [start]
   patch[start] = true
   while not to_visit.is_empty() {
-    invariant patch[start]
     invariant every from: Tile, to: Tile {
       if patch[from] and are_side_by_side(from, to) { patch[to] or walls[to] or to_visit.has(from) }
     }
@@ -80,8 +79,6 @@ pub fn open_yard(walls: TileSet) -> TileSet {
 
   var open = no_tiles(), seen = walls, largest = 0
   for start in 0..tile_count {
-    invariant is_sealed(open, walls)
-
     if seen[start] { continue }
     patch = patch_around(start, walls)
     seen = union(seen, patch)
