@@ -53,7 +53,7 @@ fn tally(app: App) -> List<Text> {
 }
 
 pub fn Card.picture(self) -> Frame {
-  lines = [@title, ""] + @lines + ["", @prompt]
+  lines = [@title, ""] + @lines + ["", "{@prompt}, or q to quit"]
   inner = 2 + (lines.map(line => line.char_count()).max() else panic("there's a title"))
   paper = Style { color: :numbered(231), background: :numbered(22) }
   accent = Style { ..paper, color: :numbered(226), bold: true }

@@ -85,7 +85,7 @@ fn draw_status(edit frame: Frame, app: App) {
   clock = Style { bold: true, color: if seconds <= 10 { :red } else { :usual } }
   frame.put(13, 0, "Bell in {seconds / 60}:{(seconds % 60).zero_pad(2)}", clock)
   frame.put(29, 0, "{game.runners().size} to catch", Style { bold: true })
-  frame.put(44, 0, "Grip", Style {})
+  frame.put(42, 0, "Strain", Style {})
 
   // The meter shows the most strained grip, and is full when that breaks.
   strain = game.catchers.chain.strains.max() else panic("a chain has a grip")

@@ -60,7 +60,7 @@ test "the runners are in the yard, and move about by themselves" {
 test "the top line has the clock, the runners left and the score" {
   var player = Player.new()
   top = player.play("", 26).lines()[0].words().list().join(" ")
-  expect top == "Monday Bell in 1:29 10 to catch Grip ░░░░░░░░░░ Score 0"
+  expect top == "Monday Bell in 1:29 10 to catch Strain ░░░░░░░░░░ Score 0"
 }
 
 test "the rules show first, and only Enter starts the clock" {
@@ -113,6 +113,7 @@ test "a whole game shows who let go at a break, and ends with the tally" {
   screen = player.look()
   expect breaks_seen > 0 and screen.contains("Everyone's caught!")
   expect screen.contains("This week          {player.app.score().with_commas()}")
+  expect screen.contains("Enter for Tuesday, or q to quit")
 }
 
 expect ring_news(4) == "Surrounded 4 at once! Bonus 1,200"
