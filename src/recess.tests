@@ -199,3 +199,37 @@ test "runners let an end circle them, so a ring can be closed in real play" {
 
   expect game.last_ring is some(ring) and ring.count >= 2
 }
+
+// Generated moves are too few to grow a long chain, so this plays the largest class to the end.
+test "in a long wild game, no runner is left under the chain or inside a whole one" {
+  set_time_limit(120s)
+  seed = each(0..6)
+  var game = Recess.new(Setup { runner_count: 22, runner_speed: 2.0, seconds: 120 }, seed)
+  var rng = random.new(seed), has_broken = false
+  while game.outcome() is none {
+    if rng.chance(0.02) { game.swap_ends() }
+    if rng.chance(0.12) {
+      game.steer(vec2(F64(rng.between(-1, 1)), F64(rng.between(-1, 1))))
+    }
+
+    // Random keys alone catch too few to make a long chain.
+    if rng.chance(0.12) and rng.choice(game.runners()) is some(target) {
+      game.steer(game.bodies[target].position - game.end_body(game.catchers.lead).position)
+    }
+
+    size = game.order().size
+    game.tick()
+
+    // A catch changes the walls, and the runners only meet those on the next tick.
+    if game.order().size > size { continue }
+    (walls, pockets) = (game.catchers.walls(game.bodies), game.pockets())
+    is_whole = game.catchers.chain.is_whole()
+    has_broken = has_broken or not is_whole
+    for child in game.runners() {
+      tile = game.bodies[child].tile()
+      expect not walls[tile] and not (is_whole and pockets[tile])
+    }
+  }
+
+  expect has_broken and game.order().size > 12
+}
