@@ -13,3 +13,16 @@
 5. I can swap ends at any moment of play.
 6. I win only by catching everyone before the bell, and nothing is caught or scored after it.
 7. Surrounding several runners at once is worth more than catching them separately.
+
+## Other rules
+- Only the two ends can tag. If both can reach a runner, the nearer one does, and the front wins a tie.
+- A new catcher can't tag for 0.6 seconds. One who joins the steered end becomes the leader.
+- Runners move between tiles that are side by side, so they can't slip through a diagonal line of arms. A moving chain shoves them to the nearest clear tile, which is on its other side if they're squeezed against the fence.
+- In a whole chain of four or more, the two ends join hands when they're close, which closes a ring. The leader can also pass through the chain to close one.
+- Runners who are cut off in separate pockets at the same moment count as one ring. The bonus for n runners is 100 × n × (n − 1).
+- After a swap, the new leader stands until they're steered.
+- A longer chain runs more slowly, and a runner who keeps sprinting tires.
+- Only one grip is broken at a time. Of two that are equally strained, the one nearer the front breaks. The loose half stumbles for a second before it runs back.
+- A catch on the last tick before the bell counts.
+- Each day has more runners, and faster ones. A day that's lost is played again in a new layout, without its points. Nothing is saved between runs.
+- The clock stops while the window is too small for the yard.
