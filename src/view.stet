@@ -51,6 +51,19 @@ pub fn show(edit app: App) {
 
 // Returns false if the key doesn't mean anything.
 fn press(edit app: App, typed: Key) -> Bool {
+  // Space swaps ends at any moment of play, and no other key does.
+  claim if (old app).phase() is :playing {
+    (app.game.catchers.lead != old app.game.catchers.lead) == (typed == :char(' '))
+  }
+
+  // Until the recess is over, no key changes the chain, the clock or the score, or moves anyone.
+  claim if (old app).phase() is not :over(_) {
+    app.game.catchers.chain == old app.game.catchers.chain
+      and (app.game.ticks, app.game.points) == old (app.game.ticks, app.game.points)
+      and identical(app.game.bodies, old app.game.bodies)
+      and (app.day, app.banked) == old (app.day, app.banked)
+  }
+
   // Caps Lock makes no difference.
   key: Key = if typed is :char(letter) { :char(letter.lower_ascii()) } else { typed }
   match key {

@@ -39,6 +39,36 @@ test "arrows, letters and digits all steer" {
     and row < 10
 }
 
+// The keys that steer one way, and the arrow that then shows beside the leader.
+const steering: List<(List<Text>, (F64, F64), Text)> = [
+  (["\x1b[A", "w", "W", "8"], (0.0, -1.0), "↑"),
+  (["\x1b[B", "s", "S", "2"], (0.0, 1.0), "↓"),
+  (["\x1b[D", "a", "A", "4"], (-1.0, 0.0), "←"),
+  (["\x1b[C", "d", "D", "6"], (1.0, 0.0), "→"),
+  (["\x1b[H", "7"], (-1.0, -1.0), "↖"),
+  (["\x1b[5~", "9"], (1.0, -1.0), "↗"),
+  (["\x1b[F", "1"], (-1.0, 1.0), "↙"),
+  (["\x1b[6~", "3"], (1.0, 1.0), "↘"),
+]
+
+test "each steering key points its own way, until a key says to stand" {
+  (keys, (x, y), arrow) = steering[each(0..steering.size)]
+  stand = each("x", "X", "5")
+  for key in keys {
+    var player = Player.new()
+
+    // An arrow toward the other catcher would be hidden by their arms, so the far end leads.
+    if x < 0.0 { _ = player.play(" ") }
+    expect player.play(key).contains(arrow)
+
+    // A key that means nothing doesn't stop them.
+    _ = player.play("z")
+    expect player.app.game.catchers.heading == vec2(x, y).normalize_or_zero()
+    expect not player.play(stand).contains(arrow)
+    expect player.app.game.catchers.heading == body.still
+  }
+}
+
 test "a larger window has the yard in its middle" {
   var player = Player.new((120, 40))
   expect player.look().lines()[9].starts_with(" ".repeat(20) + "╬")
@@ -114,6 +144,26 @@ test "a whole game shows who let go at a break, and ends with the tally" {
   expect breaks_seen > 0 and screen.contains("Everyone's caught!")
   expect screen.contains("This week          {player.app.score().with_commas()}")
   expect screen.contains("Enter for Tuesday, or q to quit")
+}
+
+test "Space swaps ends at every moment of a game, even while the chain is broken" {
+  var player = Player.new(), swaps_while_broken = 0
+  while player.app.phase() is :playing {
+    before = copy player.app.game.catchers
+
+    // The second swap comes in the whip that the first one starts.
+    var trial = Player { app: player.app, session: ui.Session.new((80, 24)) }
+    for lead in [before.lead.other(), before.lead] {
+      shown = trial.play(" ")
+      expect trial.app.game.catchers.lead == lead and trial.app.game.catchers.chain == before.chain
+      expect shown.contains(name_of(before.chain.child_from(lead)).upper_ascii())
+    }
+
+    if not before.chain.is_whole() { swaps_while_broken += 1 }
+    _ = player.play(key_to_chase(player.app.game), 6)
+  }
+
+  expect swaps_while_broken > 0
 }
 
 expect ring_news(4) == "Surrounded 4 at once! Bonus 1,200"
