@@ -200,9 +200,29 @@ fn pull(edit line: [Body], place: Size, toward: Size) {
 // Two children whose hands are joined.
 pub data Hold { from: Child, to: Child, strain: Size }
 
-// Returns every pair of joined hands. The two ends take each other's free hand when they can reach
-// it, which closes a ring.
+// Neighbors hold hands unless their grip has broken. The two ends of a whole chain of four or more
+// take each other's free hand when they can reach it, which closes a ring.
+spec fn Catchers.is_holding(self, hold: Hold, bodies: [Body]) -> Bool {
+  order = @chain.order
+  is_grip = any grip in 0..order.size - 1 {
+    @chain.gap != grip
+      and hold.from == order[grip]
+      and hold.to == order[grip + 1]
+      and hold.strain == @chain.strains[grip]
+  }
+
+  closes_ring = @chain.gap is none
+    and order.size >= 4
+    and hold == Hold { from: order[order.size - 1], to: order[0], strain: 0 }
+    and distance(bodies[hold.to].position, bodies[hold.from].position) <= 2.0 * reach
+
+  is_grip or closes_ring
+}
+
+// Returns every pair of joined hands.
 pub fn Catchers.holds(self, bodies: [Body]) -> List<Hold> {
+  claim every hold: Hold { result.has(hold) == @is_holding(hold, bodies) }
+
   var holds = List<Hold>()
   for grip, strain in @chain.strains {
     if @chain.gap == grip { continue }
@@ -220,24 +240,36 @@ pub fn Catchers.holds(self, bodies: [Body]) -> List<Hold> {
 
 // Returns the tiles under the arms, including the two that the children stand on.
 pub fn Hold.tiles(self, bodies: [Body]) -> List<Tile> {
-  tiles_between(bodies[@from].tile(), bodies[@to].tile())
-}
+  claim yard.is_straight_wall(result, bodies[@from].tile(), bodies[@to].tile())
 
-// Each tile touches the next, at least at a corner.
-fn tiles_between(a: Tile, b: Tile) -> List<Tile> {
-  (from, to) = (body.middle_of(a), body.middle_of(b))
-  steps =
-    max((yard.column_of(a) - yard.column_of(b)).abs(), (yard.row_of(a) - yard.row_of(b)).abs())
-  if steps == 0 { return [a] }
-  List.filled_by(steps + 1, step => body.tile_under(from + (to - from) * F64(step) / F64(steps)))
+  yard.tiles_between(bodies[@from].tile(), bodies[@to].tile())
 }
 
 // Returns the tiles that runners can't enter, which are those with a catcher or joined arms.
 pub fn Catchers.walls(self, bodies: [Body]) -> TileSet {
+  claim every tile: Tile {
+    result[tile]
+      == ((any child in @chain.order { bodies[child].tile() == tile })
+        or any hold in @holds(bodies) { hold.tiles(bodies).has(tile) })
+  }
+
   var walls = yard.no_tiles()
-  for child in @chain.order { walls[bodies[child].tile()] = true }
-  for hold in @holds(bodies) {
-    for tile in hold.tiles(bodies) { walls[tile] = true }
+  for at, child in @chain.order {
+    invariant every tile: Tile {
+      walls[tile] == any each in @chain.order[..at] { bodies[each].tile() == tile }
+    }
+
+    walls[bodies[child].tile()] = true
+  }
+
+  spec stood_on = walls
+  holds = @holds(bodies)
+  for at, hold in holds {
+    invariant every tile: Tile {
+      walls[tile] == (stood_on[tile] or any each in holds[..at] { each.tiles(bodies).has(tile) })
+    }
+
+    yard.add_tiles(edit walls, hold.tiles(bodies))
   }
 
   walls

@@ -147,6 +147,25 @@ test "a broken grip is no wall, until the loose half catches up" {
     and field.catchers.chain.order == List.filled_by(10, i => i)
 }
 
+fn Field.wall_tiles(self) -> List<(Int, Int)> {
+  walls = @catchers.walls(@bodies)
+  List.filled_by(780, tile => tile).filter(tile => walls[tile]).map(tile => (tile % 39, tile / 39))
+}
+
+test "the walls are the tiles under the children and their arms, and no others" {
+  expect field_of(3).wall_tiles() == [(0, 15), (1, 15), (2, 15), (3, 15), (4, 15)]
+}
+
+test "the ends of a chain of four or more join hands when they're within two reaches" {
+  (size, apart, is_ring) = each((4, 3.15, true), (4, 3.25, false), (3, 3.15, false))
+  var field = field_of(size)
+  field.bodies[0].position = vec2(10.5, 10.5)
+  field.bodies[1].position = vec2(11.9, 11.5)
+  field.bodies[size - 2].position = vec2(12.1, 11.5)
+  field.bodies[size - 1].position = vec2(10.5 + apart, 10.5)
+  expect field.catchers.holds(field.bodies).size == if is_ring { size } else { size - 1 }
+}
+
 type Slope = Int where -1 <= it <= 1
 type Move = run(Slope, Slope, Ticks) | swap
 type Ticks = Int where 1 <= it <= 30

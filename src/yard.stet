@@ -43,6 +43,70 @@ pub fn sides(tile: Tile) -> [Tile; 4] {
   ]
 }
 
+pub fn add_tiles(edit set: TileSet, tiles: [Tile]) {
+  claim every tile: Tile { set[tile] == ((old set)[tile] or tiles.has(tile)) }
+
+  for tile in tiles { set[tile] = true }
+}
+
+// How many moves a king in chess takes to get from one tile to another.
+pub spec fn moves_apart(a: Int, b: Int) -> Int {
+  max((a % columns - b % columns).abs(), (a / columns - b / columns).abs())
+}
+
+spec fn is_between(n: Int, a: Int, b: Int) -> Bool { min(a, b) <= n <= max(a, b) }
+
+// The wall leads from `a` to `b` with no detour, and each tile touches the next, at least at a
+// corner.
+pub spec fn is_straight_wall(wall: [Tile], a: Tile, b: Tile) -> Bool {
+  wall.size == moves_apart(a, b) + 1
+    and wall[0] == a
+    and wall[wall.size - 1] == b
+    and (every i in 1..wall.size { moves_apart(wall[i - 1], wall[i]) <= 1 })
+    and every tile in wall {
+      is_between(tile % columns, a % columns, b % columns)
+        and is_between(tile / columns, a / columns, b / columns)
+    }
+}
+
+// Returns the tiles that are nearest to a straight line from the middle of `a` to that of `b`.
+pub fn tiles_between(a: Tile, b: Tile) -> List<Tile> {
+  claim is_straight_wall(result, a, b)
+
+  steps = max((column_of(a) - column_of(b)).abs(), (row_of(a) - row_of(b)).abs())
+  var tiles: List<Tile> = [a]
+  for step in 1..steps + 1 {
+    invariant tiles.size == step and tiles[0] == a
+    invariant step == 1
+      or tiles[step - 1] % columns == part_way(column_of(a), column_of(b), step - 1, steps)
+    invariant step == 1
+      or tiles[step - 1] / columns == part_way(row_of(a), row_of(b), step - 1, steps)
+
+    column = part_way(column_of(a), column_of(b), step, steps)
+    row = part_way(row_of(a), row_of(b), step, steps)
+    proof moves_by_one(column_of(a), column_of(b), step, steps)
+    proof moves_by_one(row_of(a), row_of(b), step, steps)
+    tiles.push(tile_at(column, row))
+  }
+
+  tiles
+}
+
+// Rounds to the nearest whole number, and a half upward.
+fn part_way(from: Size, to: Size, step: Size, steps: Size) -> Size {
+  require step <= steps and steps > 0
+  claim is_between(result, from, to)
+  claim if step == 0 { result == from }
+  claim if step == steps { result == to }
+
+  (2 * (from * (steps - step) + to * step) + steps) / (2 * steps)
+}
+
+proof fn moves_by_one(from: Size, to: Size, step: Size, steps: Size) {
+  require 1 <= step <= steps <= columns and (to - from).abs() <= steps and from <= columns
+  claim (part_way(from, to, step, steps) - part_way(from, to, step - 1, steps)).abs() <= 1
+}
+
 // No step leads out of `area`, except onto a wall.
 spec fn is_sealed(area: TileSet, walls: TileSet) -> Bool {
   every from: Tile, to: Tile {

@@ -71,3 +71,21 @@ test "what's cut off matches a plain version, from an empty yard to a full one" 
   for edit is_wall in walls { is_wall = rng.below(255) < density }
   expect cut_off(walls)[..] == cut_off_slowly(walls)[..]
 }
+
+// A plain version, which walks a straight line between the tiles' middles.
+fn tiles_between_slowly(a: Tile, b: Tile) -> List<Tile> {
+  (across, down) = (b % 39 - a % 39, b / 39 - a / 39)
+  steps = max(across.abs(), down.abs())
+  if steps == 0 { return [a] }
+  List.filled_by(steps + 1, step => {
+    x = F64(a % 39) + 0.5 + F64(across) * F64(step) / F64(steps)
+    y = F64(a / 39) + 0.5 + F64(down) * F64(step) / F64(steps)
+    y.floor().to_int_clamped(0, 19) * 39 + x.floor().to_int_clamped(0, 38)
+  })
+}
+
+test "the tiles between two others are those under a straight line" {
+  for a in 0..780 {
+    for b in 0..780 { expect tiles_between(a, b) == tiles_between_slowly(a, b) }
+  }
+}
