@@ -1,3 +1,5 @@
+import ./players
+
 // Places a chain, from its front to its back, and then the runners. Children are numbered in that
 // order. Runners have no speed, so they hardly move in a tick or two.
 fn scene(line: [(F64, F64)], runners: [(F64, F64)], seconds: Size = 60) -> Recess {
@@ -204,19 +206,9 @@ test "runners let an end circle them, so a ring can be closed in real play" {
 test "in a long wild game, no runner is left under the chain or inside a whole one" {
   set_time_limit(120s)
   seed = each(0..6)
-  var game = Recess.new(Setup { runner_count: 22, runner_speed: 2.0, seconds: 120 }, seed)
-  var rng = random.new(seed), has_broken = false
+  var game = players.slow_class(seed), rng = random.new(seed), has_broken = false
   while game.outcome() is none {
-    if rng.chance(0.02) { game.swap_ends() }
-    if rng.chance(0.12) {
-      game.steer(vec2(F64(rng.between(-1, 1)), F64(rng.between(-1, 1))))
-    }
-
-    // Random keys alone catch too few to make a long chain.
-    if rng.chance(0.12) and rng.choice(game.runners()) is some(target) {
-      game.steer(game.bodies[target].position - game.end_body(game.catchers.lead).position)
-    }
-
+    _ = players.press_wildly(edit game, edit rng)
     size = game.order().size
     game.tick()
 

@@ -146,6 +146,16 @@ test "a whole game shows who let go at a break, and ends with the tally" {
   expect screen.contains("Enter for Tuesday, or q to quit")
 }
 
+test "during play, nothing is drawn over the yard" {
+  var player = Player.new()
+  while player.app.phase() is :playing {
+    var frame = Frame.new((80, 22))
+    picture.draw(edit frame, player.app.game)
+    expect player.look().lines()[1..23] == frame.text().lines()[..]
+    _ = player.play(key_to_chase(player.app.game), 6)
+  }
+}
+
 test "Space swaps ends at every moment of a game, even while the chain is broken" {
   var player = Player.new(), swaps_while_broken = 0
   while player.app.phase() is :playing {

@@ -1,0 +1,81 @@
+import random
+import ./players
+
+// What the player sees on a tile.
+type Sight = ground | arms | catcher(Text) | runner(Text)
+
+// Reads the yard back from the picture, going only by what's drawn.
+fn sights(game: Recess) -> List<Sight> {
+  var frame = Frame.new((80, 22)), seen = List<Sight>()
+  draw(edit frame, game)
+  for runs in frame.runs()[1..21] {
+    var cells = List<(Char, Style)>()
+    for run in runs {
+      for letter in run.text.chars { cells.push((letter, run.style)) }
+    }
+
+    for column in 0..39 {
+      ((first, style), (second, _)) = (cells[1 + 2 * column], cells[2 + 2 * column])
+      text = "{first}{second}"
+      seen.push(
+        if style.reverse {
+          :catcher(text)
+        } else if first is 'A'..='Z' {
+          :runner(text)
+        } else if ["━━", "▐▌", "▀▄", "▄▀"].has(text) {
+          :arms
+        } else {
+          :ground
+        }
+      )
+    }
+  }
+
+  seen
+}
+
+fn names_on(tile: Tile, children: [Child], game: Recess) -> List<Text> {
+  children.filter(child => game.bodies[child].tile() == tile).map(child => name_of(child))
+}
+
+fn expect_true_picture(game: Recess) {
+  (line, runners, walls) = (game.catchers.chain, game.runners(), game.catchers.walls(game.bodies))
+  leader = line.child_from(game.catchers.lead)
+  var has_runner = yard.no_tiles(), has_catcher = yard.no_tiles()
+  for child in runners { has_runner[game.bodies[child].tile()] = true }
+  for child in line.order { has_catcher[game.bodies[child].tile()] = true }
+  for tile, sight in sights(game) {
+    // Of several things on one tile, a runner is on top, and then the leader.
+    if has_runner[tile] {
+      expect sight is :runner(name) and names_on(tile, runners, game).has(name)
+    } else if tile == game.bodies[leader].tile() {
+      expect sight == :catcher(name_of(leader).upper_ascii())
+    } else if has_catcher[tile] {
+      expect sight is :catcher(name) and names_on(tile, line.order, game).has(name)
+    } else {
+      expect sight == if walls[tile] { :arms } else { :ground }
+    }
+  }
+}
+
+// Returns whether the two ends have joined hands, and are far enough apart for their arms to show.
+fn has_closing_arms(game: Recess) -> Bool {
+  holds = game.catchers.holds(game.bodies)
+  holds.size == game.catchers.chain.order.size and holds[holds.size - 1].tiles(game.bodies).size > 2
+}
+
+test "on every tick of a game, the picture has each child and each wall, and nothing else" {
+  set_time_limit(120s)
+  seed = each(0..3)
+  var game = players.slow_class(seed), rng = random.new(seed)
+  var has_broken = false, has_closed = false
+  while game.outcome() is none {
+    _ = players.press_wildly(edit game, edit rng)
+    game.tick()
+    expect_true_picture(game)
+    has_broken = has_broken or not game.catchers.chain.is_whole()
+    has_closed = has_closed or has_closing_arms(game)
+  }
+
+  expect has_broken and has_closed and game.last_ring is not none
+}
