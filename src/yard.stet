@@ -1,5 +1,6 @@
 // The fenced yard, and which parts of it the chain has cut off. It's a grid of square tiles, with
 // the fence just outside them.
+part yard_lemmas
 
 // A tile is two characters wide, so with the fence and two lines of text this fills 80 by 24.
 pub const columns = 39
@@ -32,7 +33,7 @@ pub spec fn are_side_by_side(a: Int, b: Int) -> Bool {
 // Returns the tiles to the left, right, above and below. Where the fence is, it's `tile` itself.
 pub fn sides(tile: Tile) -> [Tile; 4] {
   claim every other: Tile {
-    if are_side_by_side(tile, other) { result.has(other) }
+    result.has(other) == are_side_by_side(tile, other) or other == tile
   }
 
   [
@@ -102,11 +103,6 @@ fn part_way(from: Size, to: Size, step: Size, steps: Size) -> Size {
   (2 * (from * (steps - step) + to * step) + steps) / (2 * steps)
 }
 
-proof fn moves_by_one(from: Size, to: Size, step: Size, steps: Size) {
-  require 1 <= step <= steps <= columns and (to - from).abs() <= steps and from <= columns
-  claim (part_way(from, to, step, steps) - part_way(from, to, step - 1, steps)).abs() <= 1
-}
-
 // No step leads out of `area`, except onto a wall.
 spec fn is_sealed(area: TileSet, walls: TileSet) -> Bool {
   every from: Tile, to: Tile {
@@ -114,9 +110,22 @@ spec fn is_sealed(area: TileSet, walls: TileSet) -> Bool {
   }
 }
 
+spec fn is_within(inner: TileSet, outer: TileSet) -> Bool {
+  every tile: Tile { not inner[tile] or outer[tile] }
+}
+
 // Returns all the tiles that can be walked to from `start`.
 fn patch_around(start: Tile, walls: TileSet) -> TileSet {
+  claim never panics
+  claim terminates
   claim result[start] and is_sealed(result, walls)
+
+  // It has no tile that can't be walked to, since it stays inside anything that's sealed.
+  claim every area: TileSet {
+    if area[start] and is_sealed(area, walls) { is_within(result, area) }
+  }
+
+  claim every tile: Tile { tile == start or not (result[tile] and walls[tile]) }
 
   var patch = no_tiles(), to_visit: List<Tile> = [start]
   patch[start] = true
@@ -125,8 +134,34 @@ fn patch_around(start: Tile, walls: TileSet) -> TileSet {
       if patch[from] and are_side_by_side(from, to) { patch[to] or walls[to] or to_visit.has(from) }
     }
 
+    invariant every tile in to_visit { patch[tile] }
+    invariant every area: TileSet {
+      if area[start] and is_sealed(area, walls) { is_within(patch, area) }
+    }
+
+    invariant to_visit.size + patch.count(is_in => not is_in) <= tile_count + 1
+    decreases to_visit.size + patch.count(is_in => not is_in)
+
     tile = to_visit.remove(to_visit.size - 1)
-    for side in sides(tile) {
+    spec left = to_visit.size + patch.count(is_in => not is_in)
+    spec (patch_before, waiting) = (patch, to_visit)
+    prove every area: TileSet, side: Tile {
+      if area[start] and is_sealed(area, walls) and sides(tile).has(side) {
+        area[side] or walls[side]
+      }
+    }
+
+    for at, side in sides(tile) {
+      invariant every each: Tile {
+        patch[each] == (patch_before[each] or (sides(tile)[..at].has(each) and not walls[each]))
+      }
+
+      invariant every each: Tile {
+        to_visit.has(each) == (waiting.has(each) or (patch[each] and not patch_before[each]))
+      }
+
+      invariant to_visit.size + patch.count(is_in => not is_in) == left
+
       if not walls[side] and not patch[side] {
         patch[side] = true
         to_visit.push(side)
@@ -137,24 +172,66 @@ fn patch_around(start: Tile, walls: TileSet) -> TileSet {
   patch
 }
 
+// How many tiles can be walked to from this one.
+spec fn room_at(tile: Tile, walls: TileSet) -> Int {
+  if walls[tile] { 0 } else { patch_around(tile, walls).count(is_in => is_in) }
+}
+
 // Returns the largest patch that the walls leave, or all of the largest if there's a tie.
 pub fn open_yard(walls: TileSet) -> TileSet {
   claim is_sealed(result, walls)
+  claim every tile: Tile {
+    result[tile]
+      == (not walls[tile] and every other: Tile { room_at(other, walls) <= room_at(tile, walls) })
+  }
 
   var open = no_tiles(), seen = walls, largest = 0
+  spec var roomiest: Tile = 0
   for start in 0..tile_count {
+    invariant every tile: Tile {
+      if tile < start or walls[tile] { seen[tile] }
+    }
+
+    invariant every tile: Tile {
+      if seen[tile] { room_at(tile, walls) <= largest }
+    }
+
+    invariant every tile: Tile {
+      open[tile] == (seen[tile] and not walls[tile] and room_at(tile, walls) == largest)
+    }
+
+    invariant 0 <= largest <= room_at(roomiest, walls)
+    invariant is_sealed(open, walls)
+
     if seen[start] { continue }
     patch = patch_around(start, walls)
     seen = union(seen, patch)
     size = patch.count(is_in => is_in)
+    prove every tile: Tile {
+      if patch[tile] { room_at(tile, walls) == size }
+    } by {
+      shares_patch(start, tile, walls)
+    }
+
     if size > largest {
       (open, largest) = (patch, size)
+      spec roomiest = start
     } else if size == largest {
       open = union(open, patch)
     }
   }
 
   open
+}
+
+// Returns the tiles that are neither in `area` nor under a wall.
+fn outside(area: TileSet, walls: TileSet) -> TileSet {
+  claim never panics
+  claim every tile: Tile { result[tile] == (not walls[tile] and not area[tile]) }
+
+  var rest = no_tiles()
+  for tile in 0..tile_count { rest[tile] = not walls[tile] and not area[tile] }
+  rest
 }
 
 fn union(a: TileSet, b: TileSet) -> TileSet {
@@ -171,10 +248,7 @@ pub fn cut_off(walls: TileSet) -> TileSet {
     result[tile] == (not walls[tile] and not open_yard(walls)[tile])
   }
 
-  open = open_yard(walls)
-  var pockets = no_tiles()
-  for tile in 0..tile_count { pockets[tile] = not walls[tile] and not open[tile] }
-  pockets
+  outside(open_yard(walls), walls)
 }
 
 pub spec fn is_clear_path(path: [Tile], walls: TileSet) -> Bool {
@@ -188,4 +262,14 @@ pub proof fn no_way_out(walls: TileSet, path: [Tile]) {
   claim if cut_off(walls)[path[0]] { not open_yard(walls)[path[path.size - 1]] }
 
   if path.size > 1 { no_way_out(walls, path[..path.size - 1]) }
+}
+
+// Whatever else the chain does, a runner who has the run of half the yard is never surrounded.
+pub proof fn half_the_yard_is_open(walls: TileSet, tile: Tile) {
+  require 2 * room_at(tile, walls) >= tile_count
+  claim not cut_off(walls)[tile]
+
+  prove every other: Tile { room_at(other, walls) <= room_at(tile, walls) } by {
+    no_larger_patch(walls, tile, other)
+  }
 }
