@@ -34,14 +34,25 @@ pub type Catchers {
   whip_speed: F64? = none,
 }
 
-pub fn Catchers.new() -> Catchers { Catchers {} }
+pub fn Catchers.new() -> Catchers {
+  claim not result.is_whipping()
 
-pub fn Catchers.steer(edit self, toward: Vector) { @heading = toward.normalize_or_zero() }
+  Catchers {}
+}
+
+// Only a swap starts a whip, and it's the end that isn't steered that's whipped.
+pub spec fn Catchers.is_whipping(self) -> Bool { @whip_speed is not none }
+
+pub fn Catchers.steer(edit self, toward: Vector) {
+  claim identical(self, Catchers { ..old self, heading: @heading })
+
+  @heading = toward.normalize_or_zero()
+}
 
 // The new leader stands until they're steered, so that they don't drag the other end out of place.
 // The old one is flung on the way that they were going, and swings round if the chain is taut.
 pub fn Catchers.swap_ends(edit self, bodies: [Body]) {
-  claim @lead != old @lead and @chain == old @chain
+  claim @lead != old @lead and @chain == old @chain and @heading == still
 
   speed = bodies[@chain.child_from(@lead)].velocity.length()
   @whip_speed = min(speed, @top_speed()) * whip_boost
@@ -52,12 +63,17 @@ pub fn Catchers.swap_ends(edit self, bodies: [Body]) {
 pub fn Catchers.join(edit self, child: Child, end: End) {
   require @chain.is_whole() and not @chain.order.has(child)
 
+  // A whip goes on until the whipped end catches someone.
+  claim @lead == old @lead and @is_whipping() == ((old self).is_whipping() and end == @lead)
+
   @chain.join(child, end)
   if end != @lead { @whip_speed = none }
 }
 
 // Returns the end that gets the credit for closing a ring.
 pub fn Catchers.closing_end(self) -> End {
+  claim (result == @lead) == not @is_whipping()
+
   if @whip_speed is none { @lead } else { @lead.other() }
 }
 
@@ -78,6 +94,7 @@ fn Catchers.led_count(self) -> Size {
 // Moves everyone in the chain by one tick. `bodies` has the whole class.
 pub fn Catchers.advance(edit self, edit bodies: [Body]) {
   claim @chain.order == old @chain.order and @lead == old @lead
+  claim if @is_whipping() { (old self).is_whipping() and (old @chain).is_whole() }
 
   children = @from_lead()
   var line = children.map(child => bodies[child])

@@ -83,6 +83,56 @@ test "a swap leaves an end that's standing where it is" {
   expect field.bodies == field_of(6).bodies
 }
 
+// The chain has run right and then turned up, with this end in the lead.
+fn turning_field(lead: End) -> Field {
+  var field = field_of(6)
+  if lead is :back {
+    field.bodies.reverse()
+    field.swap_ends()
+  }
+
+  field.run(right, 15)
+  field.run(up, 6)
+  field
+}
+
+test "a ring is credited to the whipped end until the whip dies down, and else to the leader" {
+  whipped = each(End.all)
+  var field = turning_field(whipped)
+  expect field.catchers.closing_end() == whipped
+
+  field.swap_ends()
+  heading = each(still, down)
+  for _ in 0..10 {
+    field.run(heading, 1)
+    expect field.catchers.closing_end() == whipped
+  }
+
+  field.run(heading, 20)
+  expect field.catchers.closing_end() == whipped.other()
+}
+
+test "a whip starts at twice the old leader's speed, and never goes faster" {
+  whipped = each(End.all)
+  var field = turning_field(whipped)
+  child = field.catchers.chain.child_from(whipped)
+  speed = field.bodies[child].velocity.length()
+  field.swap_ends()
+  field.wait(1)
+  expect field.bodies[child].velocity.length() > 1.5 * speed
+  for _ in 0..30 {
+    expect field.bodies[child].velocity.length() <= 2.0 * speed
+    field.wait(1)
+  }
+}
+
+test "a swap from standing is no whip, so the new leader gets the credit" {
+  var field = field_of(6)
+  field.swap_ends()
+  field.wait(1)
+  expect field.catchers.closing_end() == :back
+}
+
 // Returns whether a grip broke, and stops there if one did.
 fn Field.breaks_on(edit self, legs: [(Vector, Int)]) -> Bool {
   for (toward, ticks) in legs {
@@ -197,6 +247,27 @@ test "however it's steered, joined hands stay in reach and leave no hole" (
       :run(x, y, ticks) => for _ in 0..ticks {
         field.run(vec2(F64(x), F64(y)), 1)
         field.expect_unbroken_walls()
+      }
+    }
+  }
+}
+
+test "however it's steered, the leader gets the credit for a ring unless a swap has just come" (
+  size: ChainSize,
+  moves: List<Move>,
+) {
+  var field = field_of(size), lead = End.front, ticks_since_swap: Int? = none
+  for move in moves {
+    match move {
+      :swap => {
+        field.swap_ends()
+        (lead, ticks_since_swap) = (lead.other(), 0)
+      }
+      :run(x, y, ticks) => for _ in 0..ticks {
+        field.run(vec2(F64(x), F64(y)), 1)
+        ticks_since_swap = ticks_since_swap.map(count => count + 1)
+        may_be_whipping = ticks_since_swap is some(count) and count < 30
+        expect may_be_whipping or field.catchers.closing_end() == lead
       }
     }
   }

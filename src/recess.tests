@@ -183,8 +183,11 @@ test "whatever the player does, the chain only grows at its ends, and nobody is 
 test "runners let an end circle them, so a ring can be closed in real play" {
   var game = Recess.new(Setup { runner_count: 15, runner_speed: 8.0, seconds: 60 }, 1)
   for child in 2..14 { game.catchers.join(child, :back) }
-  for child in 0..14 {
-    game.bodies[child] = Body { position: vec2(14.5 - F64(child), 14.5) }
+  lead = each(End.all)
+  if lead is :back { game.swap_ends() }
+  for place in 0..14 {
+    child = game.catchers.chain.child_from(lead, place)
+    game.bodies[child] = Body { position: vec2(14.5 - F64(place), 14.5) }
   }
 
   for child in 14..17 {
@@ -196,7 +199,15 @@ test "runners let an end circle them, so a ring can be closed in real play" {
   legs = [(vec2(1.0, 0.0), 36), (vec2(0.0, -1.0), 28), (vec2(-1.0, 0.0), 28), (vec2(0.0, 1.0), 30)]
   for (toward, ticks) in legs {
     game.steer(toward)
-    for _ in 0..ticks { game.tick() }
+    for _ in 0..ticks {
+      other_end = game.catchers.chain.child_from(lead.other())
+      game.tick()
+
+      // The ring's runners join the end that ran round them.
+      if game.last_ring?.tick == game.ticks {
+        expect game.catchers.chain.child_from(lead.other()) == other_end
+      }
+    }
   }
 
   expect game.last_ring is some(ring) and ring.count >= 2
