@@ -221,9 +221,27 @@ fn Recess.tag_runners(edit self) {
   }
 }
 
+// The first tick on which this end may tag.
+spec fn Recess.ready_at(self, end: End) -> Int {
+  match end {
+    :front => @front_ready_at
+    :back => @back_ready_at
+  }
+}
+
+spec fn Recess.can_tag(self, end: End, child: Child) -> Bool {
+  @ticks >= @ready_at(end) and @distance_to(end, child) <= catchers.reach
+}
+
 // Only the ends have a hand free. If both can reach a runner, the nearer one tags them.
 fn Recess.tagging_end(self, child: Child) -> End? {
-  claim if result is some(end) { @distance_to(end, child) <= catchers.reach }
+  claim (result is none) == (not @can_tag(:front, child) and not @can_tag(:back, child))
+  claim if result is some(end) { @can_tag(end, child) }
+
+  // The front wins a tie.
+  claim if @can_tag(:front, child) and @can_tag(:back, child) {
+    (result == :front) == (@distance_to(:front, child) <= @distance_to(:back, child))
+  }
 
   ends = End.all.filter(end => @is_ready(end) and @distance_to(end, child) <= catchers.reach)
   ends.min_by(end => @distance_to(end, child))
@@ -247,6 +265,12 @@ fn Recess.catch_runner(edit self, child: Child, end: End) {
     }
 
   claim @points == old @points + 100
+
+  // The new catcher waits 0.6 seconds, and the other end doesn't.
+  claim @ready_at(end) == @ticks + 6 * body.ticks_per_second / 10
+  claim @ready_at(end.other()) == (old self).ready_at(end.other())
+
+  claim identical(@bodies[..], (old @bodies).with_item_at(child, (old self).end_body(end)))
 
   @bodies[child] = @end_body(end)
 

@@ -38,6 +38,37 @@ test "if both ends can reach a runner, the nearer one gets them" {
   expect game.order() == [2, 0, 1]
 }
 
+test "if both ends are as near to a runner, the front gets them, whichever end is leading" {
+  var game = scene([(12.5, 5.5), (10.5, 5.5)], [(11.5, 6.5)])
+  if each(false, true) { game.swap_ends() }
+  expect game.distance_to(:front, 2) == game.distance_to(:back, 2)
+  game.tag_runners()
+  expect game.order() == [2, 0, 1]
+}
+
+test "an end reaches 1.6 tiles" {
+  (x, is_caught) = each((18.05, true), (18.15, false), (8.95, true), (8.85, false))
+  var game = scene(straight, [(x, 5.5)])
+  game.tag_runners()
+  expect game.runners().is_empty() == is_caught
+}
+
+test "a new catcher at the back can't tag until they have a grip" {
+  var game = scene(straight, [(9.5, 5.5), (10.5, 6.5)])
+  for _ in 0..15 { game.tick() }
+  expect game.order() == [0, 1, 2, 3, 4]
+  game.tick()
+  expect game.order() == [0, 1, 2, 3, 4, 5]
+}
+
+test "while the nearer end takes hold, the other can still tag" {
+  (first, second, order) =
+    each(((13.5, 5.5), (11.6, 6.5), [2, 0, 1, 3]), ((9.5, 5.5), (11.4, 6.5), [3, 0, 1, 2]))
+  var game = scene([(12.5, 5.5), (10.5, 5.5)], [first, second])
+  game.tick()
+  expect game.order() == order
+}
+
 test "a new catcher can't tag until they have a grip" {
   var game = scene(straight, [(17.5, 5.5), (16.5, 6.5)])
   for _ in 0..15 { game.tick() }
