@@ -12,6 +12,13 @@ pub table Day | title: Str  | runner_count: Size | runner_speed: F64 | seconds: 
 
 pub fn Day.next(self) -> Day? { Day.all.get(Int(self) + 1) }
 
+// Each day has more runners, and faster ones.
+claim every day: Day {
+  if day.next() is some(next) {
+    next.runner_count > day.runner_count and next.runner_speed > day.runner_speed
+  }
+}
+
 pub type Phase = ready | playing | paused | over(recess.Outcome)
 
 // `banked` is the score from the days that have been won before this one.
@@ -23,6 +30,11 @@ pub type App {
   is_paused: Bool = false,
   seed: Int,
 }
+  // The recess is the one that the day calls for.
+  claim @game.setup.runner_count == @day.runner_count and @game.setup.seconds == @day.seconds
+  claim @game.setup.runner_speed == @day.runner_speed
+
+  claim @has_begun or not @is_paused
 
 pub fn App.new(seed: Int) -> App { App { game: recess_on(:monday, seed), seed } }
 
@@ -37,6 +49,11 @@ fn recess_on(day: Day, seed: Int) -> Recess {
 }
 
 pub fn App.phase(self) -> Phase {
+  claim every outcome: recess.Outcome { (result == :over(outcome)) == (@game.outcome() == outcome) }
+
+  // Nothing but a pause stops play between the start and the end.
+  claim (result is :playing) == (@has_begun and not @is_paused and @game.outcome() is none)
+
   if @game.outcome() is some(outcome) { return :over(outcome) }
   if not @has_begun { :ready } else if @is_paused { :paused } else { :playing }
 }
@@ -44,10 +61,19 @@ pub fn App.phase(self) -> Phase {
 pub fn App.score(self) -> Int { @banked + @game.score() }
 
 pub fn App.tick(edit self) {
+  // The clock only runs, and anyone only moves, during play.
+  claim if (old self).phase() is :playing {
+    @game.ticks == old @game.ticks + 1 and (@day, @banked) == old (@day, @banked)
+  } else {
+    identical(self, old self)
+  }
+
   if @phase() is :playing { @game.tick() }
 }
 
 pub fn App.steer(edit self, toward: Vector) {
+  claim if (old self).phase() is not :playing { identical(self, old self) }
+
   if @phase() is :playing { @game.steer(toward) }
 }
 
@@ -55,6 +81,7 @@ pub fn App.swap_ends(edit self) {
   // Nothing that happens in play, such as a break or a whip, can stop a swap.
   claim if (old self).phase() is :playing { @game.catchers.lead != old @game.catchers.lead }
   claim @game.catchers.chain == old @game.catchers.chain
+  claim if (old self).phase() is not :playing { identical(self, old self) }
 
   if @phase() is :playing { @game.swap_ends() }
 }
@@ -65,6 +92,22 @@ pub fn App.toggle_pause(edit self) {
 
 // Goes on from whichever message is showing.
 pub fn App.proceed(edit self) {
+  // I only reach the next day, or keep a day's points, by catching everyone.
+  claim match (old @game).outcome() {
+    some(:caught_everyone) => if (old @day).next() is some(day) {
+      @day == day and @banked == old @banked + (old @game).score()
+    } else {
+      @day == :monday and @banked == 0
+    }
+    else => @day == old @day and @banked == old @banked
+  }
+
+  claim if (old @game).outcome() is none {
+    identical(@game, old @game) and @phase() is :playing
+  } else {
+    @game.ticks == 0 and @game.points == 0 and @game.catchers.chain.order == [0, 1]
+  }
+
   match @phase() {
     :ready => @has_begun = true
     :playing => {}

@@ -94,6 +94,10 @@ fn Catchers.led_count(self) -> Size {
 // Moves everyone in the chain by one tick. `bodies` has the whole class.
 pub fn Catchers.advance(edit self, edit bodies: [Body]) {
   claim @chain.order == old @chain.order and @lead == old @lead
+  claim every child in 0..bodies.size {
+    @chain.order.has(child) or identical(bodies[child], (old bodies)[child])
+  }
+
   claim if @is_whipping() { (old self).is_whipping() and (old @chain).is_whole() }
 
   children = @from_lead()

@@ -32,6 +32,7 @@ pub data Setup { runner_count: Size, runner_speed: F64, seconds: Size }
 // This is on top of the points for each runner.
 pub fn ring_bonus(count: Size) -> Size {
   claim (result > 0) == (count >= 2)
+  claim result == 100 * count * (count - 1)
 
   points_per_runner * count * (count - 1)
 }
@@ -62,9 +63,18 @@ pub type Recess {
   hangouts: List<Vector>,
   rng: Rng,
 }
+  // Nobody leaves the yard or comes into it, so the only way to win is to catch the whole class.
+  claim @bodies.size == @setup.runner_count + 2 and @minds.size == @bodies.size
+  claim every child in @catchers.chain.order { child < @bodies.size }
+
+  // No tick is played after the bell.
+  claim @ticks <= @setup.seconds * body.ticks_per_second
 
 // The two who are it start on the left, and the runners well away from them.
 pub fn Recess.new(setup: Setup, seed: Int) -> Recess {
+  claim identical(result.setup, setup) and result.catchers.chain.order == [0, 1]
+  claim result.ticks == 0 and result.points == 0
+
   var rng = random.new(seed)
   var bodies: List<Body> = [Body { position: vec2(6.5, 10.5) }, Body { position: vec2(4.5, 10.5) }]
   for _ in 0..setup.runner_count { bodies.push(Body { position: random_spot(edit rng, 14) }) }
@@ -119,7 +129,16 @@ pub fn Recess.time_bonus(self) -> Int {
   if @outcome() == :caught_everyone { @seconds_left() * points_per_spare_second } else { 0 }
 }
 
-pub fn Recess.score(self) -> Int { @points + @time_bonus() }
+pub fn Recess.score(self) -> Int {
+  // Time only counts in a win, and never against me.
+  claim if @outcome() == :caught_everyone {
+    result == @points + 10 * @seconds_left() and @seconds_left() >= 0
+  } else {
+    result == @points
+  }
+
+  @points + @time_bonus()
+}
 
 pub fn Recess.steer(edit self, toward: Vector) { @catchers.steer(toward) }
 
@@ -150,10 +169,7 @@ pub fn Recess.tick(edit self) {
 
   spec before = @catchers.chain.order
   if @outcome() is not none { return }
-  @ticks += 1
-  previous_walls = @catchers.walls(@bodies)
-  @catchers.advance(edit @bodies)
-  @move_runners(@catchers.walls(@bodies), previous_walls)
+  @move_everyone()
 
   // As on any playground, a broken chain can't catch.
   if @catchers.chain.is_whole() {
@@ -163,6 +179,18 @@ pub fn Recess.tick(edit self) {
     @tag_runners()
     proof grew_twice(before, ringed, @catchers.chain.order, at)
   }
+}
+
+fn Recess.move_everyone(edit self) {
+  proved require @ticks_left() > 0
+  claim @ticks == old @ticks + 1 and @points == old @points and identical(@setup, old @setup)
+  claim @catchers.chain.order == old @catchers.chain.order and @catchers.lead == old @catchers.lead
+  claim every end: End { @ready_at(end) == (old self).ready_at(end) }
+
+  @ticks += 1
+  previous_walls = @catchers.walls(@bodies)
+  @catchers.advance(edit @bodies)
+  @move_runners(@catchers.walls(@bodies), previous_walls)
 }
 
 fn Recess.pockets(self) -> TileSet { yard.cut_off(@catchers.walls(@bodies)) }
@@ -282,6 +310,9 @@ fn Recess.catch_runner(edit self, child: Child, end: End) {
 }
 
 fn Recess.move_runners(edit self, walls: TileSet, previous_walls: TileSet) {
+  // The chain stays where it is, so these are still its walls when a ring is looked for.
+  claim every child in @catchers.chain.order { identical(@bodies[child], (old @bodies)[child]) }
+
   if @ticks % ticks_between_moves == 0 {
     @hangouts[@ticks / ticks_between_moves % group_count] = random_spot(edit @rng, 4)
   }
