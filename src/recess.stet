@@ -1,4 +1,6 @@
 // One recess: everyone in the yard, a tick at a time.
+part recess_rules
+
 import random { Rng }
 import vectors { vec2 }
 import ./body { Body, Vector }
@@ -144,22 +146,6 @@ pub fn Recess.steer(edit self, toward: Vector) { @catchers.steer(toward) }
 
 pub fn Recess.swap_ends(edit self) { @catchers.swap_ends(@bodies) }
 
-// `before` is all in `after`, in one piece and in the same order, starting at `at`.
-spec fn is_kept_at(before: [Child], after: [Child], at: Int) -> Bool {
-  0 <= at <= after.size - before.size and after[at..at + before.size] == before
-}
-
-spec fn only_grew_at_ends(before: [Child], after: [Child]) -> Bool {
-  any at: Int { is_kept_at(before, after, at) }
-}
-
-proof fn grew_twice(a: [Child], b: [Child], c: [Child], at: Int) {
-  require is_kept_at(a, b, at)
-  claim every later: Int {
-    if is_kept_at(b, c, later) { is_kept_at(a, c, later + at) }
-  }
-}
-
 pub fn Recess.tick(edit self) {
   claim only_grew_at_ends(old @catchers.chain.order, @catchers.chain.order)
 
@@ -167,17 +153,32 @@ pub fn Recess.tick(edit self) {
   claim if (old self).outcome() is not none { identical(self, old self) }
   claim if (old self).outcome() is none { @ticks == old @ticks + 1 }
 
-  spec before = @catchers.chain.order
+  // A whole chain catches all that it should and no more, and a broken one catches nobody.
+  claim if (old self).outcome() is none {
+    moved = (old self).moved()
+    if moved.catchers.chain.is_whole() { @has_made_catches(moved) } else { identical(self, moved) }
+  }
+
   if @outcome() is not none { return }
   @move_everyone()
 
   // As on any playground, a broken chain can't catch.
-  if @catchers.chain.is_whole() {
-    spec at = if @catchers.closing_end() is :front { @surrounded().size } else { 0 }
-    @catch_surrounded()
-    spec ringed = @catchers.chain.order
-    @tag_runners()
-    proof grew_twice(before, ringed, @catchers.chain.order, at)
+  if @catchers.chain.is_whole() { @make_catches() }
+}
+
+fn Recess.make_catches(edit self) {
+  claim @has_made_catches(old self) and @is_same_moment(old self)
+
+  spec start = self
+  spec at = if @catchers.closing_end() is :front { @surrounded().size } else { 0 }
+  @catch_surrounded()
+  spec ringed = self
+  prove @has_joined_fairly(start, at)
+  @tag_runners()
+  prove every later: Int {
+    if @has_tagged_fairly(ringed, later) { @has_joined_fairly(start, later + at) }
+  } by {
+    tagged_after_ring(start, ringed, self, at, later)
   }
 }
 
@@ -216,6 +217,8 @@ fn Recess.catch_surrounded(edit self) {
   claim @points
     == old @points + 100 * (old self).surrounded().size + ring_bonus((old self).surrounded().size)
 
+  claim @is_same_moment(old self) and @new_catchers_wait(old self)
+
   (tiles, surrounded) = (@pockets(), @surrounded())
   if surrounded.is_empty() { return }
 
@@ -228,6 +231,8 @@ fn Recess.catch_surrounded(edit self) {
         old @catchers.chain.order + surrounded[..at]
       }
 
+    invariant @is_same_moment(old self) and @new_catchers_wait(old self)
+
     @catch_runner(child, end)
   }
 
@@ -236,29 +241,27 @@ fn Recess.catch_surrounded(edit self) {
 }
 
 fn Recess.tag_runners(edit self) {
-  claim only_grew_at_ends(old @catchers.chain.order, @catchers.chain.order)
+  claim any at: Int { @has_tagged_fairly(old self, at) }
+  claim every child in @runners() { not @can_tag(:front, child) and not @can_tag(:back, child) }
+  claim @is_same_moment(old self) and @new_catchers_wait(old self)
+  claim @points == old @points + 100 * @caught_since(old self)
 
   spec var joined_front = 0
-  for child in @runners() {
+  runners = @runners()
+  for at, child in runners {
     // The old chain is still there, behind those who have joined its front.
-    invariant is_kept_at(old @catchers.chain.order, @catchers.chain.order, joined_front)
+    invariant @has_tagged_fairly(old self, joined_front)
+    invariant @is_same_moment(old self) and @new_catchers_wait(old self)
+    invariant every each in runners[..at] {
+      not @is_runner(each) or (not @can_tag(:front, each) and not @can_tag(:back, each))
+    }
+
+    invariant @points == old @points + 100 * @caught_since(old self)
 
     end = @tagging_end(child) else continue
     @catch_runner(child, end)
     spec joined_front += if end is :front { 1 } else { 0 }
   }
-}
-
-// The first tick on which this end may tag.
-spec fn Recess.ready_at(self, end: End) -> Int {
-  match end {
-    :front => @front_ready_at
-    :back => @back_ready_at
-  }
-}
-
-spec fn Recess.can_tag(self, end: End, child: Child) -> Bool {
-  @ticks >= @ready_at(end) and @distance_to(end, child) <= catchers.reach
 }
 
 // Only the ends have a hand free. If both can reach a runner, the nearer one tags them.
@@ -299,6 +302,7 @@ fn Recess.catch_runner(edit self, child: Child, end: End) {
   claim @ready_at(end.other()) == (old self).ready_at(end.other())
 
   claim identical(@bodies[..], (old @bodies).with_item_at(child, (old self).end_body(end)))
+  claim @is_same_moment(old self)
 
   @bodies[child] = @end_body(end)
 

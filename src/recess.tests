@@ -181,6 +181,22 @@ test "a line across the yard catches those on its smaller side" {
   expect game.runners() == [12, 14] and game.score() == 200 + 200
 }
 
+test "runners in two pockets count as one ring" {
+  // The line touches the top fence, the left one and then the bottom one.
+  line = List.filled_by(20, row => (0.5 + F64((row - 9).abs()), 0.5 + F64(row)))
+  var game = scene(line, [(1.5, 1.5), (1.5, 18.5), (30.5, 10.5)])
+  game.tick()
+  expect game.runners() == [22] and game.score() == 200 + 200 and game.last_ring?.count == 2
+}
+
+test "a runner who's surrounded and in reach is caught once, by the end that closed the ring" {
+  var game = scene(diamond, [(19.5, 9.5), (30.5, 10.5)])
+  line = game.order()
+  expect game.distance_to(:back, 15) < 1.6
+  game.tick()
+  expect game.order() == [15] + line and game.score() == 100
+}
+
 expect [0, 1, 2, 3, 5].map(count => ring_bonus(count)) == [0, 0, 200, 600, 2000]
 
 type Slope = Int where -1 <= it <= 1

@@ -1,0 +1,105 @@
+// The rules of catching, as terms for the claims in recess.stet. None of this runs.
+part of recess
+
+// `before` is all in `after`, in one piece and in the same order, starting at `at`.
+spec fn is_kept_at(before: [Child], after: [Child], at: Int) -> Bool {
+  0 <= at <= after.size - before.size and after[at..at + before.size] == before
+}
+
+spec fn only_grew_at_ends(before: [Child], after: [Child]) -> Bool {
+  any at: Int { is_kept_at(before, after, at) }
+}
+
+// The recess partway through its next tick, when everyone has moved and nobody has been caught.
+spec fn Recess.moved(self) -> Recess {
+  var game = self
+  if game.ticks_left() > 0 { game.move_everyone() }
+  game
+}
+
+// The first tick on which this end may tag.
+spec fn Recess.ready_at(self, end: End) -> Int {
+  match end {
+    :front => @front_ready_at
+    :back => @back_ready_at
+  }
+}
+
+spec fn Recess.can_tag(self, end: End, child: Child) -> Bool {
+  @ticks >= @ready_at(end) and @distance_to(end, child) <= catchers.reach
+}
+
+// An end catches a runner by closing a ring on them or by tagging them.
+spec fn Recess.catches(self, end: End, child: Child) -> Bool {
+  @is_runner(child)
+    and ((@surrounded().has(child) and end == @catchers.closing_end()) or @can_tag(end, child))
+}
+
+// The chain is that of `start`, from `at` on. Everyone before it was caught by the front, and
+// everyone after it by the back.
+spec fn Recess.has_joined_fairly(self, start: Recess, at: Int) -> Bool {
+  (before, after) = (start.catchers.chain.order, @catchers.chain.order)
+  is_kept_at(before, after, at)
+    and (every i in 0..at { start.catches(:front, after[i]) })
+    and every i in at + before.size..after.size { start.catches(:back, after[i]) }
+}
+
+// An end that has a new catcher waits 0.6 seconds from now, and no other wait changes.
+spec fn Recess.new_catchers_wait(self, start: Recess) -> Bool {
+  every end: End {
+    child = @catchers.chain.child_from(end)
+    if child == start.catchers.chain.child_from(end) {
+      @ready_at(end) == start.ready_at(end)
+    } else {
+      start.is_runner(child) and @ready_at(end) == @ticks + 6 * body.ticks_per_second / 10
+    }
+  }
+}
+
+spec fn Recess.caught_since(self, start: Recess) -> Int {
+  @catchers.chain.order.size - start.catchers.chain.order.size
+}
+
+// All the catches that were due in `start` have been made and scored, and no others.
+spec fn Recess.has_made_catches(self, start: Recess) -> Bool {
+  (any at: Int { @has_joined_fairly(start, at) })
+    and (every child in start.surrounded() { not @is_runner(child) })
+    and (every child in @runners() { not @can_tag(:front, child) and not @can_tag(:back, child) })
+    and @new_catchers_wait(start)
+    and @points == start.points + 100 * @caught_since(start) + ring_bonus(start.surrounded().size)
+}
+
+// Catching takes no time, and leaves the ends and the other runners where they were.
+spec fn Recess.is_same_moment(self, start: Recess) -> Bool {
+  @ticks == start.ticks
+    and identical(@setup, start.setup)
+    and (every end: End { identical(@end_body(end), start.end_body(end)) })
+    and every child: Child {
+      if @is_runner(child) {
+        start.is_runner(child) and identical(@bodies[child], start.bodies[child])
+      }
+    }
+}
+
+// Like `has_joined_fairly`, but only tags count.
+spec fn Recess.has_tagged_fairly(self, start: Recess, at: Int) -> Bool {
+  (before, after) = (start.catchers.chain.order, @catchers.chain.order)
+  is_kept_at(before, after, at)
+    and (every i in 0..at {
+      start.is_runner(after[i]) and start.can_tag(:front, after[i])
+    })
+    and every i in at + before.size..after.size {
+      start.is_runner(after[i]) and start.can_tag(:back, after[i])
+    }
+}
+
+// A tag that follows a ring in the same tick was already due before the ring.
+proof fn tagged_after_ring(start: Recess, ringed: Recess, tagged: Recess, at: Int, later: Int) {
+  require ringed.has_joined_fairly(start, at) and tagged.has_tagged_fairly(ringed, later)
+  require ringed.is_same_moment(start) and ringed.new_catchers_wait(start)
+  claim tagged.has_joined_fairly(start, later + at)
+
+  prove every end: End, child: Child {
+    if ringed.is_runner(child) and ringed.can_tag(end, child) { start.catches(end, child) }
+  }
+}
