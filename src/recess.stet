@@ -7,7 +7,7 @@ import ./body { Body, Vector }
 import ./catchers { Catchers }
 import ./chain { Child, End }
 import ./runner { Outlook, Runner }
-import ./yard { TileSet }
+import ./yard { Tile, TileSet }
 
 // Each name fills one tile.
 const names: List<Text> =
@@ -97,6 +97,9 @@ pub fn Recess.is_runner(self, child: Child) -> Bool {
 
 pub fn Recess.runners(self) -> List<Child> {
   claim every child: Child { result.has(child) == @is_runner(child) }
+  claim every child: Child {
+    result.has(child) != (child >= @bodies.size or @catchers.chain.order.has(child))
+  }
 
   var runners = List<Child>()
   for child in 0..@bodies.size {
@@ -201,7 +204,31 @@ fn Recess.surrounded(self) -> List<Child> {
     result.has(child) == (@is_runner(child) and @pockets()[@bodies[child].tile()])
   }
 
+  // Nobody is surrounded who could walk to the open yard, past the chain as it stands now.
+  claim every child in result {
+    walls = @catchers.walls(@bodies)
+    every path: List<Tile> {
+      if path.first() == @bodies[child].tile() and yard.is_clear_path(path, walls) {
+        not yard.open_yard(walls)[path[path.size - 1]]
+      }
+    }
+  }
+
+  claim every child in @runners() {
+    (walls, tile) = (@catchers.walls(@bodies), @bodies[child].tile())
+    result.has(child) or walls[tile] or yard.open_yard(walls)[tile]
+  }
+
   tiles = @pockets()
+  spec walls = @catchers.walls(@bodies)
+  prove every path: List<Tile> {
+    if path.size > 0 and yard.is_clear_path(path, walls) and tiles[path[0]] {
+      not yard.open_yard(walls)[path[path.size - 1]]
+    }
+  } by {
+    yard.no_way_out(walls, path)
+  }
+
   @runners().filter(child => tiles[@bodies[child].tile()])
 }
 
@@ -218,6 +245,7 @@ fn Recess.catch_surrounded(edit self) {
     == old @points + 100 * (old self).surrounded().size + ring_bonus((old self).surrounded().size)
 
   claim @is_same_moment(old self) and @new_catchers_wait(old self)
+  claim if (old self).surrounded().is_empty() { identical(self, old self) }
 
   (tiles, surrounded) = (@pockets(), @surrounded())
   if surrounded.is_empty() { return }
@@ -241,7 +269,7 @@ fn Recess.catch_surrounded(edit self) {
 }
 
 fn Recess.tag_runners(edit self) {
-  claim any at: Int { @has_tagged_fairly(old self, at) }
+  claim (any at: Int { @has_tagged_fairly(old self, at) }) and @right_end_tagged(old self)
   claim every child in @runners() { not @can_tag(:front, child) and not @can_tag(:back, child) }
   claim @is_same_moment(old self) and @new_catchers_wait(old self)
   claim @points == old @points + 100 * @caught_since(old self)
@@ -250,7 +278,7 @@ fn Recess.tag_runners(edit self) {
   runners = @runners()
   for at, child in runners {
     // The old chain is still there, behind those who have joined its front.
-    invariant @has_tagged_fairly(old self, joined_front)
+    invariant @has_tagged_fairly(old self, joined_front) and @right_end_tagged(old self)
     invariant @is_same_moment(old self) and @new_catchers_wait(old self)
     invariant every each in runners[..at] {
       not @is_runner(each) or (not @can_tag(:front, each) and not @can_tag(:back, each))
@@ -283,6 +311,8 @@ fn Recess.is_ready(self, end: End) -> Bool {
 }
 
 fn Recess.distance_to(self, end: End, child: Child) -> F64 {
+  claim identical(result, body.distance(@bodies[@end_child(end)].position, @bodies[child].position))
+
   body.distance(@end_body(end).position, @bodies[child].position)
 }
 

@@ -17,6 +17,14 @@ spec fn Recess.moved(self) -> Recess {
   game
 }
 
+spec fn Recess.end_child(self, end: End) -> Child {
+  order = @catchers.chain.order
+  match end {
+    :front => order[0]
+    :back => order[order.size - 1]
+  }
+}
+
 // The first tick on which this end may tag.
 spec fn Recess.ready_at(self, end: End) -> Int {
   match end {
@@ -27,6 +35,12 @@ spec fn Recess.ready_at(self, end: End) -> Int {
 
 spec fn Recess.can_tag(self, end: End, child: Child) -> Bool {
   @ticks >= @ready_at(end) and @distance_to(end, child) <= catchers.reach
+}
+
+// Of two ends that can tag a runner, the nearer one does, and the front wins a tie.
+spec fn Recess.is_first_to_tag(self, end: End, child: Child) -> Bool {
+  front_is_nearer = @distance_to(:front, child) <= @distance_to(:back, child)
+  @can_tag(end, child) and (not @can_tag(end.other(), child) or front_is_nearer == (end is :front))
 }
 
 // An end catches a runner by closing a ring on them or by tagging them.
@@ -47,11 +61,21 @@ spec fn Recess.has_joined_fairly(self, start: Recess, at: Int) -> Bool {
 // An end that has a new catcher waits 0.6 seconds from now, and no other wait changes.
 spec fn Recess.new_catchers_wait(self, start: Recess) -> Bool {
   every end: End {
-    child = @catchers.chain.child_from(end)
-    if child == start.catchers.chain.child_from(end) {
+    child = @end_child(end)
+    if child == start.end_child(end) {
       @ready_at(end) == start.ready_at(end)
     } else {
       start.is_runner(child) and @ready_at(end) == @ticks + 6 * body.ticks_per_second / 10
+    }
+  }
+}
+
+// If only one end has a new catcher, then it was the one to tag them, and not the other.
+spec fn Recess.right_end_tagged(self, start: Recess) -> Bool {
+  every end: End {
+    if @end_child(end) != start.end_child(end)
+        and @end_child(end.other()) == start.end_child(end.other()) {
+      start.is_runner(@end_child(end)) and start.is_first_to_tag(end, @end_child(end))
     }
   }
 }
@@ -65,6 +89,7 @@ spec fn Recess.has_made_catches(self, start: Recess) -> Bool {
   (any at: Int { @has_joined_fairly(start, at) })
     and (every child in start.surrounded() { not @is_runner(child) })
     and (every child in @runners() { not @can_tag(:front, child) and not @can_tag(:back, child) })
+    and (not start.surrounded().is_empty() or @right_end_tagged(start))
     and @new_catchers_wait(start)
     and @points == start.points + 100 * @caught_since(start) + ring_bonus(start.surrounded().size)
 }
