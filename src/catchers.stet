@@ -53,6 +53,7 @@ pub fn Catchers.steer(edit self, toward: Vector) {
 // The old one is flung on the way that they were going, and swings round if the chain is taut.
 pub fn Catchers.swap_ends(edit self, bodies: [Body]) {
   claim @lead != old @lead and @chain == old @chain and @heading == still
+  claim @stumble_left == old @stumble_left
 
   speed = bodies[@chain.child_from(@lead)].velocity.length()
   @whip_speed = min(speed, @top_speed()) * whip_boost
@@ -82,11 +83,21 @@ fn Catchers.top_speed(self) -> F64 { 6.5 + 12.0 / F64(@chain.order.size + 3) }
 
 // Returns the children in order, starting with the leader.
 fn Catchers.from_lead(self) -> List<Child> {
+  claim result.size == @chain.order.size
+  claim every place, child in result { child == @chain.child_from(@lead, place) }
+
   if @lead is :front { @chain.order } else { @chain.order.reversed() }
 }
 
 // Returns how many children are still attached to the leader, counting the leader.
 fn Catchers.led_count(self) -> Size {
+  // The line comes apart at the grip that broke, whichever end is leading.
+  claim if @chain.gap is some(gap) {
+    0 < result < @chain.order.size and @chain.grip_from(@lead, result - 1) == gap
+  } else {
+    result == @chain.order.size
+  }
+
   gap = @chain.gap else return @chain.order.size
   if @lead is :front { gap + 1 } else { @chain.strains.size - gap }
 }
@@ -99,6 +110,15 @@ pub fn Catchers.advance(edit self, edit bodies: [Body]) {
   }
 
   claim if @is_whipping() { (old self).is_whipping() and (old @chain).is_whole() }
+
+  // A break stays where it is until it's mended, and the loose half first stumbles for a second.
+  claim if (old @chain).is_whole() {
+    @chain.is_whole() or @stumble_left == body.ticks_per_second
+  } else if old @stumble_left > 0 {
+    @chain == old @chain and @stumble_left == old @stumble_left - 1
+  } else {
+    @chain == old @chain or @chain.is_whole()
+  }
 
   children = @from_lead()
   var line = children.map(child => bodies[child])

@@ -216,6 +216,62 @@ test "the ends of a chain of four or more join hands when they're within two rea
   expect field.catchers.holds(field.bodies).size == if is_ring { size } else { size - 1 }
 }
 
+// Returns a chain of ten that has just broken, and the two who let go, with the loose one last.
+fn broken_field(lead: End) -> (Field, Child, Child) {
+  var field = field_of(10)
+  expect field.breaks_on(hairpin)
+  gap = field.catchers.chain.gap else panic("it has broken")
+  if lead is :front { return (field, gap, gap + 1) }
+  field.swap_ends()
+  (field, gap + 1, gap)
+}
+
+fn Field.apart(self, a: Child, b: Child) -> F64 {
+  distance(@bodies[a].position, @bodies[b].position)
+}
+
+test "either end of a broken chain can be steered, and the loose half stumbles for a second" {
+  lead = each(End.all)
+  var (field, _, loose) = broken_field(lead)
+  leader = field.catchers.chain.child_from(lead)
+  start = field.bodies[leader].position
+  field.run(up, 25)
+  expect field.bodies[leader].position.y < start.y - 5.0
+  expect field.bodies[loose].velocity == still and not field.catchers.chain.is_whole()
+
+  field.wait(1)
+  expect field.bodies[loose].velocity != still
+}
+
+test "the halves rejoin as soon as the two who let go can reach each other, and not before" {
+  var (field, held, loose) = broken_field(each(End.all))
+  field.run(up, 25)
+  expect field.apart(held, loose) > 2.0
+  for _ in 0..75 {
+    field.wait(1)
+    expect field.catchers.chain.is_whole() == (field.apart(held, loose) <= 2.0)
+    if field.catchers.chain.is_whole() { break }
+  }
+
+  expect field.catchers.chain.is_whole() and field.catchers.chain.strains.all(strain => strain == 0)
+}
+
+test "a turn strains the same children's grips, whichever end is leading" {
+  var forward = field_of(10), backward = field_of(10)
+  backward.bodies.reverse()
+  backward.swap_ends()
+  expect forward.breaks_on(hairpin) and backward.breaks_on(hairpin)
+  expect backward.catchers.chain.strains == forward.catchers.chain.strains.reversed()
+}
+
+test "a longer chain runs more slowly" {
+  size = each(2..12)
+  var short = field_of(size), long = field_of(size + 1)
+  short.run(right, 20)
+  long.run(right, 20)
+  expect long.bodies[0].velocity.x < short.bodies[0].velocity.x - 0.01
+}
+
 type Slope = Int where -1 <= it <= 1
 type Move = run(Slope, Slope, Ticks) | swap
 type Ticks = Int where 1 <= it <= 30

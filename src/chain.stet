@@ -28,6 +28,16 @@ pub type Chain {
       and every strain in @strains { strain <= @strains[grip] }
   }
 
+  // Of two that are equally strained, it's the one nearer the front.
+  claim if @gap is some(grip) {
+    every earlier in 0..grip { @strains[earlier] < @strains[grip] }
+  }
+
+  // No grip that's at the limit goes unnoticed.
+  claim if @gap is none {
+    every strain in @strains { strain < breaking_strain }
+  }
+
   // Nobody is in the chain twice.
   claim every child in @order { @order.count(each => each == child) == 1 }
 
@@ -50,6 +60,11 @@ pub fn Chain.child_from(self, end: End, places: Size = 0) -> Child {
 // Returns the grip that has this many others between it and an end.
 pub fn Chain.grip_from(self, end: End, places: Size) -> Size {
   require places < @strains.size
+
+  // It's the grip between the child that many places in and the next one.
+  claim result < @strains.size
+  claim [@order[result], @order[result + 1]].has(@child_from(end, places))
+  claim [@order[result], @order[result + 1]].has(@child_from(end, places + 1))
 
   if end is :front { places } else { @strains.size - 1 - places }
 }

@@ -287,7 +287,11 @@ fn Recess.tag_runners(edit self) {
     invariant @points == old @points + 100 * @caught_since(old self)
 
     end = @tagging_end(child) else continue
+    spec before = self
     @catch_runner(child, end)
+
+    // This step keeps the search short.
+    proof right_end_tags_next(old self, before, self, end, child)
     spec joined_front += if end is :front { 1 } else { 0 }
   }
 }

@@ -98,6 +98,21 @@ test "a broken chain tags nobody" {
   expect game.runners() == [10]
 }
 
+test "a broken chain surrounds nobody, even if one half has cut them off" {
+  var game = broken_chain()
+  game.steer(body.still)
+
+  // The last two stand across the runner's corner, and the rest are along the top fence.
+  for child in 0..9 {
+    game.bodies[child] = Body { position: vec2(29.5 + F64(child), 0.5) }
+  }
+
+  game.bodies[9] = Body { position: vec2(38.5, 1.5) }
+  game.bodies[10] = Body { position: vec2(38.5, 0.5) }
+  game.tick()
+  expect game.surrounded() == [10] and game.runners() == [10]
+}
+
 test "catching the last runner wins, with points for each second to spare" {
   var game = scene(straight, [(17.5, 5.5)], seconds: 30)
   expect game.outcome() is none

@@ -128,3 +128,17 @@ proof fn tagged_after_ring(start: Recess, ringed: Recess, tagged: Recess, at: In
     if ringed.is_runner(child) and ringed.can_tag(end, child) { start.catches(end, child) }
   }
 }
+
+proof fn right_end_tags_next(start: Recess, before: Recess, after: Recess, end: End, child: Child) {
+  require before.is_same_moment(start) and before.new_catchers_wait(start)
+  require before.is_runner(child) and before.is_first_to_tag(end, child)
+  require after.end_child(end) == child
+    and after.end_child(end.other()) == before.end_child(end.other())
+  claim after.right_end_tagged(start)
+
+  prove every each: End {
+    identical(before.distance_to(each, child), start.distance_to(each, child))
+  }
+
+  prove start.is_runner(child) and before.ready_at(end) == start.ready_at(end)
+}
