@@ -111,6 +111,11 @@ pub fn Catchers.advance(edit self, edit bodies: [Body]) {
 
   claim if @is_whipping() { (old self).is_whipping() and (old @chain).is_whole() }
 
+  // A whole chain bears the strain of every move, even in a whip.
+  claim if (old @chain).is_whole() {
+    @chain.strains == (old self).strains_in(@from_lead().map(child => bodies[child]))
+  }
+
   // A break stays where it is until it's mended, and the loose half first stumbles for a second.
   claim if (old @chain).is_whole() {
     @chain.is_whole() or @stumble_left == body.ticks_per_second

@@ -126,6 +126,15 @@ test "a whip starts at twice the old leader's speed, and never goes faster" {
   }
 }
 
+test "the new leader can be steered at once, while the old one is still being whipped" {
+  whipped = each(End.all)
+  var field = turning_field(whipped)
+  leader = field.catchers.chain.child_from(whipped.other())
+  field.swap_ends()
+  field.run(down, 6)
+  expect field.catchers.closing_end() == whipped and field.bodies[leader].velocity.y > 7.0
+}
+
 test "a swap from standing is no whip, so the new leader gets the credit" {
   var field = field_of(6)
   field.swap_ends()

@@ -145,9 +145,18 @@ pub fn Recess.score(self) -> Int {
   @points + @time_bonus()
 }
 
-pub fn Recess.steer(edit self, toward: Vector) { @catchers.steer(toward) }
+pub fn Recess.steer(edit self, toward: Vector) {
+  claim identical(self, Recess { ..old self, catchers: @catchers })
 
-pub fn Recess.swap_ends(edit self) { @catchers.swap_ends(@bodies) }
+  @catchers.steer(toward)
+}
+
+pub fn Recess.swap_ends(edit self) {
+  // So a swap moves nobody, and doesn't cut short a new catcher's wait.
+  claim identical(self, Recess { ..old self, catchers: @catchers })
+
+  @catchers.swap_ends(@bodies)
+}
 
 pub fn Recess.tick(edit self) {
   claim only_grew_at_ends(old @catchers.chain.order, @catchers.chain.order)

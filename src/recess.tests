@@ -275,6 +275,15 @@ test "runners let an end circle them, so a ring can be closed in real play" {
   expect game.last_ring is some(ring) and ring.count >= 2
 }
 
+test "a chain that moves sideways sweeps a runner ahead of it" {
+  var game = scene(List.filled_by(5, i => (10.9, 2.5 + F64(i))), [(11.1, 4.5)])
+  for child in 0..5 { game.bodies[child].velocity = vec2(12.0, 0.0) }
+  game.steer(vec2(1.0, 0.0))
+  game.tick()
+  expect game.bodies[2].tile() == yard.tile_at(11, 4)
+  expect game.bodies[5].tile() == yard.tile_at(12, 4)
+}
+
 // Generated moves are too few to grow a long chain, so this plays the largest class to the end.
 test "in a long wild game, no runner is left under the chain or inside a whole one" {
   set_time_limit(120s)
