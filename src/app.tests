@@ -1,4 +1,5 @@
 import vectors { vec2 }
+import ./card
 import ./chain
 
 // Chases the nearest runner about four times a second, from the nearer end, with only four keys.
@@ -38,6 +39,8 @@ test "the whole week can be won, the scores add up, and then it starts again" {
     }
 
     expect app.phase() == :over(:caught_everyone) and app.game.score() >= 100 * day.runner_count
+    expect card.card_for(app)?.title
+      == if day is :friday { "You won the whole week!" } else { "Everyone's caught!" }
     total += app.game.score()
     expect app.score() == total
     app.proceed()

@@ -36,3 +36,20 @@ test "it says so if there's no terminal" {
   Terminal.attached = false
   expect main() == 1 and Log.lines.any(line => line.contains("can't use the terminal"))
 }
+
+// Starts play with this seed, quits after a second, and returns all that was drawn.
+fn drawn_with(seed: Str) -> List<u8> {
+  with Env = FakeEnv { arguments: ["--seed", seed] },
+      Stdin = FakeStdin { input: [], stays_open: true },
+      Stdout, Console = FakeStdout.new() {
+    Stdin.after(1s, "\r")
+    Stdin.after(2s, "q")
+    expect main() == 0
+    Stdout.out
+  }
+}
+
+test "the same seed starts the runners in the same places, and another doesn't" {
+  run_as_written()
+  expect drawn_with("7") == drawn_with("7") and drawn_with("7") != drawn_with("-8")
+}

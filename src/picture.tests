@@ -79,3 +79,47 @@ test "on every tick of a game, the picture has each child and each wall, and not
 
   expect has_broken and has_closed and game.last_ring is not none
 }
+
+// Returns the color of the left half of a tile.
+fn color_at(frame: Frame, tile: Tile) -> Color {
+  var column = 0
+  for run in frame.runs()[1 + tile / 39] {
+    column += run.text.char_count()
+    if column > 1 + 2 * (tile % 39) { return run.style.color }
+  }
+
+  panic("the fence is further right")
+}
+
+test "the two who have let go are red, and arms have the color of their strain" {
+  var game = players.slow_class(0), rng = random.new(0), red_children = 0, red_arms = 0
+  while game.outcome() is none {
+    _ = players.press_wildly(edit game, edit rng)
+    game.tick()
+    line = game.catchers.chain
+    gap = line.gap else continue
+
+    var frame = Frame.new((80, 22))
+    draw(edit frame, game)
+    seen = sights(game)
+    for place in 1..line.order.size - 1 {
+      tile = game.bodies[line.order[place]].tile()
+      if seen[tile] != :catcher(name_of(line.order[place])) { continue }
+      has_let_go = place == gap or place == gap + 1
+      expect color_at(frame, tile) == if has_let_go { red } else { orange }
+      if has_let_go { red_children += 1 }
+    }
+
+    holds = game.catchers.holds(game.bodies)
+    for tile, sight in seen {
+      if sight is not :arms { continue }
+      color = color_at(frame, tile)
+      expect holds.any(
+        hold => hold.tiles(game.bodies).has(tile) and strain_color(hold.strain) == color
+      )
+      if color == red { red_arms += 1 }
+    }
+  }
+
+  expect red_children > 0 and red_arms > 0
+}

@@ -160,6 +160,7 @@ test "everyone in a ring is caught at once, joins at the steered end and earns a
   game.tick()
   expect game.order() == if leads_with_back { line + [15, 17, 18] } else { [18, 17, 15] + line }
   expect game.runners() == [16] and game.score() == 300 + 600 and game.last_ring?.count == 3
+  expect game.last_ring is some(ring) and ring.tiles.count(is_in => is_in) == 25
 }
 
 test "a ring that's closed by a whip is joined at the whipped end" {

@@ -1,4 +1,6 @@
 // A Session runs the view with no terminal.
+import random
+import ./players
 
 type Player { app: App, session: ui.Session }
 
@@ -93,6 +95,55 @@ test "the top line has the clock, the runners left and the score" {
   expect top == "Monday Bell in 1:29 10 to catch Strain ░░░░░░░░░░ Score 0"
 }
 
+test "a second on the clock takes a second" {
+  var player = Player.new()
+  for _ in 0..300 {
+    _ = player.look()
+    player.session.advance(10ms)
+  }
+
+  expect player.look().contains("Bell in 1:27") and player.app.game.ticks == 75
+}
+
+test "the top line keeps up with the runners left, the worst strain and the score" {
+  var player = Player.new(), fullest = 0
+  while player.app.phase() is :playing {
+    top = player.play(key_to_chase(player.app.game), 6).lines()[0].words().list().join(" ")
+    line = player.app.game.catchers.chain
+    filled = min(line.strains.sorted()[line.strains.size - 1] / 100, 10)
+    meter = "█".repeat(filled) + "░".repeat(10 - filled)
+    score = player.app.score().with_commas()
+    expect top.ends_with(" {12 - line.order.size} to catch Strain {meter} Score {score}")
+    fullest = max(fullest, filled)
+  }
+
+  expect fullest == 10
+}
+
+test "the bottom line tells of a ring for three seconds, unless the chain is broken" {
+  seed = each(0..3)
+  var game = players.slow_class(seed), rng = random.new(seed), ticks_told = 0
+  while game.outcome() is none {
+    _ = players.press_wildly(edit game, edit rng)
+    game.tick()
+    if not game.catchers.chain.is_whole() { continue }
+
+    var frame = Frame.new((80, 24))
+    draw_news(edit frame, game)
+    bottom = frame.text().trim()
+    if game.last_ring is some(ring) and game.ticks < ring.tick + 75 {
+      expect bottom.starts_with(
+        if ring.count == 1 { "Surrounded one!" } else { "Surrounded {ring.count} at" }
+      )
+      ticks_told += 1
+    } else {
+      expect bottom.starts_with("arrows steer")
+    }
+  }
+
+  expect ticks_told > 0
+}
+
 test "the rules show first, and only Enter starts the clock" {
   var player = Player { app: App.new(1), session: ui.Session.new((80, 24)) }
   screen = player.play(" w", 30)
@@ -103,7 +154,7 @@ test "the rules show first, and only Enter starts the clock" {
 
 test "a pause stops the clock" {
   var player = Player.new()
-  screen = player.play("p", 50)
+  screen = player.play(each("p", "\x1b"), 50)
   expect screen.contains("Paused") and screen.contains("Bell in 1:30")
   expect player.play(each("p", "\r"), 30).contains("Bell in 1:29")
 }
@@ -112,6 +163,8 @@ test "the bell ends play, and keys that are still being hit don't dismiss it" {
   var player = Player.new()
   for _ in 0..90 * 25 { player.app.tick() }
   expect player.play(" wp").contains("Recess is over")
+  expect player.look()
+    .contains("{12 - player.app.game.catchers.chain.order.size} runners got away.")
   expect player.play("\r").contains("Enter to start")
 }
 
@@ -144,6 +197,13 @@ test "a whole game shows who let go at a break, and ends with the tally" {
   expect breaks_seen > 0 and screen.contains("Everyone's caught!")
   expect screen.contains("This week          {player.app.score().with_commas()}")
   expect screen.contains("Enter for Tuesday, or q to quit")
+
+  words = screen.words().list().join(" ")
+  game = player.app.game
+  expect words.contains("Runners 1,000 ")
+  expect words.contains("Ring bonuses {(game.points - 1000).with_commas()} ")
+  expect words.contains("Time to spare {10 * game.seconds_left()} ")
+  expect player.play("\r").contains("Catch all 13 runners in 90 seconds.")
 }
 
 test "during play, nothing is drawn over the yard" {
