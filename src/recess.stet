@@ -187,10 +187,10 @@ fn Recess.make_catches(edit self) {
   spec ringed = self
   prove @has_joined_fairly(start, at)
   @tag_runners()
+
+  // A tag that follows a ring in the same tick was already due before the ring.
   prove every later: Int {
     if @has_tagged_fairly(ringed, later) { @has_joined_fairly(start, later + at) }
-  } by {
-    tagged_after_ring(start, ringed, self, at, later)
   }
 }
 

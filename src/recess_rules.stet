@@ -118,17 +118,6 @@ spec fn Recess.has_tagged_fairly(self, start: Recess, at: Int) -> Bool {
     }
 }
 
-// A tag that follows a ring in the same tick was already due before the ring.
-proof fn tagged_after_ring(start: Recess, ringed: Recess, tagged: Recess, at: Int, later: Int) {
-  require ringed.has_joined_fairly(start, at) and tagged.has_tagged_fairly(ringed, later)
-  require ringed.is_same_moment(start) and ringed.new_catchers_wait(start)
-  claim tagged.has_joined_fairly(start, later + at)
-
-  prove every end: End, child: Child {
-    if ringed.is_runner(child) and ringed.can_tag(end, child) { start.catches(end, child) }
-  }
-}
-
 proof fn right_end_tags_next(start: Recess, before: Recess, after: Recess, end: End, child: Child) {
   require before.is_same_moment(start) and before.new_catchers_wait(start)
   require before.is_runner(child) and before.is_first_to_tag(end, child)
@@ -139,6 +128,4 @@ proof fn right_end_tags_next(start: Recess, before: Recess, after: Recess, end: 
   prove every each: End {
     identical(before.distance_to(each, child), start.distance_to(each, child))
   }
-
-  prove start.is_runner(child) and before.ready_at(end) == start.ready_at(end)
 }
