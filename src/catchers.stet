@@ -62,7 +62,7 @@ pub fn Catchers.swap_ends(edit self, bodies: [Body]) {
 }
 
 pub fn Catchers.join(edit self, child: Child, end: End) {
-  require @chain.is_whole() and not @chain.order.has(child)
+  proved require @chain.is_whole() and not @chain.order.has(child)
 
   // A whip goes on until the whipped end catches someone.
   claim @lead == old @lead and @is_whipping() == ((old self).is_whipping() and end == @lead)
@@ -185,6 +185,8 @@ fn Catchers.slow_whip(edit self, far_end: Body) {
 
 // Returns each grip's strain after this tick. `line` starts with the leader.
 fn Catchers.strains_in(self, line: [Body]) -> List<Size> {
+  claim result.size == @chain.strains.size
+
   var strains = @chain.strains
   for place in 1..line.size {
     grip = @chain.grip_from(@lead, place - 1)

@@ -70,7 +70,7 @@ pub fn Chain.grip_from(self, end: End, places: Size) -> Size {
 }
 
 pub fn Chain.join(edit self, child: Child, end: End) {
-  require @is_whole() and not @order.has(child)
+  proved require @is_whole() and not @order.has(child)
   claim @order == if end is :front { [child] + old @order } else { old @order + [child] }
   claim @strains == if end is :front { [0] + old @strains } else { old @strains + [0] }
   claim @is_whole()
@@ -89,7 +89,7 @@ pub fn Chain.join(edit self, child: Child, end: End) {
 
 // Puts these strains on the grips. If any has reached the limit, the most strained one breaks.
 pub fn Chain.bear(edit self, strains: [Size]) {
-  require @is_whole() and strains.size == @strains.size
+  proved require @is_whole() and strains.size == @strains.size
   claim @order == old @order and @strains == strains
   claim @is_whole() == every strain in strains { strain < breaking_strain }
   claim if @gap is some(broken) {

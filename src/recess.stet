@@ -101,6 +101,8 @@ pub fn Recess.runners(self) -> List<Child> {
     result.has(child) != (child >= @bodies.size or @catchers.chain.order.has(child))
   }
 
+  claim is_rising(result)
+
   var runners = List<Child>()
   for child in 0..@bodies.size {
     if @is_runner(child) { runners.push(child) }
@@ -179,6 +181,7 @@ pub fn Recess.tick(edit self) {
 }
 
 fn Recess.make_catches(edit self) {
+  proved require @catchers.chain.is_whole()
   claim @has_made_catches(old self) and @is_same_moment(old self)
 
   spec start = self
@@ -209,6 +212,7 @@ fn Recess.move_everyone(edit self) {
 fn Recess.pockets(self) -> TileSet { yard.cut_off(@catchers.walls(@bodies)) }
 
 fn Recess.surrounded(self) -> List<Child> {
+  claim is_rising(result)
   claim every child: Child {
     result.has(child) == (@is_runner(child) and @pockets()[@bodies[child].tile()])
   }
@@ -243,6 +247,7 @@ fn Recess.surrounded(self) -> List<Child> {
 
 // Everyone who is cut off from the open yard is caught at once, by the end that closed the ring.
 fn Recess.catch_surrounded(edit self) {
+  proved require @catchers.chain.is_whole()
   claim @catchers.chain.order
     == if (old @catchers).closing_end() is :front {
       (old self).surrounded().reversed() + old @catchers.chain.order
@@ -278,6 +283,7 @@ fn Recess.catch_surrounded(edit self) {
 }
 
 fn Recess.tag_runners(edit self) {
+  proved require @catchers.chain.is_whole()
   claim (any at: Int { @has_tagged_fairly(old self, at) }) and @right_end_tagged(old self)
   claim every child in @runners() { not @can_tag(:front, child) and not @can_tag(:back, child) }
   claim @is_same_moment(old self) and @new_catchers_wait(old self)
@@ -294,6 +300,7 @@ fn Recess.tag_runners(edit self) {
     }
 
     invariant @points == old @points + 100 * @caught_since(old self)
+    invariant every later in at..runners.size { @is_runner(runners[later]) }
 
     end = @tagging_end(child) else continue
     spec before = self
@@ -331,6 +338,7 @@ fn Recess.distance_to(self, end: End, child: Child) -> F64 {
 
 // The runner starts from the end's own spot, so that a catch doesn't jerk the chain aside.
 fn Recess.catch_runner(edit self, child: Child, end: End) {
+  proved require @catchers.chain.is_whole() and @is_runner(child)
   claim @catchers.chain.order
     == if end is :front {
       [child] + old @catchers.chain.order
@@ -348,8 +356,6 @@ fn Recess.catch_runner(edit self, child: Child, end: End) {
   claim @is_same_moment(old self)
 
   @bodies[child] = @end_body(end)
-
-  // allow(slow-guard): it looks through at most 24 children, once for each catch
   @catchers.join(child, end)
   @points += points_per_runner
   ready_at = @ticks + ticks_to_take_hold

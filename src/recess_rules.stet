@@ -1,6 +1,13 @@
 // The rules of catching, as terms for the claims in recess.stet. None of this runs.
 part of recess
 
+// They're in the order of the register, and nobody is listed twice.
+spec fn is_rising(children: [Child]) -> Bool {
+  every later in 0..children.size {
+    every at in 0..later { children[at] < children[later] }
+  }
+}
+
 // `before` is all in `after`, in one piece and in the same order, starting at `at`.
 spec fn is_kept_at(before: [Child], after: [Child], at: Int) -> Bool {
   0 <= at <= after.size - before.size and after[at..at + before.size] == before
