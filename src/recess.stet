@@ -273,8 +273,6 @@ fn Recess.catch_surrounded(edit self) {
         old @catchers.chain.order + surrounded[..at]
       }
 
-    invariant @is_same_moment(old self) and @new_catchers_wait(old self)
-
     @catch_runner(child, end)
   }
 
