@@ -167,6 +167,10 @@ pub fn Recess.tick(edit self) {
   claim if (old self).outcome() is not none { identical(self, old self) }
   claim if (old self).outcome() is none { @ticks == old @ticks + 1 }
 
+  // Only the player swaps ends or starts a whip.
+  claim @catchers.lead == old @catchers.lead
+  claim if @catchers.is_whipping() { (old @catchers).is_whipping() }
+
   // A whole chain catches all that it should and no more, and a broken one catches nobody.
   claim if (old self).outcome() is none {
     moved = (old self).moved()

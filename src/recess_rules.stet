@@ -101,10 +101,11 @@ spec fn Recess.has_made_catches(self, start: Recess) -> Bool {
     and @points == start.points + 100 * @caught_since(start) + ring_bonus(start.surrounded().size)
 }
 
-// Catching takes no time, and leaves the ends and the other runners where they were.
+// Catching takes no time, starts no whip, and leaves the ends and the other runners in place.
 spec fn Recess.is_same_moment(self, start: Recess) -> Bool {
   @ticks == start.ticks
     and identical(@setup, start.setup)
+    and (start.catchers.is_whipping() or not @catchers.is_whipping())
     and (every end: End { identical(@end_body(end), start.end_body(end)) })
     and every child: Child {
       if @is_runner(child) {

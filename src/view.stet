@@ -56,6 +56,10 @@ fn press(edit app: App, typed: Key) -> Bool {
     (app.game.catchers.lead != old app.game.catchers.lead) == (typed == :char(' '))
   }
 
+  claim if (old app).phase() is :playing and typed != :char(' ') {
+    app.game.catchers.is_whipping() == (old app).game.catchers.is_whipping()
+  }
+
   // Until the recess is over, no key changes the chain, the clock or the score, or moves anyone.
   claim if (old app).phase() is not :over(_) {
     app.game.catchers.chain == old app.game.catchers.chain
