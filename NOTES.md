@@ -6,20 +6,22 @@
 - **What follows a break?** The spec only says where it happens. Here the two halves keep their order, the loose half runs to rejoin, and nobody can be caught until it has.
 
 ## Rules that must always hold
-1. A runner is surrounded only when the chain and the fence leave them no path to the open yard.
-2. A new catcher joins at the end that caught them.
+1. A runner is surrounded only when the chain and the fence leave them no path to the open yard. The chain that counts is the one that I see: its children and their joined arms.
+2. A new catcher joins at the end that caught them. For a tag, that's the end that reached them. For a ring, it's the whipped end during a whip, and otherwise the steered end.
 3. A break happens at the most strained grip, and only if that grip is strained to its limit.
 4. Nobody in the chain changes places, drops out or is in it twice, whether it breaks or I swap ends.
-5. I can swap ends at any moment of play.
+5. I can swap ends at any moment of play, even while the chain is broken.
 6. I win only by catching everyone before the bell, and nothing is caught or scored after it.
 7. Surrounding several runners at once is worth more than catching them separately.
 
 ## Other rules
-- Only the two ends can tag. If both can reach a runner, the nearer one does, and the front wins a tie.
+- Only the two ends can tag, and they reach 1.6 tiles. If both can reach a runner, the nearer one does, and the front wins a tie.
 - A new catcher can't tag for 0.6 seconds. One who joins the steered end becomes the leader.
 - Runners move between tiles that are side by side, so they can't slip through a diagonal line of arms. A moving chain shoves them to the nearest clear tile, which is on its other side if they're squeezed against the fence.
 - In a whole chain of four or more, the two ends join hands when they're close, which closes a ring. The leader can also pass through the chain to close one.
 - Runners who are cut off in separate pockets at the same moment count as one ring. The bonus for n runners is 100 × n × (n − 1).
+- A runner who's surrounded and in reach at the same moment counts as surrounded.
+- Only a swap starts a whip, and a swap from standing doesn't. It dies down in about a second at most, and ends sooner if the whipped end is stopped short or catches someone, or if the chain breaks.
 - After a swap, the new leader stands until they're steered.
 - A longer chain runs more slowly, and a runner who keeps sprinting tires.
 - Only one grip is broken at a time. Of two that are equally strained, the one nearer the front breaks. The loose half stumbles for a second before it runs back.

@@ -23,22 +23,30 @@ Chain tag in your terminal. You lead a line of children that grows with everyone
 - Each second to spare is worth 10 points.
 
 ## What's proved
-- A ring catches exactly the runners who are cut off, and no path of side-by-side tiles leads from any of them to the open yard without crossing the chain. Working out which tiles the chain covers, and picking the largest patch as the open yard, are only tested.
-- A catch adds the runner at one end and moves nobody else, and a ring's runners all join at the same end. Deciding who is tagged, and which end made a catch, is only tested.
-- A grip is only ever broken if it's the most strained and is at the limit, and one does break when any reaches the limit. How turns make strain is only tested.
-- A tick of play only adds to the chain's ends, even if it breaks or mends. Nobody is in the chain twice.
-- A swap always works during play, and leaves the chain as it was.
-- A recess is won exactly when everyone is in the chain. It's over once time is up, and no tick changes anything after that.
-- A ring scores 100 for each runner and its bonus, and one ring's bonus is more than that of two smaller rings with the same runners.
+Each point ends with where its proof stops.
 
-Movement, the runners' choices, the week's score, the keys and the screen are only tested. The tests include a scripted player who wins the whole week. Indexes and arithmetic that aren't proved safe are checked as the game runs.
+- **Walls.** The walls are exactly the tiles under the catchers and their joined arms. Neighbors hold hands unless their grip has broken, and the ends of a whole chain of four or more do when they're close. An arm's tiles run from one child to the other with no hole or detour. Which tile a child stands on, and that the screen shows these same walls, are only tested.
+- **Surrounding.** The open yard is the largest patch that the walls leave, or all of the largest in a tie. No path of side-by-side tiles leads to it from a runner who's surrounded, and every runner in any other patch is surrounded. One who has the run of half the yard never is. That runners don't walk through walls, and are shoved out from under them, is only tested.
+- **Catching.** In each tick, a whole chain catches everyone who's surrounded, and leaves nobody in reach of an end that's ready to tag. It catches nobody else, and a broken chain catches nobody. A new catcher at either end waits 0.6 seconds to tag. Measuring a distance is only tested.
+- **Joining.** A new catcher joins at the end that tagged them or closed the ring. Of two ends that can tag, the nearer is chosen, and the front in a tie. A ring is credited to the whipped end in a whip, and otherwise to the steered end. Steering, catching and moving never start a whip. That a swap starts one, and how long it lasts, are only tested.
+- **Breaks.** A whole chain's strains are worked out afresh at every move, and it breaks exactly when one reaches the limit. The most strained grip breaks, or the one nearer the front in a tie. The break stays at that grip for at least a second, and until it's mended. How turns make strain, and how the halves move and rejoin, are only tested.
+- **Order.** A tick only adds to the chain's ends, even if it breaks or mends. Nobody is in the chain twice, or leaves the class. That the children also stand in that order, within arm's length, is only tested.
+- **Keys.** Space swaps ends at any moment of play, and no other key does. Until the recess is over, no key changes the chain, the clock or the score, or moves anyone. Getting keys from the terminal, and steering, are only tested.
+- **Winning.** A recess is won exactly when the whole class is in the chain. It's over once time is up, and no tick changes anything after that. Only a win leads to the next day or keeps a day's points, and each day has more runners and faster ones. That the clock keeps real time is only tested.
+- **Points.** A tick scores 100 for each catch and 100 × n × (n − 1) for a ring of n, and nothing else. One ring's bonus is more than that of two smaller rings with the same runners. Time to spare only scores in a win. Rounding it up to seconds, and showing the score, are only tested.
+
+The rest of movement, the runners' choices and the rest of the screen are only tested. The tests include a scripted player who wins the whole week, and whole games in which each tick's picture is read back and compared with the walls.
+
+The proofs are about calls that return, so they don't rule out a panic. These are checked as the game runs: that nobody is outside the fence, that a strain is a number in range, that a shoved runner has a clear tile to go to, and any index or arithmetic that isn't proved safe.
 
 ## The code
 | In src/ | What it has |
 |-|-|
 | chain.stet | The order of the line, its grips and its breaks |
-| yard.stet | The tiles, and which of them are cut off |
+| yard.stet, yard_lemmas.stet | The tiles, and which of them are cut off |
 | body.stet, catchers.stet, runner.stet | How everyone moves |
 | recess.stet | Catching, the clock and the score |
+| recess_rules.stet | The rules of catching, as the claims state them |
 | app.stet | The days of the week, and pausing |
 | view.stet, picture.stet, card.stet | The keys and the screen |
+| players.tests | A scripted player that several tests share |
