@@ -285,6 +285,37 @@ test "a chain that moves sideways sweeps a runner ahead of it" {
   expect game.bodies[5].tile() == yard.tile_at(12, 4)
 }
 
+// Sets the whole chain sliding. The middle soon stops, but moves about 0.14 tiles in the next tick.
+fn Recess.slide(edit self, across: F64, down: F64) {
+  for child in @order() { @bodies[child].velocity = vec2(across, down) * 12.0 }
+}
+
+test "a ring that bumps a runner from outside doesn't swallow them" {
+  var game = scene(diamond.map(((x, y)) => (x - 0.45, y)), [(17.9, 12.1)])
+  game.slide(-1.0, 0.0)
+  game.tick()
+  expect game.bodies[10].tile() == yard.tile_at(17, 12)
+  expect game.runners() == [15] and game.last_ring is none
+}
+
+test "a slanting chain doesn't hop over a runner" {
+  var game = scene(List.filled_by(7, i => (10.95 + F64(i), 10.95 - F64(i))), [(14.5, 7.5)])
+  game.slide(1.0, 1.0)
+  game.tick()
+  expect game.bodies[3].tile() == yard.tile_at(14, 8)
+
+  tile = game.bodies[7].tile()
+  expect yard.column_of(tile) + yard.row_of(tile) == 14 + 8 + 1
+}
+
+test "a runner who's squeezed against the fence slips out along it, and not through the chain" {
+  var game = scene(List.filled_by(7, i => (10.5 + F64(i), 1.05)), [(12.5, 0.5)])
+  game.slide(0.0, -1.0)
+  game.move_everyone()
+  expect game.bodies[2].tile() == yard.tile_at(12, 0)
+  expect game.bodies[7].tile() == yard.tile_at(9, 0)
+}
+
 // Generated moves are too few to grow a long chain, so this plays the largest class to the end.
 test "in a long wild game, no runner is left under the chain or inside a whole one" {
   set_time_limit(120s)
