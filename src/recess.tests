@@ -1,3 +1,4 @@
+import math
 import ./players
 
 // Places a chain, from its front to its back, and then the runners. Children are numbered in that
@@ -314,6 +315,70 @@ test "a runner who's squeezed against the fence slips out along it, and not thro
   game.move_everyone()
   expect game.bodies[2].tile() == yard.tile_at(12, 0)
   expect game.bodies[7].tile() == yard.tile_at(9, 0)
+}
+
+// Returns the angle that these arms take up, as a runner sees them. It changes gradually while the
+// runner keeps to one side, and jumps by a whole turn if an arm passes through them.
+fn Recess.angle_around(self, runner: Child, holds: [catchers.Hold]) -> F64 {
+  eye = body.middle_of(@bodies[runner].tile())
+  var angle = 0.0
+  for hold in holds {
+    ways = hold.tiles(@bodies).map(tile => body.middle_of(tile) - eye)
+    for i in 1..ways.size {
+      (a, b) = (ways[i - 1], ways[i])
+      angle += (a.x * b.y - a.y * b.x).atan2(a.dot(b))
+    }
+  }
+
+  angle
+}
+
+// Puts each runner somewhere in the open yard that's right beside the chain.
+fn Recess.crowd_the_chain(edit self, edit rng: Rng) {
+  walls = @catchers.walls(@bodies)
+  open = yard.open_yard(walls)
+  beside = List
+    .filled_by(yard.tile_count, tile => tile)
+    .filter(tile => open[tile] and yard.sides(tile).any(side => walls[side]))
+  for child in @runners() {
+    tile = rng.choice(beside) else panic("the open yard borders the chain")
+    offset = vec2(rng.float() - 0.5, rng.float() - 0.5) * 0.99
+    @bodies[child] = Body { position: body.within_fence(body.middle_of(tile) + offset) }
+  }
+}
+
+// Returns whether a runner is by a loose end of these arms, and so may have gone round it.
+fn Recess.is_by_loose_end(self, runner: Child, holds: [catchers.Hold]) -> Bool {
+  @order().any(child => {
+    holds.count(hold => hold.from == child or hold.to == child) < 2
+      and body.distance(@bodies[child].position, @bodies[runner].position) < 2.5
+  })
+}
+
+type ChainSize = Int where 2 <= it <= 23
+
+test "however the chain moves, it never passes through a runner in the open yard" (
+  size: ChainSize,
+  seed: Int,
+) {
+  set_time_limit(120s)
+  var game = scene(List.filled(size, (19.5, 10.5)), List.filled(12, (0.5, 0.5)))
+  var rng = random.new(seed)
+  for _ in 0..250 {
+    _ = players.press_wildly(edit game, edit rng)
+    game.crowd_the_chain(edit rng)
+    before = copy game
+    game.move_everyone()
+
+    (walls, holds) = (game.catchers.walls(game.bodies), game.catchers.holds(game.bodies))
+    kept =
+      before.catchers.holds(before.bodies).filter(hold => holds.any(it => it.from == hold.from))
+    for child in game.runners() {
+      turns = (game.angle_around(child, kept) - before.angle_around(child, kept)) / math.tau
+      expect not walls[game.bodies[child].tile()]
+      expect turns.abs() < 0.75 or game.is_by_loose_end(child, kept)
+    }
+  }
 }
 
 // Generated moves are too few to grow a long chain, so this plays the largest class to the end.

@@ -97,6 +97,12 @@ pub fn Runner.run(edit self, edit own: Body, top_speed: F64, walls: TileSet) {
 // If the chain has moved onto a runner, it shoves them to the nearest clear tile. A tile that the
 // chain has only just left doesn't count, so it sweeps runners ahead of it.
 pub fn shove(edit own: Body, walls: TileSet, previous_walls: TileSet) {
+  // They end up where they could have walked before the chain moved, if there's any room there.
+  claim every room: Tile {
+    side = yard.patch_around((old own).tile(), previous_walls)
+    if side[room] and not walls[room] { side[own.tile()] }
+  }
+
   if not walls[own.tile()] { return }
   var clear = List<Vector>()
   for tile in 0..yard.tile_count {

@@ -115,7 +115,7 @@ spec fn is_within(inner: TileSet, outer: TileSet) -> Bool {
 }
 
 // Returns all the tiles that can be walked to from `start`.
-fn patch_around(start: Tile, walls: TileSet) -> TileSet {
+pub fn patch_around(start: Tile, walls: TileSet) -> TileSet {
   claim never panics
   claim terminates
   claim result[start] and is_sealed(result, walls)
