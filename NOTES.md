@@ -6,7 +6,7 @@
 - **What follows a break?** The spec only says where it happens. Here the two halves keep their order, the loose half runs to rejoin, and nobody can be caught until it has.
 
 ## Rules that must always hold
-1. A runner is surrounded only when the chain and the fence leave them no path to the open yard. The chain that counts is the one that I see: its children and their joined arms.
+1. A runner is surrounded only when the chain and the fence leave them no path to the open yard. The chain that counts is the one that I see: its children and their joined arms. It never passes through a runner who's in the open yard.
 2. A new catcher joins at the end that caught them. For a tag, that's the end that reached them. For a ring, it's the whipped end during a whip, and otherwise the steered end.
 3. A break happens at the most strained grip, and only if that grip is strained to its limit.
 4. Nobody in the chain changes places, drops out or is in it twice, whether it breaks or I swap ends.
@@ -17,7 +17,7 @@
 ## Other rules
 - Only the two ends can tag, and they reach 1.6 tiles. If both can reach a runner, the nearer one does, and the front wins a tie.
 - A new catcher can't tag for 0.6 seconds. One who joins the steered end becomes the leader.
-- Runners move between tiles that are side by side, so they can't slip through a diagonal line of arms. A moving chain shoves them to the nearest clear tile, which is on its other side if they're squeezed against the fence.
+- Runners move between tiles that are side by side, so they can't slip through a diagonal line of arms. A moving chain shoves them to the nearest clear tile on their own side of it. If they're squeezed against the fence or between two parts of it, they slip out along it. Only one whom a broken chain has cut off, and left no room at all, ducks under its arms.
 - In a whole chain of four or more, the two ends join hands when they're close, which closes a ring. The leader can also pass through the chain to close one.
 - Runners who are cut off in separate pockets at the same moment count as one ring. The bonus for n runners is 100 × n × (n − 1).
 - A runner who's surrounded and in reach at the same moment counts as surrounded.

@@ -33,6 +33,8 @@ pub fn tile_under(point: Vector) -> Tile {
 }
 
 pub fn middle_of(tile: Tile) -> Vector {
+  claim tile_under(result) == tile
+
   vec2(F64(yard.column_of(tile)) + 0.5, F64(yard.row_of(tile)) + 0.5)
 }
 

@@ -293,6 +293,17 @@ pub fn Hold.tiles(self, bodies: [Body]) -> List<Tile> {
   yard.tiles_between(bodies[@from].tile(), bodies[@to].tile())
 }
 
+// Returns the tiles that the arms were on, are on or have passed over. They can skip a tile in one
+// move, if they slant or are whipped.
+pub fn Hold.tiles_swept(self, before: [Body], after: [Body]) -> List<Tile> {
+  var outline = @tiles(before) + @tiles(after)
+  for child in [@from, @to] {
+    outline += yard.tiles_between(before[child].tile(), after[child].tile())
+  }
+
+  yard.filled_in(outline)
+}
+
 // Returns the tiles that runners can't enter, which are those with a catcher or joined arms.
 pub fn Catchers.walls(self, bodies: [Body]) -> TileSet {
   claim every tile: Tile {

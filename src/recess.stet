@@ -208,9 +208,17 @@ fn Recess.move_everyone(edit self) {
   claim every end: End { @ready_at(end) == (old self).ready_at(end) }
 
   @ticks += 1
-  previous_walls = @catchers.walls(@bodies)
+  (before, previous_walls) = (@bodies, @catchers.walls(@bodies))
+  holds = @catchers.holds(before)
   @catchers.advance(edit @bodies)
-  @move_runners(@catchers.walls(@bodies), previous_walls)
+
+  walls = @catchers.walls(@bodies)
+  var swept = copy walls
+  for hold in holds {
+    yard.add_tiles(edit swept, hold.tiles_swept(before, @bodies))
+  }
+
+  @move_runners(walls, swept, previous_walls)
 }
 
 fn Recess.pockets(self) -> TileSet { yard.cut_off(@catchers.walls(@bodies)) }
@@ -364,7 +372,7 @@ fn Recess.catch_runner(edit self, child: Child, end: End) {
   if end is :front { @front_ready_at = ready_at } else { @back_ready_at = ready_at }
 }
 
-fn Recess.move_runners(edit self, walls: TileSet, previous_walls: TileSet) {
+fn Recess.move_runners(edit self, walls: TileSet, swept: TileSet, previous_walls: TileSet) {
   // The chain stays where it is, so these are still its walls when a ring is looked for.
   claim every child in @catchers.chain.order { identical(@bodies[child], (old @bodies)[child]) }
 
@@ -375,7 +383,7 @@ fn Recess.move_runners(edit self, walls: TileSet, previous_walls: TileSet) {
   runners = @runners()
   hands = [@looming_hand(:front), @looming_hand(:back)]
   for child in runners {
-    runner.shove(edit @bodies[child], walls, previous_walls)
+    runner.shove(edit @bodies[child], swept, previous_walls)
     if (@ticks + child) % reaction_ticks == 0 {
       others = runners.filter(other => other != child).map(other => @bodies[other].position)
       outlook = Outlook { walls, hands, others, hangout: @hangouts[child % group_count] }

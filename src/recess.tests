@@ -317,6 +317,15 @@ test "a runner who's squeezed against the fence slips out along it, and not thro
   expect game.bodies[7].tile() == yard.tile_at(9, 0)
 }
 
+test "a chain that slides past runners without touching them leaves them where they are" {
+  spots = [(12.5, 7.5), (13.5, 8.5)]
+  var game = scene(List.filled_by(7, i => (10.05 + F64(i), 10.95 - F64(i))), spots)
+  game.slide(-1.0, 1.0)
+  game.tick()
+  expect game.bodies[3].tile() == yard.tile_at(12, 8)
+  for i, (x, y) in spots { expect game.bodies[7 + i].position == vec2(x, y) }
+}
+
 // Returns the angle that these arms take up, as a runner sees them. It changes gradually while the
 // runner keeps to one side, and jumps by a whole turn if an arm passes through them.
 fn Recess.angle_around(self, runner: Child, holds: [catchers.Hold]) -> F64 {

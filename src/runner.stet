@@ -94,21 +94,26 @@ pub fn Runner.run(edit self, edit own: Body, top_speed: F64, walls: TileSet) {
   own = Body { position, velocity: (position - own.position) / tick_seconds }
 }
 
-// If the chain has moved onto a runner, it shoves them to the nearest clear tile. A tile that the
-// chain has only just left doesn't count, so it sweeps runners ahead of it.
-pub fn shove(edit own: Body, walls: TileSet, previous_walls: TileSet) {
+// If the chain has just moved onto a runner or over them, it shoves them to the nearest tile that
+// it hasn't swept. So they stay ahead of it, or slip out sideways if they're squeezed.
+pub fn shove(edit own: Body, swept: TileSet, previous_walls: TileSet) {
+  claim not swept[own.tile()]
+  claim if not swept[(old own).tile()] { identical(own, old own) }
+
   // They end up where they could have walked before the chain moved, if there's any room there.
   claim every room: Tile {
     side = yard.patch_around((old own).tile(), previous_walls)
-    if side[room] and not walls[room] { side[own.tile()] }
+    if side[room] and not swept[room] { side[own.tile()] }
   }
 
-  if not walls[own.tile()] { return }
-  var clear = List<Vector>()
-  for tile in 0..yard.tile_count {
-    if not walls[tile] and not previous_walls[tile] { clear.push(body.middle_of(tile)) }
+  if not swept[own.tile()] { return }
+  var exits = yard.nearest_exits(swept, own.tile(), previous_walls)
+
+  // A broken chain can't catch those it has cut off, so they duck out if it leaves them no room.
+  if exits.is_empty() {
+    exits = yard.nearest_exits(swept, own.tile(), yard.no_tiles())
   }
 
-  nearest = clear.min_by(spot => distance(spot, own.position))
-  own.position = nearest else panic("no chain is long enough to fill the yard")
+  nearest = exits.min_by(tile => distance(body.middle_of(tile), own.position))
+  own.position = body.middle_of(nearest else panic("no chain is long enough to fill the yard"))
 }

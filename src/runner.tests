@@ -13,9 +13,12 @@ fn after(seconds: Size, start: Vector, outlook: Outlook) -> Vector {
   own.position
 }
 
-fn wall_down(column: Int) -> TileSet {
+fn walls_down(columns: [Int]) -> TileSet {
   var walls = yard.no_tiles()
-  for row in 0..yard.rows { walls[yard.tile_at(column, row)] = true }
+  for column in columns {
+    for row in 0..yard.rows { walls[yard.tile_at(column, row)] = true }
+  }
+
   walls
 }
 
@@ -61,6 +64,19 @@ test "a runner can't leave their patch, wherever they head" (seed: u32) {
 
 test "a moving chain sweeps a runner ahead of it" {
   var own = Body { position: vec2(10.1, 5.5) }
-  shove(edit own, wall_down(10), previous_walls: wall_down(9))
+  shove(edit own, walls_down([10]), previous_walls: walls_down([9]))
   expect own.position == vec2(11.5, 5.5)
+}
+
+test "of the tiles that are as few steps away, a runner is shoved to the nearest" {
+  (x, shoved_x) = each((10.4, 9.5), (10.6, 11.5))
+  var own = Body { position: vec2(x, 5.5) }
+  shove(edit own, walls_down([10]), previous_walls: yard.no_tiles())
+  expect own.position == vec2(shoved_x, 5.5)
+}
+
+test "a runner who's cut off and has no room left ducks under the arms" {
+  var own = Body { position: vec2(0.5, 5.5) }
+  shove(edit own, walls_down([0, 1]), previous_walls: walls_down([1]))
+  expect own.position == vec2(2.5, 5.5)
 }

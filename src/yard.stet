@@ -103,6 +103,24 @@ fn part_way(from: Size, to: Size, step: Size, steps: Size) -> Size {
   (2 * (from * (steps - step) + to * step) + steps) / (2 * steps)
 }
 
+// Returns the tiles of a small outline, and those that have it on all four sides.
+pub fn filled_in(outline: [Tile]) -> List<Tile> {
+  var tiles = copy outline
+  for left in outline {
+    for right in outline {
+      if row_of(left) != row_of(right) { continue }
+      for tile in left + 1..right {
+        in_column = outline.filter(other => column_of(other) == column_of(tile))
+        if in_column.any(above => above < tile) and in_column.any(below => below > tile) {
+          tiles.push_unique(tile)
+        }
+      }
+    }
+  }
+
+  tiles
+}
+
 // No step leads out of `area`, except onto a wall.
 spec fn is_sealed(area: TileSet, walls: TileSet) -> Bool {
   every from: Tile, to: Tile {
@@ -170,6 +188,54 @@ pub fn patch_around(start: Tile, walls: TileSet) -> TileSet {
   }
 
   patch
+}
+
+// Returns the tiles outside `area` that take the fewest steps to walk to from `start`.
+pub fn nearest_exits(area: TileSet, start: Tile, walls: TileSet) -> List<Tile> {
+  claim every tile in result { patch_around(start, walls)[tile] and not area[tile] }
+  claim if result.is_empty() { is_within(patch_around(start, walls), area) }
+
+  var reached = no_tiles(), edge: List<Tile> = [start]
+  reached[start] = true
+  while not edge.is_empty() and edge.all(tile => area[tile]) {
+    invariant reached[start] and is_within(reached, patch_around(start, walls))
+    invariant every tile in edge { reached[tile] }
+    invariant every tile: Tile {
+      if reached[tile] { area[tile] or edge.has(tile) }
+    }
+
+    invariant every from: Tile, to: Tile {
+      if reached[from] and are_side_by_side(from, to) { reached[to] or walls[to] or edge.has(from) }
+    }
+
+    edge = spread(edit reached, edge, walls)
+  }
+
+  edge.filter(tile => not area[tile])
+}
+
+// Adds the clear tiles that are one step from `edge`, and returns those that are new.
+fn spread(edit reached: TileSet, edge: [Tile], walls: TileSet) -> List<Tile> {
+  claim every tile: Tile { reached[tile] == ((old reached)[tile] or result.has(tile)) }
+  claim every tile in result {
+    not walls[tile] and any from in edge { sides(from).has(tile) }
+  }
+
+  claim every from in edge {
+    every tile in sides(from) { reached[tile] or walls[tile] }
+  }
+
+  var added = List<Tile>()
+  for from in edge {
+    for tile in sides(from) {
+      if not walls[tile] and not reached[tile] {
+        reached[tile] = true
+        added.push(tile)
+      }
+    }
+  }
+
+  added
 }
 
 // How many tiles can be walked to from this one.
