@@ -19,6 +19,18 @@ test "q quits, and the terminal is put back" {
   expect Stdout.out.contains("swap ends")
 }
 
+test "Esc pauses, and plays on, even if another key follows at once" {
+  run_as_written()
+  Stdin.after(1s, "\r")
+  Stdin.after(2s, "\x1b{each(" ", "w", "\x1b[A")}")
+  Stdin.after(3s, "\x1b ")
+  Stdin.after(4s, "q")
+  expect main() == 0 and Stdout.out.contains("Paused")
+
+  // The last Space has made Bo the leader.
+  expect Stdout.out.contains("BO")
+}
+
 test "Ctrl-C isn't a success" {
   run_as_written()
   Stdin.after(1s, "\x03")
