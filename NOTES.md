@@ -28,3 +28,4 @@
 - A catch on the last tick before the bell counts.
 - Each day has more runners, and faster ones. A day that's lost is played again in a new layout, without its points. Nothing is saved between runs.
 - The clock stops while the window is too small for the yard.
+- Alt with a letter counts as Esc and then that letter, since that's what a terminal sends. An arrow with Shift, Ctrl or Alt does nothing.
