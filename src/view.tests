@@ -236,4 +236,18 @@ test "Space swaps ends at every moment of a game, even while the chain is broken
   expect swaps_while_broken > 0
 }
 
+test "no key is dropped, on any tick from the start to the bell" {
+  set_time_limit(120s)
+  var player = Player.new()
+  while player.app.phase() is :playing {
+    lead = player.app.game.catchers.lead
+    _ = player.play(" w")
+    expect player.app.game.catchers.lead == lead.other()
+    expect player.app.game.catchers.heading == vec2(0.0, -1.0)
+    _ = player.play("x", 1)
+  }
+
+  expect player.app.game.ticks == 90 * 25
+}
+
 expect ring_news(4) == "Surrounded 4 at once! Bonus 1,200"
