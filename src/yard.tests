@@ -39,6 +39,16 @@ test "a line right across the yard cuts off the smaller side" {
 
 test "exact halves are both open" { expect size_of(cut_off(wall_down(19))) == 0 }
 
+test "an outline is filled in where it's closed, and not where it's open on any side" {
+  middle = tile_at(5, 5)
+  diamond = [tile_at(4, 5), tile_at(6, 5), tile_at(5, 4), tile_at(5, 6)]
+  expect Set.of(filled_in(diamond)) == Set.of(diamond[..] + [middle])
+
+  missing = diamond[each(0..4)]
+  cup = diamond.filter(tile => tile != missing)
+  expect filled_in(cup) == cup
+}
+
 // A plain version, in which neighbors keep taking each other's lowest label until nothing changes.
 fn cut_off_slowly(walls: TileSet) -> List<Bool> {
   var labels = List.filled_by(780, i => i), has_changed = true
