@@ -60,6 +60,12 @@ pub fn App.phase(self) -> Phase {
 
 pub fn App.score(self) -> Int { @banked + @game.score() }
 
+spec fn after_one_tick(game: Recess) -> Recess {
+  var next = game
+  next.tick()
+  next
+}
+
 pub fn App.tick(edit self) {
   // The clock only runs, and anyone only moves, during play.
   claim if (old self).phase() is :playing {
@@ -67,6 +73,9 @@ pub fn App.tick(edit self) {
   } else {
     identical(self, old self)
   }
+
+  // Nothing else happens to the recess, so its own rules are the ones that I play by.
+  claim if (old self).phase() is :playing { identical(@game, after_one_tick(old @game)) }
 
   if @phase() is :playing { @game.tick() }
 }

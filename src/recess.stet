@@ -207,6 +207,9 @@ fn Recess.move_everyone(edit self) {
   claim @catchers.chain.order == old @catchers.chain.order and @catchers.lead == old @catchers.lead
   claim every end: End { @ready_at(end) == (old self).ready_at(end) }
 
+  // The chain makes just one move in a tick, so a break lasts its second by the clock.
+  claim identical(@catchers, (old self).catchers_after_one_move())
+
   @ticks += 1
   (before, previous_walls) = (@bodies, @catchers.walls(@bodies))
   holds = @catchers.holds(before)

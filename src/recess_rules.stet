@@ -24,6 +24,12 @@ spec fn Recess.moved(self) -> Recess {
   game
 }
 
+spec fn Recess.catchers_after_one_move(self) -> Catchers {
+  var moving = @catchers, bodies = @bodies
+  moving.advance(edit bodies)
+  moving
+}
+
 spec fn Recess.end_child(self, end: End) -> Child {
   order = @catchers.chain.order
   match end {
