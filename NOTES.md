@@ -15,7 +15,7 @@
 7. Surrounding several runners at once is worth more than catching them separately.
 
 ## Other rules
-- Only the two ends can tag, and they reach 1.6 tiles. If both can reach a runner, the nearer one does, and the front wins a tie.
+- Only the two ends can tag, and they reach 1.6 tiles. If both can reach a runner, the nearer one does, and the front wins a tie. An end tags one runner at a time, and of two in reach it takes the one whose name comes first.
 - A new catcher can't tag for 0.6 seconds. One who joins the steered end becomes the leader.
 - Runners move between tiles that are side by side, so they can't slip through a diagonal line of arms. A moving chain shoves them to the nearest clear tile on their own side of it. If they're squeezed against the fence or between two parts of it, they slip out along it. Only one whom a broken chain has cut off, and left no room at all, ducks under its arms.
 - In a whole chain of four or more, the two ends join hands when they're close, which closes a ring. The leader can also pass through the chain to close one.

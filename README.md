@@ -28,7 +28,7 @@ Each point ends with where its proof stops.
 - **Walls.** The walls are exactly the tiles under the catchers and their joined arms. Neighbors hold hands unless their grip has broken, and the ends of a whole chain of four or more do when they're close. An arm's tiles run from one child to the other with no hole or detour. Which tile a child stands on, and that the screen shows these same walls, are only tested.
 - **Surrounding.** The open yard is the largest patch that the walls leave, or all of the largest in a tie. No path of side-by-side tiles leads to it from a runner who's surrounded, and every runner in any other patch is surrounded. One who has the run of half the yard never is. That runners don't walk through walls is only tested.
 - **Shoving.** A runner on a tile that the chain has swept is moved to one that it hasn't. They could have walked there before the chain moved, unless their side has no room left. That a tick shoves every runner, with the right swept tiles and old walls, and by the nearest way out, is only tested.
-- **Catching.** In each tick, a whole chain catches everyone who's surrounded, and leaves nobody in reach of an end that's ready to tag. It catches nobody else, and a broken chain catches nobody. A new catcher at either end waits 0.6 seconds to tag. Measuring a distance is only tested.
+- **Catching.** In each tick, a whole chain catches everyone who's surrounded, and leaves nobody in reach of an end that's ready to tag. It catches nobody else, and a broken chain catches nobody. An end takes one ring or tags one runner in a tick, and its new catcher waits 0.6 seconds to tag. Measuring a distance is only tested.
 - **Joining.** A new catcher joins at the end that tagged them or closed the ring. Of two ends that can tag, the nearer is chosen, and the front in a tie. A ring is credited to the whipped end in a whip, and otherwise to the steered end. Steering, catching and moving never start a whip. That a swap starts one, and how long it lasts, are only tested.
 - **Breaks.** A whole chain's strains are worked out afresh at every move, and it breaks exactly when one reaches the limit. The most strained grip breaks, or the one nearer the front in a tie. The break stays at that grip for at least a second, and until it's mended. How turns make strain, and how the halves move and rejoin, are only tested.
 - **Order.** A tick only adds to the chain's ends, even if it breaks or mends. Nobody is in the chain twice, or leaves the class. That the children also stand in that order, within arm's length, is only tested.

@@ -62,13 +62,20 @@ spec fn Recess.catches(self, end: End, child: Child) -> Bool {
     and ((@surrounded().has(child) and end == @catchers.closing_end()) or @can_tag(end, child))
 }
 
+// An end makes one catch at a time, which is either a single tag or a ring.
+spec fn Recess.is_one_catch(self, caught: [Child]) -> Bool {
+  caught.size <= 1 or every child in caught { @surrounded().has(child) }
+}
+
 // The chain is that of `start`, from `at` on. Everyone before it was caught by the front, and
 // everyone after it by the back.
 spec fn Recess.has_joined_fairly(self, start: Recess, at: Int) -> Bool {
   (before, after) = (start.catchers.chain.order, @catchers.chain.order)
   is_kept_at(before, after, at)
     and (every i in 0..at { start.catches(:front, after[i]) })
-    and every i in at + before.size..after.size { start.catches(:back, after[i]) }
+    and (every i in at + before.size..after.size { start.catches(:back, after[i]) })
+    and start.is_one_catch(after[..at])
+    and start.is_one_catch(after[at + before.size..])
 }
 
 // An end that has a new catcher waits 0.6 seconds from now, and no other wait changes.
@@ -124,6 +131,8 @@ spec fn Recess.is_same_moment(self, start: Recess) -> Bool {
 spec fn Recess.has_tagged_fairly(self, start: Recess, at: Int) -> Bool {
   (before, after) = (start.catchers.chain.order, @catchers.chain.order)
   is_kept_at(before, after, at)
+    and at <= 1
+    and after.size - at - before.size <= 1
     and (every i in 0..at {
       start.is_runner(after[i]) and start.can_tag(:front, after[i])
     })
