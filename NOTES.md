@@ -1,9 +1,10 @@
 # Notes
 
 ## Open questions about the spec
-- **Which side of the chain is "the open yard"?** The chain and the fence cut the yard into patches, and the largest is taken to be open. If several tie for largest, they're all open.
-- **Which end caught a runner who was surrounded?** The end that's being whipped round, if one is, and otherwise the end that's being steered.
-- **What follows a break?** The spec only says where it happens. Here the two halves keep their order, the loose half runs to rejoin, and nobody can be caught until it has.
+- **Which side of the chain is "the open yard"?** The chain and the fence cut the yard into patches, and the largest is taken to be open. If several tie for largest, they're all open. So a line right across the yard catches everyone on its smaller side, even if that's nearly half of it, and a line down the exact middle catches nobody. The alternative is a limit on how large a pen can be.
+- **Which end caught a runner who was surrounded?** The end that's being whipped round, if one is, and otherwise the end that's being steered. That holds even if it was the other end, or the middle, that moved to close the gap. The alternative is the end nearest to where it closed.
+- **What follows a break?** The spec only says where it happens. Here the two halves keep their order, the loose half runs to rejoin, and nobody can be caught until it has. The alternative is that either half can still tag.
+- **Should one turn break the chain more than once?** The bend is still in the line after the halves rejoin, so a chain of 13 or more that keeps running after a hairpin can break again, with no more steering. The alternative is a moment's grace after they rejoin.
 
 ## Rules that must always hold
 1. A runner is surrounded only when the chain and the fence leave them no path to the open yard. The chain that counts is the one that I see: its children and their joined arms. It never passes through a runner who's in the open yard.

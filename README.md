@@ -18,7 +18,7 @@ Chain tag in your terminal. You lead a line of children that grows with everyone
 
 - **Tag** a blue runner with either end, for 100 points. They join at that end.
 - **Surround** runners to catch them all at once, in a ring or against the fence. Two earn a bonus of 200, three 600, and five 2,000. They scatter if you charge at them, so circle wide.
-- **Crack the whip** by turning and then swapping ends. The old leader swings round at up to twice their speed.
+- **Crack the whip** by turning and then swapping ends. The old leader swings round at about twice their speed.
 - **Mind the strain.** A hairpin turn breaks a long chain, and it can't catch until the halves rejoin. To go back the way you came, swap ends.
 - Each second to spare is worth 10 points.
 
@@ -36,7 +36,7 @@ Each point ends with where its proof stops.
 - **Winning.** A recess is won exactly when the whole class is in the chain. It's over once time is up, and no tick changes anything after that. Only a win leads to the next day or keeps a day's points, and each day has more runners and faster ones. That the clock keeps real time is only tested.
 - **Points.** A tick scores 100 for each catch and 100 × n × (n − 1) for a ring of n, and nothing else. One ring's bonus is more than that of two smaller rings with the same runners. Time to spare only scores in a win. Rounding it up to seconds, and showing the score, are only tested.
 
-The rest of movement, the runners' choices and the rest of the screen are only tested. The tests include a scripted player who wins the whole week, and whole games in which each tick's picture is read back and compared with the walls.
+The rest of movement, the runners' choices and the rest of the screen are only tested. The tests include a scripted player who wins the whole week, chains that are whipped through a crowd without passing through anyone, and whole games in which each tick's picture is read back and compared with the walls.
 
 The proofs are about calls that return, so they don't rule out a panic. These are checked as the game runs: that nobody is outside the fence, that a strain is a number in range, that a shoved runner has a clear tile to go to, and any index or arithmetic that isn't proved safe.
 
@@ -44,7 +44,7 @@ The proofs are about calls that return, so they don't rule out a panic. These ar
 | In src/ | What it has |
 |-|-|
 | chain.stet | The order of the line, its grips and its breaks |
-| yard.stet, yard_lemmas.stet | The tiles, and which of them are cut off |
+| yard.stet, yard_lemmas.stet | The tiles, which of them are cut off, and the ways between them |
 | body.stet, catchers.stet, runner.stet | How everyone moves |
 | recess.stet | Catching, the clock and the score |
 | recess_rules.stet | The rules of catching, as the claims state them |
