@@ -192,6 +192,7 @@ pub fn patch_around(start: Tile, walls: TileSet) -> TileSet {
 
 // Returns the tiles outside `area` that take the fewest steps to walk to from `start`.
 pub fn nearest_exits(area: TileSet, start: Tile, walls: TileSet) -> List<Tile> {
+  claim terminates
   claim every tile in result { patch_around(start, walls)[tile] and not area[tile] }
   claim if result.is_empty() { is_within(patch_around(start, walls), area) }
 
@@ -208,6 +209,8 @@ pub fn nearest_exits(area: TileSet, start: Tile, walls: TileSet) -> List<Tile> {
       if reached[from] and are_side_by_side(from, to) { reached[to] or walls[to] or edge.has(from) }
     }
 
+    decreases edge.size + reached.count(is_in => not is_in)
+
     edge = spread(edit reached, edge, walls)
   }
 
@@ -217,6 +220,7 @@ pub fn nearest_exits(area: TileSet, start: Tile, walls: TileSet) -> List<Tile> {
 // Adds the clear tiles that are one step from `edge`, and returns those that are new.
 fn spread(edit reached: TileSet, edge: [Tile], walls: TileSet) -> List<Tile> {
   claim every tile: Tile { reached[tile] == ((old reached)[tile] or result.has(tile)) }
+  claim result.size + reached.count(is_in => not is_in) == (old reached).count(is_in => not is_in)
   claim every tile in result {
     not walls[tile] and any from in edge { sides(from).has(tile) }
   }
