@@ -1,9 +1,6 @@
 # Notes
 
 ## Open questions about the spec
-- **Which side of the chain is "the open yard"?** The chain and the fence cut the yard into patches, and the largest is taken to be open. If several tie for largest, they're all open. So a line right across the yard catches everyone on its smaller side, even if that's nearly half of it, and a line down the exact middle catches nobody. The alternative is a limit on how large a pen can be.
-- **Which end caught a runner who was surrounded?** The end that's being whipped round, if one is, and otherwise the end that's being steered. That holds even if it was the other end, or the middle, that moved to close the gap. The alternative is the end nearest to where it closed.
-- **What follows a break?** The spec only says where it happens. Here the two halves keep their order, the loose half runs to rejoin, and nobody can be caught until it has. The alternative is that either half can still tag.
 - **Should one turn break the chain more than once?** The bend is still in the line after the halves rejoin, so a chain of 13 or more that keeps running after a hairpin can break again, with no more steering. The alternative is a moment's grace after they rejoin.
 
 ## Rules that must always hold
@@ -16,6 +13,9 @@
 7. Surrounding several runners at once is worth more than catching them separately.
 
 ## Other rules
+- The chain and the fence cut the yard into patches. The largest is the open yard, tied patches are all open, and a pen has no size limit. So a line right across the yard catches everyone on its smaller side, and one down the exact middle catches nobody.
+- A ring is credited to the whipped end in a whip, and otherwise to the steered end, even if it was the other end or the middle that closed the gap.
+- A broken chain catches nobody. Its halves keep their order, and the loose half runs to rejoin.
 - Only the two ends can tag, and they reach 1.6 tiles. If both can reach a runner, the nearer one does, and the front wins a tie. An end tags one runner at a time, and of two in reach it takes the one whose name comes first.
 - A new catcher can't tag for 0.6 seconds. One who joins the steered end becomes the leader.
 - Runners move between tiles that are side by side, so they can't slip through a diagonal line of arms. A moving chain shoves them to the nearest clear tile on their own side of it. If they're squeezed against the fence or between two parts of it, they slip out along it. Only one whom a broken chain has cut off, and left no room at all, ducks under its arms.
