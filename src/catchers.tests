@@ -265,6 +265,49 @@ test "the halves rejoin as soon as the two who let go can reach each other, and 
   expect field.catchers.chain.is_whole() and field.catchers.chain.strains.all(strain => strain == 0)
 }
 
+// The leader stands in column 28 and the rest to their left, at the fence if they don't fit.
+fn field_from_column_28(size: Size) -> Field {
+  var field = field_of(size)
+  for child in 0..size {
+    field.bodies[child].position.x = max(28.5 - 2.0 * F64(child), 0.5)
+  }
+
+  field
+}
+
+data Break { tick: Size, grip: Size }
+
+// Runs every leg to its end, and returns all the breaks.
+fn Field.all_breaks_on(edit self, legs: [(Vector, Int)]) -> List<Break> {
+  var breaks = List<Break>(), tick = 0
+  for (toward, ticks) in legs {
+    for _ in 0..ticks {
+      was_whole = @catchers.chain.is_whole()
+      @run(toward, 1)
+      tick += 1
+      if was_whole and @catchers.chain.gap is some(grip) { breaks.push(Break { tick, grip }) }
+    }
+  }
+
+  breaks
+}
+
+test "one hairpin breaks a chain of 14 once, behind its second child, after 2.44 seconds" {
+  var field = field_from_column_28(14)
+  expect field.all_breaks_on([(right, 30), (up, 5), (left, 300)]) == [Break { tick: 61, grip: 1 }]
+}
+
+test "one tighter hairpin breaks a chain of 20 once" {
+  var field = field_from_column_28(20)
+  expect field.all_breaks_on([(right, 30), (up, 3), (left, 300)]).size == 1
+}
+
+test "two hairpins break a chain of 10 once each" {
+  var field = field_from_column_28(10)
+  expect field.all_breaks_on([(right, 30), (up, 5), (left, 150)]).size == 1
+  expect field.all_breaks_on([(up, 5), (right, 300)]).size == 1
+}
+
 test "a turn strains the same children's grips, whichever end is leading" {
   var forward = field_of(10), backward = field_of(10)
   backward.bodies.reverse()
