@@ -1,3 +1,4 @@
+import random
 import vectors { vec2 }
 
 const right: Vector = vec2(1.0, 0.0)
@@ -377,6 +378,37 @@ test "however it's steered, the leader gets the credit for a ring unless a swap 
         may_be_whipping = ticks_since_swap is some(count) and count < 30
         expect may_be_whipping or field.catchers.closing_end() == lead
       }
+    }
+  }
+}
+
+test "grips take no strain for two seconds after a rejoin, and all of it at any other time" (
+  size: ChainSize,
+  seed: Int,
+) {
+  var field = field_of(size), rng = random.new(seed), rejoined_at: Int? = none
+  for tick in 0..750 {
+    if rng.chance(0.03) { field.swap_ends() }
+    if rng.chance(0.1) {
+      field.catchers.steer(vec2(rng.float() - 0.5, rng.float() - 0.5))
+    }
+
+    if rng.chance(0.01) and field.catchers.chain.is_whole() {
+      end: End = if rng.chance(0.5) { :front } else { :back }
+      field.bodies.push(field.bodies[field.catchers.chain.child_from(end)])
+      field.catchers.join(field.bodies.size - 1, end)
+    }
+
+    before = copy field.catchers
+    field.wait(1)
+    chain = field.catchers.chain
+    if not before.chain.is_whole() {
+      if chain.is_whole() { rejoined_at = tick }
+    } else if rejoined_at is some(start) and tick <= start + 50 {
+      expect chain.is_whole() and chain.strains.all(strain => strain == 0)
+    } else {
+      line = before.from_lead().map(child => field.bodies[child])
+      expect chain.strains == before.strains_in(line)
     }
   }
 }
