@@ -1,7 +1,7 @@
 # Notes
 
 ## Open questions about the spec
-- **Should one turn break the chain more than once?** The bend is still in the line after the halves rejoin, so a chain of 13 or more that keeps running after a hairpin can break again, with no more steering. The alternative is a moment's grace after they rejoin.
+None.
 
 ## Rules that must always hold
 1. A runner is surrounded only when the chain and the fence leave them no path to the open yard. The chain that counts is the one that I see: its children and their joined arms. It never passes through a runner who's in the open yard.
@@ -11,6 +11,7 @@
 5. I can swap ends at any moment of play, even while the chain is broken.
 6. I win only by catching everyone before the bell, and nothing is caught or scored after it.
 7. Surrounding several runners at once is worth more than catching them separately.
+8. No grip breaks in the two seconds after a rejoin, and nothing else ever spares a grip its strain.
 
 ## Other rules
 - The chain and the fence cut the yard into patches. The largest is the open yard, tied patches are all open, and a pen has no size limit. So a line right across the yard catches everyone on its smaller side, and one down the exact middle catches nobody.
@@ -26,6 +27,7 @@
 - After a swap, the new leader stands until they're steered.
 - A longer chain runs more slowly, and a runner who keeps sprinting tires.
 - Only one grip is broken at a time. Of two that are equally strained, the one nearer the front breaks. The loose half stumbles for a second before it runs back.
+- Holding tight covers a whip, and the grip of anyone who's caught meanwhile. Only a rejoin starts it, so a new recess begins without it. A catch or a swap neither ends the two seconds nor starts them again, and they stop whenever the clock does.
 - A catch on the last tick before the bell counts.
 - Each day has more runners, and faster ones. A day that's lost is played again in a new layout, without its points. Nothing is saved between runs.
 - The clock stops while the window is too small for the yard.

@@ -20,6 +20,7 @@ Chain tag in your terminal. You lead a line of children that grows with everyone
 - **Surround** runners to catch them all at once, in a ring or against the fence. Two earn a bonus of 200, three 600, and five 2,000. They scatter if you charge at them, so circle wide.
 - **Crack the whip** by turning and then swapping ends. The old leader swings round at about twice their speed.
 - **Mind the strain.** A hairpin turn breaks a long chain, and it can't catch until the halves rejoin. To go back the way you came, swap ends.
+- **Hold tight.** For two seconds after the halves rejoin, no grip takes any strain, and they catch as usual. Then strain builds from nothing. A bend that's still in the line counts like any other, so it can break the chain again.
 - Each second to spare is worth 10 points.
 
 ## What's proved
@@ -30,7 +31,7 @@ Each point ends with where its proof stops.
 - **Shoving.** A runner on a tile that the chain has swept is moved to one that it hasn't. They could have walked there before the chain moved, unless their side has no room left. That a tick shoves every runner, with the right swept tiles and old walls, and by the nearest way out, is only tested.
 - **Catching.** In each tick, a whole chain catches everyone who's surrounded, and leaves nobody in reach of an end that's ready to tag. It catches nobody else, and a broken chain catches nobody. An end takes one ring or tags one runner in a tick, and its new catcher waits 0.6 seconds to tag. Measuring a distance is only tested.
 - **Joining.** A new catcher joins at the end that tagged them or closed the ring. Of two ends that can tag, the nearer is chosen, and the front in a tie. A ring is credited to the whipped end in a whip, and otherwise to the steered end. Steering, catching and moving never start a whip. That a swap starts one, and how long it lasts, are only tested.
-- **Breaks.** A whole chain's strains are worked out afresh at every move, and it breaks exactly when one reaches the limit. The most strained grip breaks, or the one nearer the front in a tie. The break stays at that grip for at least a second, and until it's mended. How turns make strain, and how the halves move and rejoin, are only tested.
+- **Breaks.** Unless it's holding tight, a whole chain's strains are worked out afresh at every move, and it breaks exactly when one reaches the limit. The most strained grip breaks, or the one nearer the front in a tie. The break stays at that grip for at least a second, and until it's mended. How turns make strain, and how the halves move and rejoin, are only tested.
 - **Order.** A tick only adds to the chain's ends, even if it breaks or mends. Nobody is in the chain twice, or leaves the class. That the children also stand in that order, within arm's length, is only tested.
 - **Keys.** Space swaps ends at any moment of play, and no other key does. Until the recess is over, no key changes the chain, the clock or the score, or moves anyone. Getting keys from the terminal, and steering, are only tested.
 - **Winning.** A recess is won exactly when the whole class is in the chain. It's over once time is up, and no tick changes anything after that. Only a win leads to the next day or keeps a day's points, and each day has more runners and faster ones. That the clock keeps real time is only tested.

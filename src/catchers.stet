@@ -25,11 +25,15 @@ const min_whip_speed = 8.0
 const stumble_ticks = body.ticks_per_second
 const rejoining_speed = 11.0
 
+// After the halves rejoin, everyone holds tight for this long, and no grip takes any strain.
+const hold_tight_ticks = 2 * body.ticks_per_second
+
 // `heading` is where the lead end is told to run, and is `still` if it's told to stand.
 pub type Catchers {
   pub readonly chain: Chain = Chain.new(),
   pub readonly lead: End = :front,
   pub readonly heading: Vector = still,
+  pub readonly hold_tight_left: Size = 0,
   stumble_left: Size = 0,
   whip_speed: F64? = none,
 }
@@ -42,6 +46,8 @@ pub fn Catchers.new() -> Catchers {
 
 // Only a swap starts a whip, and it's the end that isn't steered that's whipped.
 pub spec fn Catchers.is_whipping(self) -> Bool { @whip_speed is not none }
+
+pub fn Catchers.is_holding_tight(self) -> Bool { @hold_tight_left > 0 }
 
 pub fn Catchers.steer(edit self, toward: Vector) {
   claim identical(self, Catchers { ..old self, heading: @heading })
@@ -111,8 +117,8 @@ pub fn Catchers.advance(edit self, edit bodies: [Body]) {
 
   claim if @is_whipping() { (old self).is_whipping() and (old @chain).is_whole() }
 
-  // A whole chain bears the strain of every move, even in a whip.
-  claim if (old @chain).is_whole() {
+  // A whole chain bears the strain of every move, even in a whip, unless it's holding tight.
+  claim if (old @chain).is_whole() and old @hold_tight_left == 0 {
     @chain.strains == (old self).strains_in(@from_lead().map(child => bodies[child]))
   }
 
@@ -130,7 +136,9 @@ pub fn Catchers.advance(edit self, edit bodies: [Body]) {
   led = @led_count()
   @slow_whip(line[line.size - 1])
   haul(edit line[..led], @heading * @top_speed(), @whip_speed)
-  if @chain.is_whole() {
+  if @is_holding_tight() {
+    @hold_tight_left -= 1
+  } else if @chain.is_whole() {
     @chain.bear(@strains_in(line))
     if not @chain.is_whole() { @stumble_left = stumble_ticks }
   } else if @stumble_left > 0 {
@@ -139,7 +147,10 @@ pub fn Catchers.advance(edit self, edit bodies: [Body]) {
   } else {
     partner = line[led - 1].position
     haul(edit line[led..], direction(line[led].position, partner) * rejoining_speed)
-    if distance(line[led].position, partner) <= arm_span { @chain.mend() }
+    if distance(line[led].position, partner) <= arm_span {
+      @chain.mend()
+      @hold_tight_left = hold_tight_ticks
+    }
   }
 
   for place, child in children { bodies[child] = line[place] }

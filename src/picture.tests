@@ -66,7 +66,7 @@ fn has_closing_arms(game: Recess) -> Bool {
 
 test "on every tick of a game, the picture has each child and each wall, and nothing else" {
   set_time_limit(120s)
-  seed = each(0..3)
+  seed = each(0..4)
   var game = players.slow_class(seed), rng = random.new(seed)
   var has_broken = false, has_closed = false
   while game.outcome() is none {
@@ -77,7 +77,8 @@ test "on every tick of a game, the picture has each child and each wall, and not
     has_closed = has_closed or has_closing_arms(game)
   }
 
-  expect has_broken and has_closed and game.last_ring is not none
+  // Game 2 is won by tags alone.
+  expect has_broken and has_closed and (game.last_ring is none) == (seed == 2)
 }
 
 // Returns the color of the left half of a tile.

@@ -99,19 +99,32 @@ test "a broken chain tags nobody" {
   expect game.runners() == [10]
 }
 
+// The last two of ten stand across the runner's corner, and the rest are along the top fence.
+fn Recess.corner_the_runner(edit self) {
+  for child in 0..9 {
+    @bodies[child] = Body { position: vec2(29.5 + F64(child), 0.5) }
+  }
+
+  @bodies[9] = Body { position: vec2(38.5, 1.5) }
+  @bodies[10] = Body { position: vec2(38.5, 0.5) }
+}
+
 test "a broken chain surrounds nobody, even if one half has cut them off" {
   var game = broken_chain()
   game.steer(body.still)
-
-  // The last two stand across the runner's corner, and the rest are along the top fence.
-  for child in 0..9 {
-    game.bodies[child] = Body { position: vec2(29.5 + F64(child), 0.5) }
-  }
-
-  game.bodies[9] = Body { position: vec2(38.5, 1.5) }
-  game.bodies[10] = Body { position: vec2(38.5, 0.5) }
+  game.corner_the_runner()
   game.tick()
   expect game.surrounded() == [10] and game.runners() == [10]
+}
+
+test "a chain that's holding tight surrounds as usual, and goes on holding tight" {
+  var game = broken_chain()
+  game.steer(body.still)
+  while not game.catchers.chain.is_whole() { game.tick() }
+  game.corner_the_runner()
+  game.tick()
+  expect game.last_ring?.count == 1 and game.order()[0] == 10 and game.points == 100
+  expect game.catchers.hold_tight_left == 49
 }
 
 test "catching the last runner wins, with points for each second to spare" {

@@ -121,7 +121,7 @@ test "the top line keeps up with the runners left, the worst strain and the scor
 }
 
 test "the bottom line tells of a ring for three seconds, unless the chain is broken" {
-  seed = each(0..3)
+  seed = each(0..4)
   var game = players.slow_class(seed), rng = random.new(seed), ticks_told = 0
   while game.outcome() is none {
     _ = players.press_wildly(edit game, edit rng)
@@ -141,7 +141,8 @@ test "the bottom line tells of a ring for three seconds, unless the chain is bro
     }
   }
 
-  expect ticks_told > 0
+  // Game 2 is won by tags alone.
+  expect (ticks_told == 0) == (seed == 2)
 }
 
 test "the rules show first, and only Enter starts the clock" {
