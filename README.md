@@ -20,7 +20,7 @@ Chain tag in your terminal. You lead a line of children that grows with everyone
 - **Surround** runners to catch them all at once, in a ring or against the fence. Two earn a bonus of 200, three 600, and five 2,000. They scatter if you charge at them, so circle wide.
 - **Crack the whip** by turning and then swapping ends. The old leader swings round at about twice their speed.
 - **Mind the strain.** A hairpin turn breaks a long chain, and it can't catch until the halves rejoin. To go back the way you came, swap ends.
-- **Hold tight.** For two seconds after the halves rejoin, no grip takes any strain, and they catch as usual. Then strain builds from nothing. A bend that's still in the line counts like any other, so it can break the chain again.
+- **Hold tight.** For two seconds after the halves rejoin, the meter reads `hold tight` and no grip takes any strain. They catch as usual. Then strain builds from nothing. A bend that's still in the line counts like any other, so it can break the chain again.
 - Each second to spare is worth 10 points.
 
 ## What's proved

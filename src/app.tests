@@ -2,6 +2,17 @@ import vectors { vec2 }
 import ./card
 import ./chain
 
+// Play has just begun on this day.
+pub fn playing_on(day: Day) -> App {
+  var app = App.new(1)
+  app.line_up(day, 0)
+  app.proceed()
+  app
+}
+
+// Lets a test of the view set up the yard.
+pub fn arrange(edit app: App, change: fn(edit Recess)) { change(edit app.game) }
+
 // Chases the nearest runner about four times a second, from the nearer end, with only four keys.
 fn App.chase(edit self) {
   @proceed()

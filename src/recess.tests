@@ -11,6 +11,18 @@ fn scene(line: [(F64, F64)], runners: [(F64, F64)], seconds: Size = 60) -> Reces
   game
 }
 
+pub fn put_at(edit game: Recess, child: Child, position: Vector) {
+  game.bodies[child] = Body { position }
+}
+
+// The first of the class stand in a chain along row 15, with the leader in column 28.
+pub fn stand_in_line(edit game: Recess, size: Size) {
+  for child in 2..size { game.catchers.join(child, :back) }
+  for child in 0..size {
+    put_at(edit game, child, vec2(28.5 - 2.0 * F64(child), 15.5))
+  }
+}
+
 fn Recess.order(self) -> List<Child> { @catchers.chain.order }
 
 const straight: List<(F64, F64)> = [(16.5, 5.5), (14.5, 5.5), (12.5, 5.5), (10.5, 5.5)]

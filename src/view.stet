@@ -5,6 +5,7 @@ import extra/tui { Frame, Key, Style }
 import ./app { App }
 import ./body { Vector }
 import ./card
+import ./catchers { Catchers }
 import ./chain
 import ./picture
 import ./recess { Recess, name_of }
@@ -103,13 +104,21 @@ fn draw_status(edit frame: Frame, app: App) {
   frame.put(13, 0, "Bell in {seconds / 60}:{(seconds % 60).zero_pad(2)}", clock)
   frame.put(29, 0, "{game.runners().size} to catch", Style { bold: true })
   frame.put(42, 0, "Strain", Style {})
+  draw_meter(edit frame, game.catchers)
+  frame.put(63, 0, "Score {app.score().with_commas()}".pad_start(16), Style { bold: true })
+}
 
-  // The meter shows the most strained grip, and is full when that breaks.
-  strain = game.catchers.chain.strains.max() else panic("a chain has a grip")
+// The meter shows the most strained grip, and is full when that breaks.
+fn draw_meter(edit frame: Frame, line: Catchers) {
+  if line.is_holding_tight() {
+    frame.put(49, 0, "hold tight", Style { color: :green })
+    return
+  }
+
+  strain = line.chain.strains.max() else panic("a chain has a grip")
   filled = min(strain * meter_width / chain.breaking_strain, meter_width)
   frame.put(49, 0, "░".repeat(meter_width), Style { dim: true })
   frame.put(49, 0, "█".repeat(filled), Style { color: picture.strain_color(strain) })
-  frame.put(63, 0, "Score {app.score().with_commas()}".pad_start(16), Style { bold: true })
 }
 
 // The bottom line tells of a break or a ring, and otherwise lists the keys.

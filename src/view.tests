@@ -111,13 +111,112 @@ test "the top line keeps up with the runners left, the worst strain and the scor
     top = player.play(key_to_chase(player.app.game), 6).lines()[0].words().list().join(" ")
     line = player.app.game.catchers.chain
     filled = min(line.strains.sorted()[line.strains.size - 1] / 100, 10)
-    meter = "█".repeat(filled) + "░".repeat(10 - filled)
+    meter = if player.app.game.catchers.is_holding_tight() {
+      "hold tight"
+    } else {
+      "█".repeat(filled) + "░".repeat(10 - filled)
+    }
+
     score = player.app.score().with_commas()
     expect top.ends_with(" {12 - line.order.size} to catch Strain {meter} Score {score}")
     fullest = max(fullest, filled)
   }
 
   expect fullest == 10
+}
+
+// Plays with the runners held at the top fence, where the chain doesn't go.
+fn Player.play_alone(edit self, keys: Str, ticks: Size) {
+  _ = @play(keys)
+  for _ in 0..ticks {
+    app.arrange(
+      edit @app,
+      (edit game) => for child in game.runners() {
+        recess.put_at(edit game, child, vec2(20.5, 0.5))
+      },
+    )
+    _ = @play("", 1)
+  }
+}
+
+fn Player.is_told_to_hold_tight(edit self) -> Bool { @look().contains("Strain hold tight    ") }
+
+// A chain of 14 has broken in a hairpin, and its halves have just rejoined.
+fn player_at_rejoin() -> Player {
+  var player = Player { app: app.playing_on(:wednesday), session: ui.Session.new((80, 24)) }
+  app.arrange(edit player.app, (edit game) => recess.stand_in_line(edit game, 14))
+  for (key, ticks) in [("d", 30), ("w", 5), ("a", 26)] { player.play_alone(key, ticks) }
+  expect player.app.game.catchers.chain.gap == 1
+  while not player.app.game.catchers.chain.is_whole() {
+    expect not player.is_told_to_hold_tight()
+    player.play_alone("", 1)
+  }
+
+  player
+}
+
+// The words stay for just this many ticks, and then there's an empty meter.
+fn Player.expect_hold_tight_for(edit self, ticks: Size) {
+  for _ in 0..ticks {
+    expect @is_told_to_hold_tight()
+    @play_alone("", 1)
+  }
+
+  expect @look().contains("Strain ░░░░░░░░░░")
+}
+
+test "the meter reads `hold tight`, in green, for two seconds from a rejoin" {
+  var player = player_at_rejoin()
+  top = screen(player.app).runs()[0]
+  expect top.any(run => run.text == "hold tight" and run.style.color == :green)
+  player.expect_hold_tight_for(50)
+}
+
+test "the time to hold tight stops in a pause, and while the window is too small" {
+  var player = player_at_rejoin()
+  player.play_alone("", 25)
+  if each(false, true) {
+    expect player.play("p", 250).contains("Paused") and player.is_told_to_hold_tight()
+    _ = player.play("\r")
+  } else {
+    player.session.resize((70, 20))
+    _ = player.play("", 250)
+    player.session.resize((80, 24))
+  }
+
+  player.expect_hold_tight_for(25)
+}
+
+test "a swap and a tag neither end the time to hold tight nor start it again" {
+  var player = player_at_rejoin()
+  player.play_alone("", 12)
+  player.play_alone(" ", 1)
+  expect player.app.game.catchers.lead == :back
+
+  end = each(chain.End.all)
+  app.arrange(
+    edit player.app,
+    (edit game) => recess.put_at(edit game, 14, game.end_body(end).position + vec2(0.0, -1.0)),
+  )
+  expect player.play("", 1).contains("Score 100")
+  expect player.app.game.catchers.chain.child_from(end) == 14
+  player.expect_hold_tight_for(36)
+}
+
+test "a new recess doesn't hold tight, even if the last one ended that way" {
+  var player = player_at_rejoin()
+  while player.app.phase() is :playing {
+    app.arrange(
+      edit player.app,
+      (edit game) => for child in game.runners() {
+        recess.put_at(edit game, child, game.end_body(chain.End.all[child % 2]).position)
+      },
+    )
+    _ = player.play("", 1)
+  }
+
+  expect player.is_told_to_hold_tight()
+  expect player.play("\r\r").contains("Thursday") and not player.is_told_to_hold_tight()
 }
 
 test "the bottom line tells of a ring for three seconds, unless the chain is broken" {
