@@ -37,6 +37,22 @@ test "Ctrl-C isn't a success" {
   expect main() == 130
 }
 
+fn resize_after(time: Duration, columns: Int, rows: Int) {
+  Terminal.after(time, columns, rows)
+  Signals.after(time, :winch)
+}
+
+test "Q and Ctrl-C quit while the window is too small" {
+  run_as_written()
+  (key, status) = each(("q", 0), ("Q", 0), ("\x03", 130))
+  (columns, rows) = each((70, 20), (1, 1))
+  Stdin.after(1s, "\rp")
+  resize_after(2s, columns, rows)
+  Stdin.after(3s, key)
+  expect main() == status and Terminal.mode is :normal
+  expect columns == 1 or Stdout.out.contains("window")
+}
+
 test "the terminal is put back after SIGTERM" {
   run_as_written()  // If the signal were lost, the program would rightly keep running.
   Signals.after(1s, :term)

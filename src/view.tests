@@ -83,6 +83,25 @@ test "play waits while the window is too small" {
   expect row_with(player.look(), "AL") == 12
 }
 
+test "keys that are pressed in a small window don't get past the title" {
+  var player = Player { app: App.new(1), session: ui.Session.new((70, 20)) }
+  expect player.play("\r d", 30).contains("The yard needs a window of 80 by 24")
+  player.session.resize((80, 24))
+  title = player.play("", 30)
+  expect title.contains("CRACK THE CHAIN") and title.contains("Bell in 1:30")
+  expect player.play("\r", 10).contains("Bo━━AL")
+  expect player.app.game.bodies[0] == App.new(1).game.bodies[0]
+}
+
+test "Enter doesn't end a pause that can't be seen" {
+  var player = Player.new()
+  _ = player.play("p")
+  player.session.resize((70, 20))
+  _ = player.play("\r")
+  player.session.resize((80, 24))
+  expect player.look().contains("Paused")
+}
+
 test "the runners are in the yard, and move about by themselves" {
   var player = Player.new()
   before = player.look()
