@@ -23,6 +23,8 @@ pub fn stand_in_line(edit game: Recess, size: Size) {
   }
 }
 
+pub fn ring_bell(edit game: Recess) { game.ticks = game.setup.seconds * body.ticks_per_second }
+
 fn Recess.order(self) -> List<Child> { @catchers.chain.order }
 
 const straight: List<(F64, F64)> = [(16.5, 5.5), (14.5, 5.5), (12.5, 5.5), (10.5, 5.5)]

@@ -102,6 +102,58 @@ test "Enter doesn't end a pause that can't be seen" {
   expect player.look().contains("Paused")
 }
 
+type Narrow = Int where 1 <= it < 80
+type Short = Int where 1 <= it < 24
+type SmallWindow = narrow(Narrow) | short(Short)
+
+// Every key that means something, except those that quit.
+const game_keys: List<Text> =
+  steering.flat_map(((keys, _, _)) => keys) + ["x", "5", " ", "\r", "p", "\x1b"]
+
+fn is_same_game(a: App, b: App) -> Bool {
+  (a.day, a.phase(), a.score(), a.game.ticks) == (b.day, b.phase(), b.score(), b.game.ticks)
+    and a.game.catchers == b.game.catchers
+    and a.game.bodies == b.game.bodies
+}
+
+type Stage = title | running | paused | after_bell
+
+fn player_at(stage: Stage) -> Player {
+  var player = Player { app: App.new(1), session: ui.Session.new((80, 24)) }
+  match stage {
+    :title => {}
+    :running => _ = player.play("\rw", 5)
+    :paused => _ = player.play("\rp")
+    :after_bell => app.arrange(edit player.app, recess.ring_bell)
+  }
+
+  player
+}
+
+test "a spell in a small window leaves the game as it was, whatever is pressed" (
+  stage: Stage,
+  window: SmallWindow,
+  choices: List<u8>,
+) {
+  // The twin's window never shrinks.
+  var player = player_at(stage), twin = player_at(stage)
+  player.session.resize(match window {
+    :narrow(columns) => (columns, 40)
+    :short(rows) => (120, rows)
+  })
+
+  for choice in choices {
+    _ = player.play(game_keys[choice % game_keys.size], 1)
+    expect is_same_game(player.app, twin.app)
+  }
+
+  // Nothing was kept for later, and keys work again at once.
+  player.session.resize((80, 24))
+  for key in [" ", "\r"] {
+    expect player.play(key, 3) == twin.play(key, 3) and is_same_game(player.app, twin.app)
+  }
+}
+
 test "the runners are in the yard, and move about by themselves" {
   var player = Player.new()
   before = player.look()
