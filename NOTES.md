@@ -12,6 +12,7 @@ None.
 6. I win only by catching everyone before the bell, and nothing is caught or scored after it.
 7. Surrounding several runners at once is worth more than catching them separately.
 8. No grip breaks in the two seconds after a rejoin, and nothing else ever spares a grip its strain.
+9. While the yard is hidden, no key changes the game.
 
 ## Other rules
 - The chain and the fence cut the yard into patches. The largest is the open yard, tied patches are all open, and a pen has no size limit. So a line right across the yard catches everyone on its smaller side, and one down the exact middle catches nobody.
@@ -30,5 +31,5 @@ None.
 - Holding tight covers a whip, and the grip of anyone who's caught meanwhile. Only a rejoin starts it, so a new recess begins without it. A catch or a swap neither ends the two seconds nor starts them again, and they stop whenever the clock does.
 - A catch on the last tick before the bell counts.
 - Each day has more runners, and faster ones. A day that's lost is played again in a new layout, without its points. Nothing is saved between runs.
-- The clock stops while the window is too small for the yard.
+- The clock stops while the window is too small for the yard. Q and Ctrl-C still quit, and every other key does nothing, then or later. That includes Ctrl-Z.
 - Alt with a letter counts as Esc and then that letter, since that's what a terminal sends. An arrow with Shift, Ctrl or Alt does nothing.

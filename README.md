@@ -16,6 +16,8 @@ Chain tag in your terminal. You lead a line of children that grows with everyone
 | P or Esc | Pause, and show the rules |
 | Q | Quit |
 
+While the window is too small, the game waits as you left it, and only Q and Ctrl-C do anything.
+
 - **Tag** a blue runner with either end, for 100 points. They join at that end.
 - **Surround** runners to catch them all at once, in a ring or against the fence. Two earn a bonus of 200, three 600, and five 2,000. They scatter if you charge at them, so circle wide.
 - **Crack the whip** by turning and then swapping ends. The old leader swings round at about twice their speed.

@@ -53,6 +53,15 @@ test "Q and Ctrl-C quit while the window is too small" {
   expect columns == 1 or Stdout.out.contains("window")
 }
 
+test "Ctrl-Z gives up the screen, but not while the window is too small" {
+  run_as_written()
+  (columns, times_left) = each((80, 2), (70, 1))
+  resize_after(1s, columns, 24)
+  Stdin.after(2s, "\x1a")
+  Stdin.after(3s, "q")
+  expect main() == 0 and Stdout.out.utf8_lossy().count("\x1b[?1049l") == times_left
+}
+
 test "the terminal is put back after SIGTERM" {
   run_as_written()  // If the signal were lost, the program would rightly keep running.
   Signals.after(1s, :term)

@@ -1,7 +1,7 @@
 // What the screen shows, and what each key does.
 import vectors { vec2 }
 import extra/term_ui as ui
-import extra/tui { Frame, Key, Style }
+import extra/tui { Event, Frame, Key, Style }
 import ./app { App }
 import ./body { Vector }
 import ./card
@@ -36,9 +36,9 @@ table heading_for(key: Key) -> Vector? {
 
 // This runs again after every key or timer, so the state only changes inside a handler.
 pub fn show(edit app: App) {
-  ui.intercept_keys(event => if event is :key(key, :plain) { press(edit app, key) } else { false })
   ui.with_size((columns, rows) => {
-    if columns < width or rows < height {
+    ui.intercept_keys(event => handle(edit app, event, columns, rows))
+    if is_too_small(columns, rows) {
       ui.text("The yard needs a window of {width} by {height}, and this is {columns} by {rows}.")
       return
     }
@@ -48,6 +48,21 @@ pub fn show(edit app: App) {
       frame.put_frame((columns - width) / 2, (rows - height) / 2, screen(app))
     })
   })
+}
+
+fn is_too_small(columns: Size, rows: Size) -> Bool { columns < width or rows < height }
+
+// Returns false to leave the event to the library, which quits at Ctrl-C and suspends at Ctrl-Z.
+fn handle(edit app: App, event: Event, columns: Size, rows: Size) -> Bool {
+  // While the yard is hidden, no key changes the game.
+  claim if columns < 80 or rows < 24 { identical(app, old app) }
+
+  if is_too_small(columns, rows) {
+    if event is :key(:char('q' | 'Q'), :plain) { ui.quit() }
+    return event is not :key(:char('c'), :ctrl)
+  }
+
+  if event is :key(key, :plain) { press(edit app, key) } else { false }
 }
 
 // Returns false if the key doesn't mean anything.

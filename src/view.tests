@@ -77,7 +77,9 @@ test "a larger window has the yard in its middle" {
 }
 
 test "play waits while the window is too small" {
-  var player = Player.new(each((79, 24), (80, 23)))
+  var player = Player.new()
+  _ = player.play("w")
+  player.session.resize(each((79, 24), (80, 23)))
   expect player.play("w", 15).contains("The yard needs a window of 80 by 24")
   player.session.resize((80, 24))
   expect row_with(player.look(), "AL") == 12
