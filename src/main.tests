@@ -53,6 +53,17 @@ test "Q and Ctrl-C quit while the window is too small" {
   expect columns == 1 or Stdout.out.contains("window")
 }
 
+test "Esc pauses only if the window was large enough when it was pressed" {
+  run_as_written()
+  pressed_at = each(1900ms, 2010ms, 2900ms, 2960ms, 2995ms, 3005ms, 3040ms, 3100ms)
+  Stdin.after(1s, "\r")
+  resize_after(2s, 70, 20)
+  resize_after(3s, 80, 24)
+  Stdin.after(pressed_at, "\x1b")
+  Stdin.after(4s, "q")
+  expect main() == 0 and Stdout.out.contains("Paused") == not (2s < pressed_at < 3s)
+}
+
 test "Ctrl-Z gives up the screen, but not while the window is too small" {
   run_as_written()
   (columns, times_left) = each((80, 2), (70, 1))
