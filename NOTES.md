@@ -31,5 +31,5 @@ None.
 - Holding tight covers a whip, and the grip of anyone who's caught meanwhile. Only a rejoin starts it, so a new recess begins without it. A catch or a swap neither ends the two seconds nor starts them again, and they stop whenever the clock does.
 - A catch on the last tick before the bell counts.
 - Each day has more runners, and faster ones. A day that's lost is played again in a new layout, without its points. Nothing is saved between runs.
-- The clock stops while the window is too small for the yard. Q and Ctrl-C still quit, and every other key does nothing, then or later. That includes Ctrl-Z.
+- The clock stops while the window is too small for the yard. Q and Ctrl-C still quit, and every other key does nothing, then or later. That includes Ctrl-Z. Esc takes up to 50 ms to be read, so one that's read within 50 ms of the yard coming back is dropped too.
 - Alt with a letter counts as Esc and then that letter, since that's what a terminal sends. An arrow with Shift, Ctrl or Alt does nothing.

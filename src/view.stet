@@ -1,4 +1,5 @@
 // What the screen shows, and what each key does.
+import bytes { Bytes, encode_to, try_decode }
 import vectors { vec2 }
 import extra/term_ui as ui
 import extra/tui { Event, Frame, Key, Style }
@@ -11,6 +12,9 @@ import ./picture
 import ./recess { Recess, name_of }
 
 const tick = 1s / body.ticks_per_second
+
+// The library holds Esc back for this long, in case it begins another key, such as an arrow.
+const escape_delay = 50ms
 
 // There's a line of text above the yard and another below it.
 const width = picture.width
@@ -37,6 +41,7 @@ table heading_for(key: Key) -> Vector? {
 // This runs again after every key or timer, so the state only changes inside a handler.
 pub fn show(edit app: App) {
   ui.with_size((columns, rows) => {
+    drop_late_escape(is_too_small(columns, rows))
     ui.intercept_keys(event => handle(edit app, event, columns, rows))
     if is_too_small(columns, rows) {
       ui.text("The yard needs a window of {width} by {height}, and this is {columns} by {rows}.")
@@ -51,6 +56,23 @@ pub fn show(edit app: App) {
 }
 
 fn is_too_small(columns: Size, rows: Size) -> Bool { columns < width or rows < height }
+
+type Window { was_just_small: Bool = false }
+
+Window is Bytes
+
+// An Esc that arrives just after the window has grown was pressed while the yard was hidden.
+fn drop_late_escape(is_small: Bool) {
+  ui.with_state("window", "", Window {}, try_decode<Window>, encode_to<Window>, (edit window) => {
+    if is_small {
+      window.was_just_small = true
+    } else if window.was_just_small and ui.after("grown", escape_delay) {
+      window.was_just_small = false
+    }
+
+    ui.intercept_keys(event => window.was_just_small and event is :key(:escape, :plain))
+  })
+}
 
 // Returns false to leave the event to the library, which quits at Ctrl-C and suspends at Ctrl-Z.
 fn handle(edit app: App, event: Event, columns: Size, rows: Size) -> Bool {
