@@ -34,8 +34,9 @@ Each point ends with where its proof stops.
 - **Catching.** In each tick, a whole chain catches everyone who's surrounded, and leaves nobody in reach of an end that's ready to tag. It catches nobody else, and a broken chain catches nobody. An end takes one ring or tags one runner in a tick, and its new catcher waits 0.6 seconds to tag. Measuring a distance is only tested.
 - **Joining.** A new catcher joins at the end that tagged them or closed the ring. Of two ends that can tag, the nearer is chosen, and the front in a tie. A ring is credited to the whipped end in a whip, and otherwise to the steered end. Steering, catching and moving never start a whip. That a swap starts one, and how long it lasts, are only tested.
 - **Breaks.** Unless it's holding tight, a whole chain's strains are worked out afresh at every move, and it breaks exactly when one reaches the limit. The most strained grip breaks, or the one nearer the front in a tie. The break stays at that grip for at least a second, and until it's mended. How turns make strain, and how the halves move and rejoin, are only tested.
+- **Holding tight.** For exactly two seconds of play after a rejoin, no grip breaks or has any strain, even in a whip or for a new catcher. Only a rejoin starts that time, no catch or key changes it, and a new recess begins without it. That the meter says so is only tested.
 - **Order.** A tick only adds to the chain's ends, even if it breaks or mends. Nobody is in the chain twice, or leaves the class. That the children also stand in that order, within arm's length, is only tested.
-- **Keys.** Space swaps ends at any moment of play, and no other key does. Until the recess is over, no key changes the chain, the clock or the score, or moves anyone. Getting keys from the terminal, and steering, are only tested.
+- **Keys.** Space swaps ends at any moment of play, and no other key does. Until the recess is over, no key changes the chain, the clock or the score, or moves anyone. No key that's read in a window under 80 by 24 changes the game at all. Getting keys and the window's size from the terminal, quitting and steering are only tested.
 - **Winning.** A recess is won exactly when the whole class is in the chain. It's over once time is up, and no tick changes anything after that. Only a win leads to the next day or keeps a day's points, and each day has more runners and faster ones. That the clock keeps real time is only tested.
 - **Points.** A tick scores 100 for each catch and 100 × n × (n − 1) for a ring of n, and nothing else. One ring's bonus is more than that of two smaller rings with the same runners. Time to spare only scores in a win. Rounding it up to seconds, and showing the score, are only tested.
 

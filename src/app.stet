@@ -114,7 +114,10 @@ pub fn App.proceed(edit self) {
   claim if (old @game).outcome() is none {
     identical(@game, old @game) and @phase() is :playing
   } else {
-    @game.ticks == 0 and @game.points == 0 and @game.catchers.chain.order == [0, 1]
+    @game.ticks == 0
+      and @game.points == 0
+      and @game.catchers.chain.order == [0, 1]
+      and @game.catchers.hold_tight_left == 0
   }
 
   match @phase() {

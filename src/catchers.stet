@@ -37,9 +37,13 @@ pub type Catchers {
   stumble_left: Size = 0,
   whip_speed: F64? = none,
 }
+  // While they hold tight, no grip is broken or has any strain, not even a new catcher's.
+  claim if @hold_tight_left > 0 {
+    @chain.gap is none and every strain in @chain.strains { strain == 0 }
+  }
 
 pub fn Catchers.new() -> Catchers {
-  claim not result.is_whipping()
+  claim not result.is_whipping() and result.hold_tight_left == 0
 
   Catchers {}
 }
@@ -48,6 +52,15 @@ pub fn Catchers.new() -> Catchers {
 pub spec fn Catchers.is_whipping(self) -> Bool { @whip_speed is not none }
 
 pub fn Catchers.is_holding_tight(self) -> Bool { @hold_tight_left > 0 }
+
+// Only a rejoin starts the two seconds of holding tight, and each tick after it uses one up.
+pub spec fn Catchers.has_timed_holding_tight(self, before: Catchers) -> Bool {
+  if before.chain.gap is not none and @chain.gap is none {
+    @hold_tight_left == 2 * body.ticks_per_second
+  } else {
+    @hold_tight_left == max(before.hold_tight_left - 1, 0)
+  }
+}
 
 pub fn Catchers.steer(edit self, toward: Vector) {
   claim identical(self, Catchers { ..old self, heading: @heading })
@@ -59,7 +72,7 @@ pub fn Catchers.steer(edit self, toward: Vector) {
 // The old one is flung on the way that they were going, and swings round if the chain is taut.
 pub fn Catchers.swap_ends(edit self, bodies: [Body]) {
   claim @lead != old @lead and @chain == old @chain and @heading == still
-  claim @stumble_left == old @stumble_left
+  claim @stumble_left == old @stumble_left and @hold_tight_left == old @hold_tight_left
 
   speed = bodies[@chain.child_from(@lead)].velocity.length()
   @whip_speed = min(speed, @top_speed()) * whip_boost
@@ -72,6 +85,7 @@ pub fn Catchers.join(edit self, child: Child, end: End) {
 
   // A whip goes on until the whipped end catches someone.
   claim @lead == old @lead and @is_whipping() == ((old self).is_whipping() and end == @lead)
+  claim @hold_tight_left == old @hold_tight_left
 
   @chain.join(child, end)
   if end != @lead { @whip_speed = none }
@@ -116,6 +130,7 @@ pub fn Catchers.advance(edit self, edit bodies: [Body]) {
   }
 
   claim if @is_whipping() { (old self).is_whipping() and (old @chain).is_whole() }
+  claim @has_timed_holding_tight(old self)
 
   // A whole chain bears the strain of every move, even in a whip, unless it's holding tight.
   claim if (old @chain).is_whole() and old @hold_tight_left == 0 {

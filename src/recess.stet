@@ -75,7 +75,7 @@ pub type Recess {
 // The two who are it start on the left, and the runners well away from them.
 pub fn Recess.new(setup: Setup, seed: Int) -> Recess {
   claim identical(result.setup, setup) and result.catchers.chain.order == [0, 1]
-  claim result.ticks == 0 and result.points == 0
+  claim result.ticks == 0 and result.points == 0 and result.catchers.hold_tight_left == 0
 
   var rng = random.new(seed)
   var bodies: List<Body> = [Body { position: vec2(6.5, 10.5) }, Body { position: vec2(4.5, 10.5) }]
@@ -170,6 +170,9 @@ pub fn Recess.tick(edit self) {
   // Only the player swaps ends or starts a whip.
   claim @catchers.lead == old @catchers.lead
   claim if @catchers.is_whipping() { (old @catchers).is_whipping() }
+
+  // Holding tight keeps time with the clock, whoever is caught.
+  claim if (old self).outcome() is none { @catchers.has_timed_holding_tight(old @catchers) }
 
   // A whole chain catches all that it should and no more, and a broken one catches nobody.
   claim if (old self).outcome() is none {

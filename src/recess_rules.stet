@@ -117,6 +117,7 @@ spec fn Recess.has_made_catches(self, start: Recess) -> Bool {
 // Catching takes no time, starts no whip, and leaves the ends and the other runners in place.
 spec fn Recess.is_same_moment(self, start: Recess) -> Bool {
   @ticks == start.ticks
+    and @catchers.hold_tight_left == start.catchers.hold_tight_left
     and identical(@setup, start.setup)
     and (start.catchers.is_whipping() or not @catchers.is_whipping())
     and (every end: End { identical(@end_body(end), start.end_body(end)) })

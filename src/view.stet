@@ -101,6 +101,7 @@ fn press(edit app: App, typed: Key) -> Bool {
   // Until the recess is over, no key changes the chain, the clock or the score, or moves anyone.
   claim if (old app).phase() is not :over(_) {
     app.game.catchers.chain == old app.game.catchers.chain
+      and app.game.catchers.hold_tight_left == old app.game.catchers.hold_tight_left
       and (app.game.ticks, app.game.points) == old (app.game.ticks, app.game.points)
       and identical(app.game.bodies, old app.game.bodies)
       and (app.day, app.banked) == old (app.day, app.banked)
