@@ -1,5 +1,5 @@
 // What the screen shows, and what each key does.
-import bytes { Bytes, encode_to, try_decode }
+import bytes { encode_to, try_decode }
 import vectors { vec2 }
 import extra/term_ui as ui
 import extra/tui { Event, Frame, Key, Style }
@@ -57,20 +57,16 @@ pub fn show(edit app: App) {
 
 fn is_too_small(columns: Size, rows: Size) -> Bool { columns < width or rows < height }
 
-type Window { was_just_small: Bool = false }
-
-Window is Bytes
-
 // An Esc that arrives just after the window has grown was pressed while the yard was hidden.
 fn drop_late_escape(is_small: Bool) {
-  ui.with_state("window", "", Window {}, try_decode<Window>, encode_to<Window>, (edit window) => {
+  ui.with_state("window", "", false, try_decode<Bool>, encode_to<Bool>, (edit was_small) => {
     if is_small {
-      window.was_just_small = true
-    } else if window.was_just_small and ui.after("grown", escape_delay) {
-      window.was_just_small = false
+      was_small = true
+    } else if was_small and ui.after("grown", escape_delay) {
+      was_small = false
     }
 
-    ui.intercept_keys(event => window.was_just_small and event is :key(:escape, :plain))
+    ui.intercept_keys(event => was_small and event is :key(:escape, :plain))
   })
 }
 
