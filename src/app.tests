@@ -95,3 +95,25 @@ test "every child on every day has a name of their own" {
   count = each(Day.all).runner_count + 2
   expect Set.of(List.filled_by(count, child => recess.name_of(child))).size == count
 }
+
+// Plays Monday with plenty of whips and breaks, and returns its length, its score and the chain.
+fn monday_with(seed: Int) -> Text {
+  var app = App.new(seed)
+  app.proceed()
+  while app.phase() is :playing {
+    (from, to) = app.closest_pair(app.game.catchers.lead)
+    if app.game.ticks % 150 == 144 { app.swap_ends() } else { app.steer(to - from) }
+    for _ in 0..6 { app.tick() }
+  }
+
+  "{app.game.ticks} {app.score()} {app.game.catchers.chain.order}"
+}
+
+// These come from the program as it was before any yard had fixtures. A whole game magnifies the
+// least change in how anyone moves.
+test "Monday plays as it always has, for the same seed and keys" {
+  expect monday_with(1) == "369 1760 [11, 2, 4, 9, 7, 3, 10, 0, 1, 8, 6, 5]"
+  expect monday_with(2) == "389 1750 [7, 9, 5, 8, 10, 6, 2, 0, 1, 11, 3, 4]"
+  expect monday_with(3) == "438 1730 [5, 11, 6, 7, 4, 10, 0, 1, 9, 3, 8, 2]"
+  expect monday_with(7) == "369 1760 [9, 3, 4, 8, 7, 11, 5, 0, 1, 2, 10, 6]"
+}
