@@ -1,6 +1,7 @@
 // How the chain moves: the player steers one end, and the rest are pulled along behind it.
 import ./body { Body, Vector, at_most, direction, distance, still, tick_seconds }
 import ./chain { Chain, Child, End }
+import ./layout { Layout }
 import ./yard { Tile, TileSet }
 
 // How far apart two children can be while they hold hands.
@@ -330,18 +331,20 @@ pub fn Hold.tiles_swept(self, before: [Body], after: [Body]) -> List<Tile> {
   yard.filled_in(outline)
 }
 
-// Returns the tiles that runners can't enter, which are those with a catcher or joined arms.
-pub fn Catchers.walls(self, bodies: [Body]) -> TileSet {
+// Returns the tiles that runners can't enter, which are those with a fixture, a catcher or arms.
+pub fn Catchers.walls(self, bodies: [Body], layout: Layout) -> TileSet {
   claim every tile: Tile {
     result[tile]
-      == ((any child in @chain.order { bodies[child].tile() == tile })
+      == (layout.is_solid(tile)
+        or (any child in @chain.order { bodies[child].tile() == tile })
         or any hold in @holds(bodies) { hold.tiles(bodies).has(tile) })
   }
 
-  var walls = yard.no_tiles()
+  var walls = layout.solid_tiles()
   for at, child in @chain.order {
     invariant every tile: Tile {
-      walls[tile] == any each in @chain.order[..at] { bodies[each].tile() == tile }
+      walls[tile]
+        == (layout.is_solid(tile) or any each in @chain.order[..at] { bodies[each].tile() == tile })
     }
 
     walls[bodies[child].tile()] = true

@@ -6,7 +6,7 @@ const left: Vector = vec2(-1.0, 0.0)
 const up: Vector = vec2(0.0, -1.0)
 const down: Vector = vec2(0.0, 1.0)
 
-type Field { catchers: Catchers, bodies: List<Body> }
+type Field { catchers: Catchers, bodies: List<Body>, layout: Layout = :blacktop }
 
 // The chain lies straight along a row, with its back at the left fence and child 0 in the lead.
 fn field_of(size: Size, row: F64 = 15.5) -> Field {
@@ -27,7 +27,9 @@ fn Field.run(edit self, toward: Vector, ticks: Size) {
 
 fn Field.swap_ends(edit self) { @catchers.swap_ends(@bodies) }
 
-fn Field.tiles_cut_off(self) -> Int { yard.cut_off(@catchers.walls(@bodies)).count(is_in => is_in) }
+fn Field.tiles_cut_off(self) -> Int {
+  yard.cut_off(@catchers.walls(@bodies, @layout)).count(is_in => is_in)
+}
 
 test "the middle is pulled along behind the leader" {
   var field = field_of(4)
@@ -208,7 +210,7 @@ test "a broken grip is no wall, until the loose half catches up" {
 }
 
 fn Field.wall_tiles(self) -> List<(Int, Int)> {
-  walls = @catchers.walls(@bodies)
+  walls = @catchers.walls(@bodies, @layout)
   List.filled_by(780, tile => tile).filter(tile => walls[tile]).map(tile => (tile % 39, tile / 39))
 }
 

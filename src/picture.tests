@@ -39,7 +39,7 @@ fn names_on(tile: Tile, children: [Child], game: Recess) -> List<Text> {
 }
 
 fn expect_true_picture(game: Recess) {
-  (line, runners, walls) = (game.catchers.chain, game.runners(), game.catchers.walls(game.bodies))
+  (line, runners, walls) = (game.catchers.chain, game.runners(), game.walls())
   leader = line.child_from(game.catchers.lead)
   var has_runner = yard.no_tiles(), has_catcher = yard.no_tiles()
   for child in runners { has_runner[game.bodies[child].tile()] = true }

@@ -6,6 +6,7 @@ import vectors { vec2 }
 import ./body { Body, Vector }
 import ./catchers { Catchers }
 import ./chain { Child, End }
+import ./layout { Layout }
 import ./runner { Outlook, Runner }
 import ./yard { Tile, TileSet }
 
@@ -29,7 +30,7 @@ const ticks_to_take_hold = 15
 pub const points_per_runner = 100
 pub const points_per_spare_second = 10
 
-pub data Setup { runner_count: Size, runner_speed: F64, seconds: Size }
+pub data Setup { runner_count: Size, runner_speed: F64, seconds: Size, layout: Layout = :blacktop }
 
 // This is on top of the points for each runner.
 pub fn ring_bonus(count: Size) -> Size {
@@ -79,16 +80,22 @@ pub fn Recess.new(setup: Setup, seed: Int) -> Recess {
 
   var rng = random.new(seed)
   var bodies: List<Body> = [Body { position: vec2(6.5, 10.5) }, Body { position: vec2(4.5, 10.5) }]
-  for _ in 0..setup.runner_count { bodies.push(Body { position: random_spot(edit rng, 14) }) }
-  hangouts = List.filled_by(group_count, _ => random_spot(edit rng, 14))
+  for _ in 0..setup.runner_count {
+    bodies.push(Body { position: random_spot(edit rng, 14, setup.layout) })
+  }
+
+  hangouts = List.filled_by(group_count, _ => random_spot(edit rng, 14, setup.layout))
   minds = List.filled(bodies.size, Runner.new())
   Recess { setup, bodies, minds, hangouts, rng }
 }
 
-// Returns a spot that's clear of the fence.
-fn random_spot(edit rng: Rng, first_column: Int) -> Vector {
-  column = rng.between(first_column, yard.columns - 5)
-  body.middle_of(yard.tile_at(column, rng.between(4, yard.rows - 5)))
+// Returns a spot that's clear of the fence, and isn't on a fixture.
+fn random_spot(edit rng: Rng, first_column: Int, layout: Layout) -> Vector {
+  loop {
+    column = rng.between(first_column, yard.columns - 5)
+    tile = yard.tile_at(column, rng.between(4, yard.rows - 5))
+    if not layout.is_solid(tile) { return body.middle_of(tile) }
+  }
 }
 
 pub fn Recess.is_runner(self, child: Child) -> Bool {
@@ -214,11 +221,11 @@ fn Recess.move_everyone(edit self) {
   claim identical(@catchers, (old self).catchers_after_one_move())
 
   @ticks += 1
-  (before, previous_walls) = (@bodies, @catchers.walls(@bodies))
+  (before, previous_walls) = (@bodies, @walls())
   holds = @catchers.holds(before)
   @catchers.advance(edit @bodies)
 
-  walls = @catchers.walls(@bodies)
+  walls = @walls()
   var swept = copy walls
   for hold in holds {
     yard.add_tiles(edit swept, hold.tiles_swept(before, @bodies))
@@ -227,7 +234,9 @@ fn Recess.move_everyone(edit self) {
   @move_runners(walls, swept, previous_walls)
 }
 
-fn Recess.pockets(self) -> TileSet { yard.cut_off(@catchers.walls(@bodies)) }
+pub fn Recess.walls(self) -> TileSet { @catchers.walls(@bodies, @setup.layout) }
+
+fn Recess.pockets(self) -> TileSet { yard.cut_off(@walls()) }
 
 fn Recess.surrounded(self) -> List<Child> {
   claim is_rising(result)
@@ -235,9 +244,9 @@ fn Recess.surrounded(self) -> List<Child> {
     result.has(child) == (@is_runner(child) and @pockets()[@bodies[child].tile()])
   }
 
-  // Nobody is surrounded who could walk to the open yard, past the chain as it stands now.
+  // Nobody is surrounded who could walk to the open yard, past the fixtures and the chain.
   claim every child in result {
-    walls = @catchers.walls(@bodies)
+    walls = @walls()
     every path: List<Tile> {
       if path.first() == @bodies[child].tile() and yard.is_clear_path(path, walls) {
         not yard.open_yard(walls)[path[path.size - 1]]
@@ -246,12 +255,12 @@ fn Recess.surrounded(self) -> List<Child> {
   }
 
   claim every child in @runners() {
-    (walls, tile) = (@catchers.walls(@bodies), @bodies[child].tile())
+    (walls, tile) = (@walls(), @bodies[child].tile())
     result.has(child) or walls[tile] or yard.open_yard(walls)[tile]
   }
 
   tiles = @pockets()
-  spec walls = @catchers.walls(@bodies)
+  spec walls = @walls()
   prove every path: List<Tile> {
     if path.size > 0 and yard.is_clear_path(path, walls) and tiles[path[0]] {
       not yard.open_yard(walls)[path[path.size - 1]]
@@ -383,13 +392,13 @@ fn Recess.move_runners(edit self, walls: TileSet, swept: TileSet, previous_walls
   claim every child in @catchers.chain.order { identical(@bodies[child], (old @bodies)[child]) }
 
   if @ticks % ticks_between_moves == 0 {
-    @hangouts[@ticks / ticks_between_moves % group_count] = random_spot(edit @rng, 4)
+    @hangouts[@ticks / ticks_between_moves % group_count] = random_spot(edit @rng, 4, @setup.layout)
   }
 
   runners = @runners()
   hands = [@looming_hand(:front), @looming_hand(:back)]
   for child in runners {
-    runner.shove(edit @bodies[child], swept, previous_walls)
+    runner.shove(edit @bodies[child], swept, previous_walls, @setup.layout)
     if (@ticks + child) % reaction_ticks == 0 {
       others = runners.filter(other => other != child).map(other => @bodies[other].position)
       outlook = Outlook { walls, hands, others, hangout: @hangouts[child % group_count] }

@@ -241,6 +241,69 @@ test "a runner who's surrounded and in reach is caught once, by the end that clo
   expect game.order() == [15] + line and game.score() == 100
 }
 
+// Like `scene`, but in any yard, with everyone in the middle of a tile.
+pub fn scene_in(layout: Layout, line: [(Int, Int)], runners: [(Int, Int)]) -> Recess {
+  var game = scene(middles(line), middles(runners))
+  game.setup.layout = layout
+  game.hangouts = Recess.new(game.setup, 1).hangouts
+  game
+}
+
+fn middles(places: [(Int, Int)]) -> List<(F64, F64)> {
+  places.map(((column, row)) => (F64(column) + 0.5, F64(row) + 0.5))
+}
+
+fn down_column(column: Int, first_row: Int, size: Size) -> List<(Int, Int)> {
+  List.filled_by(size, i => (column, first_row + 2 * i))
+}
+
+test "a chain across both gates of the ball court catches everyone in it" {
+  runners = [(30, 4), (33, 10), (36, 16), (10, 10)]
+  var game = scene_in(:ball_court, down_column(25, 2, 8), runners)
+  line = game.order()
+  game.tick()
+  expect game.order() == [10, 9, 8] + line and game.score() == 900
+
+  (layout, size) = each((Layout.ball_court, 7), (Layout.blacktop, 8))
+  game = scene_in(layout, down_column(25, 2, size), runners)
+  game.tick()
+  expect game.runners().size == 4
+}
+
+test "a chain closes the garden even if it only touches a railing at a corner" {
+  runners = [(28, 8), (30, 11), (36, 10)]
+  var game = scene_in(:garden, down_column(23, 5, 5), runners)
+  game.tick()
+  expect game.runners() == [7] and game.score() == 400
+  expect game.last_ring is some(ring) and ring.tiles.count(is_in => is_in) == 64
+
+  game = scene_in(:garden, down_column(23, 4, 5), runners)
+  game.tick()
+  expect game.runners() == [5, 6, 7]
+}
+
+test "a fixture's tiles count for neither side of a line down the middle" {
+  layout = each(Layout.blacktop, Layout.bike_racks, Layout.ball_court)
+  var game = scene_in(layout, down_column(19, 0, 10) + [(19, 19)], [(5, 10), (33, 10)])
+  game.tick()
+  if layout is :ball_court {
+    expect game.runners() == [11] and game.score() == 100
+    expect game.last_ring is some(ring) and ring.tiles.count(is_in => is_in) == 368
+  } else {
+    expect game.runners() == [11, 12]
+  }
+}
+
+test "everyone starts on a clear tile, and so do the places where friends meet" (
+  layout: Layout,
+  seed: Int,
+) {
+  game = Recess.new(Setup { runner_count: 22, runner_speed: 8.5, seconds: 120, layout }, seed)
+  for spot in game.bodies.map(own => own.position) + game.hangouts {
+    expect not layout.is_solid(body.tile_under(spot))
+  }
+}
+
 expect [0, 1, 2, 3, 5].map(count => ring_bonus(count)) == [0, 0, 200, 600, 2000]
 
 type Slope = Int where -1 <= it <= 1
@@ -371,7 +434,7 @@ fn Recess.angle_around(self, runner: Child, holds: [catchers.Hold]) -> F64 {
 
 // Puts each runner somewhere in the open yard that's right beside the chain.
 fn Recess.crowd_the_chain(edit self, edit rng: Rng) {
-  walls = @catchers.walls(@bodies)
+  walls = @walls()
   open = yard.open_yard(walls)
   beside = List
     .filled_by(yard.tile_count, tile => tile)
@@ -406,7 +469,7 @@ test "however the chain moves, it never passes through a runner in the open yard
     before = copy game
     game.move_everyone()
 
-    (walls, holds) = (game.catchers.walls(game.bodies), game.catchers.holds(game.bodies))
+    (walls, holds) = (game.walls(), game.catchers.holds(game.bodies))
     kept =
       before.catchers.holds(before.bodies).filter(hold => holds.any(it => it.from == hold.from))
     for child in game.runners() {
@@ -429,7 +492,7 @@ test "in a long wild game, no runner is left under the chain or inside a whole o
 
     // A catch changes the walls, and the runners only meet those on the next tick.
     if game.order().size > size { continue }
-    (walls, pockets) = (game.catchers.walls(game.bodies), game.pockets())
+    (walls, pockets) = (game.walls(), game.pockets())
     is_whole = game.catchers.chain.is_whole()
     has_broken = has_broken or not is_whole
     for child in game.runners() {

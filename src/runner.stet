@@ -2,6 +2,7 @@
 import math { tau }
 import vectors { vec2 }
 import ./body { Body, Vector, direction, distance, still, tick_seconds, tile_under, within_fence }
+import ./layout { Layout }
 import ./yard { Tile, TileSet }
 
 const acceleration = 50.0
@@ -96,7 +97,7 @@ pub fn Runner.run(edit self, edit own: Body, top_speed: F64, walls: TileSet) {
 
 // If the chain has just moved onto a runner or over them, it shoves them to the nearest tile that
 // it hasn't swept. So they stay ahead of it, or slip out sideways if they're squeezed.
-pub fn shove(edit own: Body, swept: TileSet, previous_walls: TileSet) {
+pub fn shove(edit own: Body, swept: TileSet, previous_walls: TileSet, layout: Layout) {
   claim not swept[own.tile()]
   claim if not swept[(old own).tile()] { identical(own, old own) }
 
@@ -111,7 +112,7 @@ pub fn shove(edit own: Body, swept: TileSet, previous_walls: TileSet) {
 
   // A broken chain can't catch those it has cut off, so they duck out if it leaves them no room.
   if exits.is_empty() {
-    exits = yard.nearest_exits(swept, own.tile(), yard.no_tiles())
+    exits = yard.nearest_exits(swept, own.tile(), layout.solid_tiles())
   }
 
   nearest = exits.min_by(tile => distance(body.middle_of(tile), own.position))

@@ -64,19 +64,25 @@ test "a runner can't leave their patch, wherever they head" (seed: u32) {
 
 test "a moving chain sweeps a runner ahead of it" {
   var own = Body { position: vec2(10.1, 5.5) }
-  shove(edit own, walls_down([10]), previous_walls: walls_down([9]))
+  shove(edit own, walls_down([10]), previous_walls: walls_down([9]), layout: :blacktop)
   expect own.position == vec2(11.5, 5.5)
 }
 
 test "of the tiles that are as few steps away, a runner is shoved to the nearest" {
   (x, shoved_x) = each((10.4, 9.5), (10.6, 11.5))
   var own = Body { position: vec2(x, 5.5) }
-  shove(edit own, walls_down([10]), previous_walls: yard.no_tiles())
+  shove(edit own, walls_down([10]), previous_walls: yard.no_tiles(), layout: :blacktop)
   expect own.position == vec2(shoved_x, 5.5)
 }
 
 test "a runner who's cut off and has no room left ducks under the arms" {
   var own = Body { position: vec2(0.5, 5.5) }
-  shove(edit own, walls_down([0, 1]), previous_walls: walls_down([1]))
+  shove(edit own, walls_down([0, 1]), previous_walls: walls_down([1]), layout: :blacktop)
   expect own.position == vec2(2.5, 5.5)
+}
+
+test "a runner who has no room left ducks under the arms, and not under a nearer railing" {
+  var own = Body { position: vec2(12.9, 2.5) }
+  shove(edit own, walls_down([10, 11, 12, 13]), walls_down([11, 13]), :bike_racks)
+  expect own.position == vec2(9.5, 2.5)
 }
