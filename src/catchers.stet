@@ -277,7 +277,7 @@ pub data Hold { from: Child, to: Child, strain: Size }
 
 // Neighbors hold hands unless their grip has broken. The two ends of a whole chain of four or more
 // take each other's free hand when they can reach it, which closes a ring.
-spec fn Catchers.is_holding(self, hold: Hold, bodies: [Body]) -> Bool {
+spec fn Catchers.is_holding(self, hold: Hold, bodies: [Body], layout: Layout) -> Bool {
   order = @chain.order
   is_grip = any grip in 0..order.size - 1 {
     @chain.gap != grip
@@ -290,13 +290,14 @@ spec fn Catchers.is_holding(self, hold: Hold, bodies: [Body]) -> Bool {
     and order.size >= 4
     and hold == Hold { from: order[order.size - 1], to: order[0], strain: 0 }
     and distance(bodies[hold.to].position, bodies[hold.from].position) <= 2.0 * reach
+    and layout.is_clear(bodies[hold.from].position, bodies[hold.to].position)
 
   is_grip or closes_ring
 }
 
 // Returns every pair of joined hands.
-pub fn Catchers.holds(self, bodies: [Body]) -> List<Hold> {
-  claim every hold: Hold { result.has(hold) == @is_holding(hold, bodies) }
+pub fn Catchers.holds(self, bodies: [Body], layout: Layout) -> List<Hold> {
+  claim every hold: Hold { result.has(hold) == @is_holding(hold, bodies, layout) }
 
   var holds = List<Hold>()
   for grip, strain in @chain.strains {
@@ -306,6 +307,7 @@ pub fn Catchers.holds(self, bodies: [Body]) -> List<Hold> {
 
   (front, back) = (@chain.child_from(:front), @chain.child_from(:back))
   can_reach = distance(bodies[front].position, bodies[back].position) <= 2.0 * reach
+    and layout.is_clear(bodies[back].position, bodies[front].position)
   if can_reach and @chain.is_whole() and @chain.order.size >= smallest_ring {
     holds.push(Hold { from: back, to: front, strain: 0 })
   }
@@ -337,7 +339,7 @@ pub fn Catchers.walls(self, bodies: [Body], layout: Layout) -> TileSet {
     result[tile]
       == (layout.is_solid(tile)
         or (any child in @chain.order { bodies[child].tile() == tile })
-        or any hold in @holds(bodies) { hold.tiles(bodies).has(tile) })
+        or any hold in @holds(bodies, layout) { hold.tiles(bodies).has(tile) })
   }
 
   var walls = layout.solid_tiles()
@@ -351,7 +353,7 @@ pub fn Catchers.walls(self, bodies: [Body], layout: Layout) -> TileSet {
   }
 
   spec stood_on = walls
-  holds = @holds(bodies)
+  holds = @holds(bodies, layout)
   for at, hold in holds {
     invariant every tile: Tile {
       walls[tile] == (stood_on[tile] or any each in holds[..at] { each.tiles(bodies).has(tile) })

@@ -202,7 +202,7 @@ test "a broken grip is no wall, until the loose half catches up" {
   expect field.breaks_on(hairpin)
   if each(false, true) { field.swap_ends() }
   field.run(up, 15)
-  expect field.catchers.holds(field.bodies).size == 8
+  expect field.catchers.holds(field.bodies, field.layout).size == 8
 
   field.wait(75)
   expect field.catchers.chain.is_whole()
@@ -225,7 +225,8 @@ test "the ends of a chain of four or more join hands when they're within two rea
   field.bodies[1].position = vec2(11.9, 11.5)
   field.bodies[size - 2].position = vec2(12.1, 11.5)
   field.bodies[size - 1].position = vec2(10.5 + apart, 10.5)
-  expect field.catchers.holds(field.bodies).size == if is_ring { size } else { size - 1 }
+  expect field.catchers.holds(field.bodies, field.layout).size
+    == if is_ring { size } else { size - 1 }
 }
 
 // Returns a chain of ten that has just broken, and the two who let go, with the loose one last.
@@ -334,7 +335,7 @@ type ChainSize = Int where 2 <= it <= 20
 
 fn Field.expect_unbroken_walls(self) {
   chain = @catchers.chain
-  for hold in @catchers.holds(@bodies) {
+  for hold in @catchers.holds(@bodies, @layout) {
     (a, b) = (@bodies[hold.from], @bodies[hold.to])
     closes_ring = hold.from == chain.child_from(:back)
     expect distance(a.position, b.position) < if closes_ring { 3.201 } else { 2.001 }

@@ -1,4 +1,6 @@
 // The fixtures that stand in each day's yard, and what they get in the way of.
+import vectors { vec2 }
+import ./body { Vector, tile_under }
 import ./yard { Tile, TileSet, column_of, row_of }
 
 pub type Kind = shed | railing | bed
@@ -53,4 +55,33 @@ pub fn Layout.solid_tiles(self) -> TileSet {
   var tiles = yard.no_tiles()
   for tile in 0..yard.tile_count { tiles[tile] = @is_solid(tile) }
   tiles
+}
+
+// A line that only touches a corner doesn't cross the fixture.
+fn Fixture.is_crossed(self, from: Vector, to: Vector) -> Bool {
+  (a, b) = (tile_under(from), tile_under(to))
+  if max(column_of(a), column_of(b)) < @left or min(column_of(a), column_of(b)) > @right {
+    return false
+  }
+
+  if max(row_of(a), row_of(b)) < @top or min(row_of(a), row_of(b)) > @bottom { return false }
+  if @covers(a) or @covers(b) or column_of(a) == column_of(b) or row_of(a) == row_of(b) {
+    return true
+  }
+
+  @has_corners_on_both_sides(from, to)
+}
+
+fn Fixture.has_corners_on_both_sides(self, from: Vector, to: Vector) -> Bool {
+  (left, right, top, bottom) = (F64(@left), F64(@right + 1), F64(@top), F64(@bottom + 1))
+  corners = [vec2(left, top), vec2(right, top), vec2(left, bottom), vec2(right, bottom)]
+
+  // Measuring from the corner rounds the same way whichever end comes first.
+  sides = corners.map(corner => (from - corner).cross(to - corner))
+  sides.any(side => side < 0.0) and sides.any(side => side > 0.0)
+}
+
+// Returns whether the straight line between two points stays off every fixture's tiles.
+pub fn Layout.is_clear(self, from: Vector, to: Vector) -> Bool {
+  not fixtures_in(self).any(fixture => fixture.is_crossed(from, to))
 }

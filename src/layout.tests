@@ -1,3 +1,5 @@
+import random { Rng }
+
 // A plain version, in the owner's words.
 fn kind_in_words(layout: Layout, column: Int, row: Int) -> Kind? {
   match layout {
@@ -21,3 +23,48 @@ test "each yard has its fixtures, and no others" {
 test "the fixtures cut nothing off by themselves" {
   expect yard.cut_off(each(Layout.all).solid_tiles()) == yard.no_tiles()
 }
+
+// Half of these are on a grid of quarter tiles, so that lines meet edges and corners exactly.
+fn point_near(center: Vector, spread: F64, edit rng: Rng) -> Vector {
+  point = body.within_fence(center + vec2(rng.float() - 0.5, rng.float() - 0.5) * spread * 2.0)
+  if rng.chance(0.5) { point.map(part => (part * 4.0).round() / 4.0) } else { point }
+}
+
+// Returns the share of the way at which a line enters a column or a row, and at which it leaves.
+fn span_in(strip: Int, from: F64, to: F64) -> (F64, F64) {
+  if from == to {
+    return if from.floor() == F64(strip) { (0.0, 1.0) } else { (1.0, 0.0) }
+  }
+
+  (a, b) = ((F64(strip) - from) / (to - from), (F64(strip + 1) - from) / (to - from))
+  (max(min(a, b), 0.0), min(max(a, b), 1.0))
+}
+
+// A plain version, which cuts the line down to each solid tile in turn.
+fn is_clear_slowly(solid: TileSet, from: Vector, to: Vector) -> Bool {
+  for tile, is_solid in solid {
+    if not is_solid { continue }
+    (across, down) = (span_in(tile % 39, from.x, to.x), span_in(tile / 39, from.y, to.y))
+    if max(across.0, down.0) < min(across.1, down.1) { return false }
+  }
+
+  not solid[tile_under(from)] and not solid[tile_under(to)]
+}
+
+test "a line is clear unless it crosses a fixture's tile, from either end" (
+  layout: Layout,
+  seed: Int,
+) {
+  var rng = random.new(seed)
+  solid = layout.solid_tiles()
+  for _ in 0..1000 {
+    from = point_near(vec2(20.0, 10.0), 14.0, edit rng)
+    to = point_near(from, if rng.chance(0.5) { 3.0 } else { 20.0 }, edit rng)
+    expect layout.is_clear(from, to) == is_clear_slowly(solid, from, to)
+    expect layout.is_clear(from, to) == layout.is_clear(to, from)
+  }
+}
+
+// One line touches a corner, and the other runs along the seam between two railings.
+expect Layout.bike_racks.is_clear(vec2(12.5, 7.5), vec2(13.5, 8.5))
+expect not Layout.garden.is_clear(vec2(31.5, 6.0), vec2(33.5, 6.0))

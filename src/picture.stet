@@ -20,7 +20,7 @@ pub fn draw(edit frame: Frame, game: Recess) {
   draw_ground(edit frame)
   draw_ring(edit frame, game)
   draw_pointer(edit frame, game)
-  for hold in game.catchers.holds(game.bodies) { draw_arms(edit frame, game, hold) }
+  for hold in game.holds() { draw_arms(edit frame, game, hold) }
   draw_catchers(edit frame, game)
   draw_runners(edit frame, game)
 }

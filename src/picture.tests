@@ -60,7 +60,7 @@ fn expect_true_picture(game: Recess) {
 
 // Returns whether the two ends have joined hands, and are far enough apart for their arms to show.
 fn has_closing_arms(game: Recess) -> Bool {
-  holds = game.catchers.holds(game.bodies)
+  holds = game.holds()
   holds.size == game.catchers.chain.order.size and holds[holds.size - 1].tiles(game.bodies).size > 2
 }
 
@@ -111,7 +111,7 @@ test "the two who have let go are red, and arms have the color of their strain" 
       if has_let_go { red_children += 1 }
     }
 
-    holds = game.catchers.holds(game.bodies)
+    holds = game.holds()
     for tile, sight in seen {
       if sight is not :arms { continue }
       color = color_at(frame, tile)

@@ -4,7 +4,7 @@ part recess_rules
 import random { Rng }
 import vectors { vec2 }
 import ./body { Body, Vector }
-import ./catchers { Catchers }
+import ./catchers { Catchers, Hold }
 import ./chain { Child, End }
 import ./layout { Layout }
 import ./runner { Outlook, Runner }
@@ -222,7 +222,7 @@ fn Recess.move_everyone(edit self) {
 
   @ticks += 1
   (before, previous_walls) = (@bodies, @walls())
-  holds = @catchers.holds(before)
+  holds = @holds()
   @catchers.advance(edit @bodies)
 
   walls = @walls()
@@ -233,6 +233,8 @@ fn Recess.move_everyone(edit self) {
 
   @move_runners(walls, swept, previous_walls)
 }
+
+pub fn Recess.holds(self) -> List<Hold> { @catchers.holds(@bodies, @setup.layout) }
 
 pub fn Recess.walls(self) -> TileSet { @catchers.walls(@bodies, @setup.layout) }
 
@@ -347,7 +349,11 @@ fn Recess.tagging_end(self, child: Child) -> End? {
     (result == :front) == (@distance_to(:front, child) <= @distance_to(:back, child))
   }
 
-  ends = End.all.filter(end => @is_ready(end) and @distance_to(end, child) <= catchers.reach)
+  ends = End.all.filter(
+    end => @is_ready(end)
+      and @distance_to(end, child) <= catchers.reach
+      and @has_clear_line(end, child)
+  )
   ends.min_by(end => @distance_to(end, child))
 }
 
@@ -359,6 +365,12 @@ fn Recess.distance_to(self, end: End, child: Child) -> F64 {
   claim identical(result, body.distance(@bodies[@end_child(end)].position, @bodies[child].position))
 
   body.distance(@end_body(end).position, @bodies[child].position)
+}
+
+fn Recess.has_clear_line(self, end: End, child: Child) -> Bool {
+  claim result == @setup.layout.is_clear(@bodies[@end_child(end)].position, @bodies[child].position)
+
+  @setup.layout.is_clear(@end_body(end).position, @bodies[child].position)
 }
 
 // The runner starts from the end's own spot, so that a catch doesn't jerk the chain aside.

@@ -294,6 +294,39 @@ test "a fixture's tiles count for neither side of a line down the middle" {
   }
 }
 
+pub const round_the_railing: List<(Int, Int)> = [
+  (12, 4),
+  (12, 6),
+  (12, 8),
+  (14, 8),
+  (14, 6),
+  (14, 4),
+]
+
+test "the ends don't join hands through a railing" {
+  (layout, hold_count) = each((Layout.bike_racks, 5), (Layout.blacktop, 6))
+  var game = scene_in(layout, round_the_railing, [(36, 10)])
+  game.tick()
+  expect game.holds().size == hold_count
+}
+
+test "nobody is tagged through a railing, however close to it they both are" {
+  var game = scene_in(:bike_racks, [(12, 3), (10, 3)], [(14, 3)])
+  game.bodies[0].position = vec2(each(12.5, 12.999), each(3.0, 3.5))
+  game.bodies[2].position = vec2(14.0, each(3.2, 3.5))
+  expect game.distance_to(:front, 2) < 1.6
+  game.tag_runners()
+  game.tick()
+  expect game.runners() == [2]
+}
+
+test "if the nearer end is behind a railing, the other one tags" {
+  var game = scene([(12.9, 7.5), (13.9, 8.9)], [(14.1, 7.5)])
+  game.setup.layout = :bike_racks
+  game.tag_runners()
+  expect game.order() == [0, 1, 2]
+}
+
 test "everyone starts on a clear tile, and so do the places where friends meet" (
   layout: Layout,
   seed: Int,
@@ -469,9 +502,8 @@ test "however the chain moves, it never passes through a runner in the open yard
     before = copy game
     game.move_everyone()
 
-    (walls, holds) = (game.walls(), game.catchers.holds(game.bodies))
-    kept =
-      before.catchers.holds(before.bodies).filter(hold => holds.any(it => it.from == hold.from))
+    (walls, holds) = (game.walls(), game.holds())
+    kept = before.holds().filter(hold => holds.any(it => it.from == hold.from))
     for child in game.runners() {
       turns = (game.angle_around(child, kept) - before.angle_around(child, kept)) / math.tau
       expect not walls[game.bodies[child].tile()]

@@ -47,7 +47,9 @@ spec fn Recess.ready_at(self, end: End) -> Int {
 }
 
 spec fn Recess.can_tag(self, end: End, child: Child) -> Bool {
-  @ticks >= @ready_at(end) and @distance_to(end, child) <= catchers.reach
+  @ticks >= @ready_at(end)
+    and @distance_to(end, child) <= catchers.reach
+    and @has_clear_line(end, child)
 }
 
 // Of two ends that can tag a runner, the nearer one does, and the front wins a tie.
