@@ -316,16 +316,21 @@ pub fn Catchers.holds(self, bodies: [Body], layout: Layout) -> List<Hold> {
 }
 
 // Returns the tiles under the arms, including the two that the children stand on.
-pub fn Hold.tiles(self, bodies: [Body]) -> List<Tile> {
+pub fn Hold.tiles(self, bodies: [Body], layout: Layout) -> List<Tile> {
   claim yard.is_straight_wall(result, bodies[@from].tile(), bodies[@to].tile())
+  claim every tile in result { not layout.is_solid(tile) }
 
-  yard.tiles_between(bodies[@from].tile(), bodies[@to].tile())
+  layout.wall_between(bodies[@from].tile(), bodies[@to].tile())
+    else panic("nobody holds hands through a fixture")
 }
 
 // Returns the tiles that the arms were on, are on or have passed over. They can skip a tile in one
 // move, if they slant or are whipped.
-pub fn Hold.tiles_swept(self, before: [Body], after: [Body]) -> List<Tile> {
-  var outline = @tiles(before) + @tiles(after)
+pub fn Hold.tiles_swept(self, before: [Body], after: [Body], layout: Layout) -> List<Tile> {
+  var outline = @tiles(before, layout)
+
+  // The two ends let go of each other if a fixture comes between them.
+  if layout.wall_between(after[@from].tile(), after[@to].tile()) is some(wall) { outline += wall }
   for child in [@from, @to] {
     outline += yard.tiles_between(before[child].tile(), after[child].tile())
   }
@@ -339,7 +344,7 @@ pub fn Catchers.walls(self, bodies: [Body], layout: Layout) -> TileSet {
     result[tile]
       == (layout.is_solid(tile)
         or (any child in @chain.order { bodies[child].tile() == tile })
-        or any hold in @holds(bodies, layout) { hold.tiles(bodies).has(tile) })
+        or any hold in @holds(bodies, layout) { hold.tiles(bodies, layout).has(tile) })
   }
 
   var walls = layout.solid_tiles()
@@ -356,10 +361,11 @@ pub fn Catchers.walls(self, bodies: [Body], layout: Layout) -> TileSet {
   holds = @holds(bodies, layout)
   for at, hold in holds {
     invariant every tile: Tile {
-      walls[tile] == (stood_on[tile] or any each in holds[..at] { each.tiles(bodies).has(tile) })
+      walls[tile]
+        == (stood_on[tile] or any each in holds[..at] { each.tiles(bodies, layout).has(tile) })
     }
 
-    yard.add_tiles(edit walls, hold.tiles(bodies))
+    yard.add_tiles(edit walls, hold.tiles(bodies, layout))
   }
 
   walls

@@ -340,7 +340,7 @@ fn Field.expect_unbroken_walls(self) {
     closes_ring = hold.from == chain.child_from(:back)
     expect distance(a.position, b.position) < if closes_ring { 3.201 } else { 2.001 }
 
-    tiles = hold.tiles(@bodies)
+    tiles = hold.tiles(@bodies, @layout)
     expect tiles.first() == a.tile() and tiles.last() == b.tile()
     for i in 1..tiles.size {
       expect distance(body.middle_of(tiles[i - 1]), body.middle_of(tiles[i])) < 1.5

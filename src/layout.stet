@@ -85,3 +85,20 @@ fn Fixture.has_corners_on_both_sides(self, from: Vector, to: Vector) -> Bool {
 pub fn Layout.is_clear(self, from: Vector, to: Vector) -> Bool {
   not fixtures_in(self).any(fixture => fixture.is_crossed(from, to))
 }
+
+// Returns the tiles for arms that lead from `a` to `b`. Where the nearest to a straight line would
+// clip a fixture's corner, they pass beside it. Arms always fit if the line itself is clear.
+pub fn Layout.wall_between(self, a: Tile, b: Tile) -> List<Tile>? {
+  claim if result is some(wall) {
+    yard.is_straight_wall(wall, a, b) and every tile in wall { not @is_solid(tile) }
+  }
+
+  straight = yard.tiles_between(a, b)
+  if not straight.any(tile => @is_solid(tile)) { return straight }
+  if @is_solid(a) { return none }
+  for next in yard.moves_toward(a, b) {
+    if @wall_between(next, b) is some(rest) { return [a] + rest }
+  }
+
+  none
+}

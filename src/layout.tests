@@ -68,3 +68,20 @@ test "a line is clear unless it crosses a fixture's tile, from either end" (
 // One line touches a corner, and the other runs along the seam between two railings.
 expect Layout.bike_racks.is_clear(vec2(12.5, 7.5), vec2(13.5, 8.5))
 expect not Layout.garden.is_clear(vec2(31.5, 6.0), vec2(33.5, 6.0))
+
+test "arms that would clip the end of a railing pass beside it" {
+  (a, b) = (yard.tile_at(25, 12), yard.tile_at(27, 11))
+  expect Layout.blacktop.wall_between(a, b) == [a, yard.tile_at(26, 12), b]
+  expect Layout.bike_racks.wall_between(a, b) == [a, yard.tile_at(26, 11), b]
+}
+
+test "arms fit along every clear line" (layout: Layout, seed: Int) {
+  var rng = random.new(seed)
+  for _ in 0..5000 {
+    from = point_near(vec2(22.0, 10.0), 12.0, edit rng)
+    to = point_near(from, 3.2, edit rng)
+    if layout.is_clear(from, to) {
+      expect layout.wall_between(tile_under(from), tile_under(to)) is not none
+    }
+  }
+}

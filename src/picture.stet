@@ -74,7 +74,7 @@ pub fn strain_color(strain: Size) -> Color {
 }
 
 fn draw_arms(edit frame: Frame, game: Recess, hold: Hold) {
-  tiles = hold.tiles(game.bodies)
+  tiles = hold.tiles(game.bodies, game.setup.layout)
   for i in 1..tiles.size - 1 {
     across = (column_of(tiles[i + 1]) - column_of(tiles[i - 1])).sign()
     down = (row_of(tiles[i + 1]) - row_of(tiles[i - 1])).sign()

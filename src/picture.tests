@@ -61,7 +61,8 @@ fn expect_true_picture(game: Recess) {
 // Returns whether the two ends have joined hands, and are far enough apart for their arms to show.
 fn has_closing_arms(game: Recess) -> Bool {
   holds = game.holds()
-  holds.size == game.catchers.chain.order.size and holds[holds.size - 1].tiles(game.bodies).size > 2
+  holds.size == game.catchers.chain.order.size
+    and holds[holds.size - 1].tiles(game.bodies, game.setup.layout).size > 2
 }
 
 test "on every tick of a game, the picture has each child and each wall, and nothing else" {
@@ -116,7 +117,8 @@ test "the two who have let go are red, and arms have the color of their strain" 
       if sight is not :arms { continue }
       color = color_at(frame, tile)
       expect holds.any(
-        hold => hold.tiles(game.bodies).has(tile) and strain_color(hold.strain) == color
+        hold => hold.tiles(game.bodies, game.setup.layout).has(tile)
+          and strain_color(hold.strain) == color
       )
       if color == red { red_arms += 1 }
     }

@@ -228,7 +228,7 @@ fn Recess.move_everyone(edit self) {
   walls = @walls()
   var swept = copy walls
   for hold in holds {
-    yard.add_tiles(edit swept, hold.tiles_swept(before, @bodies))
+    yard.add_tiles(edit swept, hold.tiles_swept(before, @bodies, @setup.layout))
   }
 
   @move_runners(walls, swept, previous_walls)

@@ -455,7 +455,7 @@ fn Recess.angle_around(self, runner: Child, holds: [catchers.Hold]) -> F64 {
   eye = body.middle_of(@bodies[runner].tile())
   var angle = 0.0
   for hold in holds {
-    ways = hold.tiles(@bodies).map(tile => body.middle_of(tile) - eye)
+    ways = hold.tiles(@bodies, @setup.layout).map(tile => body.middle_of(tile) - eye)
     for i in 1..ways.size {
       (a, b) = (ways[i - 1], ways[i])
       angle += (a.x * b.y - a.y * b.x).atan2(a.dot(b))

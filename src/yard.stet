@@ -93,6 +93,24 @@ pub fn tiles_between(a: Tile, b: Tile) -> List<Tile> {
   tiles
 }
 
+// Returns the tiles that can follow `a` in a straight wall to `b`.
+pub fn moves_toward(a: Tile, b: Tile) -> List<Tile> {
+  claim every next in result {
+    moves_apart(a, next) == 1
+      and moves_apart(next, b) == moves_apart(a, b) - 1
+      and is_between(next % columns, a % columns, b % columns)
+      and is_between(next / columns, a / columns, b / columns)
+  }
+
+  if a == b { return [] }
+  (across, down) = (column_of(b) - column_of(a), row_of(b) - row_of(a))
+  (column, row) = (column_of(a) + across.sign(), row_of(a) + down.sign())
+  var moves: List<Tile> = [tile_at(column, row)]
+  if across.abs() > down.abs() { moves.push_unique(tile_at(column, row_of(a))) }
+  if down.abs() > across.abs() { moves.push_unique(tile_at(column_of(a), row)) }
+  moves
+}
+
 // Rounds to the nearest whole number, and a half upward.
 fn part_way(from: Size, to: Size, step: Size, steps: Size) -> Size {
   require step <= steps and steps > 0
