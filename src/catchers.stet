@@ -1,4 +1,5 @@
 // How the chain moves: the player steers one end, and the rest are pulled along behind it.
+import vectors { vec2 }
 import ./body { Body, Vector, at_most, direction, distance, still, tick_seconds }
 import ./chain { Chain, Child, End }
 import ./layout { Layout }
@@ -124,7 +125,7 @@ fn Catchers.led_count(self) -> Size {
 }
 
 // Moves everyone in the chain by one tick. `bodies` has the whole class.
-pub fn Catchers.advance(edit self, edit bodies: [Body]) {
+pub fn Catchers.advance(edit self, edit bodies: [Body], layout: Layout) {
   claim @chain.order == old @chain.order and @lead == old @lead
   claim every child in 0..bodies.size {
     @chain.order.has(child) or identical(bodies[child], (old bodies)[child])
@@ -151,7 +152,7 @@ pub fn Catchers.advance(edit self, edit bodies: [Body]) {
   var line = children.map(child => bodies[child])
   led = @led_count()
   @slow_whip(line[line.size - 1])
-  haul(edit line[..led], @heading * @top_speed(), @whip_speed)
+  haul(edit line[..led], @heading * @top_speed(), layout, @whip_speed)
   if @is_holding_tight() {
     @hold_tight_left -= 1
   } else if @chain.is_whole() {
@@ -159,11 +160,12 @@ pub fn Catchers.advance(edit self, edit bodies: [Body]) {
     if not @chain.is_whole() { @stumble_left = stumble_ticks }
   } else if @stumble_left > 0 {
     @stumble_left -= 1
-    haul(edit line[led..], still)
+    haul(edit line[led..], still, layout)
   } else {
     partner = line[led - 1].position
-    haul(edit line[led..], direction(line[led].position, partner) * rejoining_speed)
-    if distance(line[led].position, partner) <= arm_span {
+    haul(edit line[led..], direction(line[led].position, partner) * rejoining_speed, layout)
+    loose = line[led].position
+    if distance(loose, partner) <= arm_span and layout.is_clear(loose, partner) {
       @chain.mend()
       @hold_tight_left = hold_tight_ticks
     }
@@ -174,7 +176,7 @@ pub fn Catchers.advance(edit self, edit bodies: [Body]) {
 
 // Moves children who are holding hands. The first tries to run at `wanted`, and pulls the others.
 // If the last is being whipped, they keep to `whip_speed` and pull too, but can't move the first.
-fn haul(edit line: [Body], wanted: Vector, whip_speed: F64? = none) {
+fn haul(edit line: [Body], wanted: Vector, layout: Layout, whip_speed: F64? = none) {
   before = copy line
   last = line.size - 1
   line[0].accelerate(wanted, acceleration)
@@ -185,12 +187,55 @@ fn haul(edit line: [Body], wanted: Vector, whip_speed: F64? = none) {
     for place in 1..line.size { line[place].velocity = following_velocity(before, place) }
   }
 
-  for edit each in line { each.position = each.next_position() }
+  stride = line[0].next_position() - line[0].position
+  for edit each in line {
+    each.position = step(each.position, each.next_position(), layout)
+  }
+
   if whip_speed is not none { draw_out(edit line) }
-  for place in 1..line.size { pull(edit line, place, toward: place - 1) }
+  for place in 1..line.size {
+    pull(edit line, place, toward: place - 1)
+    line[place].position = round_fixtures(before, line, place, layout)
+  }
+
   for place in 0..line.size {
     line[place].velocity = (line[place].position - before[place].position) / tick_seconds
   }
+
+  // Being held back from a fixture can stop the first child, but doesn't send them off course.
+  own = stride / tick_seconds
+  line[0].velocity = line[0].velocity.max(own.min(still)).min(own.max(still))
+}
+
+// Among fixtures, not even a whip flings a child further than the next one could follow.
+fn can_step(from: Vector, to: Vector, layout: Layout) -> Bool {
+  layout.is_clear(from, to) and (layout.is_bare() or distance(from, to) <= arm_span)
+}
+
+// Returns where a child's own step ends. If a fixture is in the way, they slide along it or stop.
+fn step(from: Vector, to: Vector, layout: Layout) -> Vector {
+  for aim in [to, vec2(to.x, from.y), vec2(from.x, to.y)] {
+    spot = layout.held_back(aim)
+    if can_step(from, spot, layout) { return spot }
+  }
+
+  from
+}
+
+// Returns where a child ends up, once the one ahead has moved. If a fixture is in the way of their
+// step or their arms, they go along where those arms were, as far as it takes to get round it.
+fn round_fixtures(before: [Body], line: [Body], place: Size, layout: Layout) -> Vector {
+  (stood, ahead_stood) = (before[place].position, before[place - 1].position)
+  ahead = line[place - 1].position
+  var spot = line[place].position
+  for part in 0..40 {
+    if can_step(stood, spot, layout) and layout.is_clear(spot, ahead) { return spot }
+    along = layout.held_back(stood.mix(ahead_stood, F64(part) / 40.0))
+    spot = ahead + at_most(along - ahead, arm_span)
+  }
+
+  // Their arms led here and the child ahead has just left, so the chain can't snag.
+  ahead_stood
 }
 
 // Lets the last child straighten the line, without moving the first. Pulling from each end in turn
@@ -203,7 +248,7 @@ fn draw_out(edit line: [Body]) {
   }
 }
 
-// A whip slows down, and ends early if the fence or a straight pull stops the far end short.
+// A whip slows down, and ends early if the fence, a fixture or a straight pull stops it short.
 fn Catchers.slow_whip(edit self, far_end: Body) {
   speed = @whip_speed else return
   is_over = speed < min_whip_speed or far_end.velocity.length() < speed * 0.25

@@ -17,7 +17,7 @@ fn field_of(size: Size, row: F64 = 15.5) -> Field {
 }
 
 fn Field.wait(edit self, ticks: Size) {
-  for _ in 0..ticks { @catchers.advance(edit @bodies) }
+  for _ in 0..ticks { @catchers.advance(edit @bodies, @layout) }
 }
 
 fn Field.run(edit self, toward: Vector, ticks: Size) {
@@ -414,4 +414,127 @@ test "grips take no strain for two seconds after a rejoin, and all of it at any 
       expect chain.strains == before.strains_in(line)
     }
   }
+}
+
+// The children stand in the middles of these tiles, with the leader first.
+fn field_in(layout: Layout, places: [(Int, Int)]) -> Field {
+  bodies =
+    places.map(((column, row)) => Body { position: body.middle_of(yard.tile_at(column, row)) })
+  Field { ..field_of(places.size), bodies, layout }
+}
+
+// The rest stand to the leader's left, at the fence if they don't fit.
+fn trailing_from(column: Int, row: Int, size: Size) -> List<(Int, Int)> {
+  List.filled_by(size, i => (max(column - 2 * i, 0), row))
+}
+
+fn Field.place_of(self, child: Child) -> (Int, Int) {
+  (yard.column_of(@bodies[child].tile()), yard.row_of(@bodies[child].tile()))
+}
+
+// Like `run`, but checks on every tick that the fixtures are solid and the arms are in reach.
+fn Field.run_checked(edit self, toward: Vector, ticks: Size) {
+  for _ in 0..ticks {
+    before = copy @bodies
+    @run(toward, 1)
+    @expect_unbroken_walls()
+    for child, own in @bodies {
+      expect not @layout.is_solid(own.tile())
+      expect @layout.is_clear(before[child].position, own.position)
+    }
+
+    for hold in @catchers.holds(@bodies, @layout) {
+      expect @layout.is_clear(@bodies[hold.from].position, @bodies[hold.to].position)
+      expect not hold.tiles(@bodies, @layout).any(tile => @layout.is_solid(tile))
+    }
+  }
+}
+
+test "the shed stops a leader, who slides along it at a slant and goes on past its corner" {
+  var field = field_in(:shed, [(6, 10), (4, 10)])
+  for ticks in [75, 25] {
+    field.run_checked(right, ticks)
+    expect field.bodies[0] == Body { position: vec2(17.5, 10.5) }
+  }
+
+  field.run_checked(right + down, 50)
+  for child in 0..2 { expect field.place_of(child) is (19..=38, 12..=19) }
+}
+
+test "a leader meets a fixture just as they meet the fence" {
+  var at_fence = field_in(:blacktop, [(36, 0), (34, 0)])
+  var at_railing = field_in(:bike_racks, [(10, 0), (8, 0)])
+  toward = each(right, right + down)
+  for _ in 0..25 {
+    at_fence.run(toward, 1)
+    at_railing.run_checked(toward, 1)
+    expect distance(at_fence.bodies[0].velocity, at_railing.bodies[0].velocity) < 0.000001
+  }
+}
+
+test "a leader who brushes past a fixture keeps their speed and their row" {
+  var field = field_in(:shed, [(10, 12), (8, 12)])
+  field.bodies[0].position.y = each(12.0, 12.01, 12.4)
+  field.run(right, 5)
+  for _ in 0..50 {
+    field.run_checked(right, 1)
+    expect field.place_of(0).1 == 12 and field.bodies[0].velocity.x > 8.8
+  }
+}
+
+// Returns how long a whip lasts that's flung to the right from this column.
+fn whip_ticks(layout: Layout, column: Int) -> Int {
+  var field = field_in(layout, List.filled_by(5, i => (column - i, 3))), ticks = 0
+  field.bodies[0].velocity = right * 8.0
+  field.swap_ends()
+  while field.catchers.closing_end() == :front {
+    field.run_checked(still, 1)
+    ticks += 1
+  }
+
+  ticks
+}
+
+test "a railing stops a whip as short as the fence does" {
+  expect whip_ticks(:bike_racks, 11) == whip_ticks(:blacktop, 37)
+  expect whip_ticks(:bike_racks, 11) < whip_ticks(:blacktop, 11)
+}
+
+test "a right angle round the shed's corner holds, however long the chain" {
+  var field = field_in(:shed, trailing_from(14, 12, each(2..=24)))
+  while field.bodies[0].position.x < 22.8 { field.run_checked(right, 1) }
+  expect not field.breaks_on([(up, 50)]) and field.place_of(0) == (23, 0)
+}
+
+test "a hairpin round the end of a railing breaks a long chain, and not a short one" {
+  (size, breaks) = each((3, false), (12, true))
+  var field = field_in(:garden, trailing_from(28, 4, size))
+  for edit own in field.bodies { own.position.x = min(57.0 - own.position.x, 38.5) }
+  while field.bodies[0].position.x > 24.0 { field.run_checked(left, 1) }
+  expect field.breaks_on([(down, 7), (right, 25)]) == breaks
+}
+
+fn play_wildly(layout: Layout, size: Size, seed: Int) {
+  var field = field_in(layout, trailing_from(16, 10, size)), rng = random.new(seed)
+  for _ in 0..60 {
+    if rng.chance(0.3) { field.swap_ends() }
+    aim = vec2(8.0 + 28.0 * rng.float(), 20.0 * rng.float())
+    leader = field.bodies[field.catchers.chain.child_from(field.catchers.lead)]
+    field.run_checked(aim - leader.position, rng.between(1, 30))
+  }
+}
+
+test "however it's steered, whipped or broken, the chain stays off the fixtures" (
+  layout: Layout,
+  size: ChainSize,
+  seed: Int,
+) {
+  set_time_limit(120s)
+  play_wildly(layout, size, seed)
+}
+
+// A whip can fling the middle of a long chain for several tiles in a tick.
+test "the longest chain stays within arm's length when it's whipped among fixtures" {
+  set_time_limit(120s)
+  play_wildly(each(Layout.all), 24, each(0..10))
 }

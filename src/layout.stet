@@ -43,6 +43,8 @@ fn Fixture.covers(self, tile: Tile) -> Bool {
   @left <= column_of(tile) <= @right and @top <= row_of(tile) <= @bottom
 }
 
+pub fn Layout.is_bare(self) -> Bool { fixtures_in(self).is_empty() }
+
 pub fn Layout.kind_at(self, tile: Tile) -> Kind? {
   fixtures_in(self).first_where(fixture => fixture.covers(tile))?.kind
 }
@@ -101,4 +103,17 @@ pub fn Layout.wall_between(self, a: Tile, b: Tile) -> List<Tile>? {
   }
 
   none
+}
+
+// Like the fence, a fixture holds a catcher back to the middle of the tile beside it.
+pub fn Layout.held_back(self, point: Vector) -> Vector {
+  tile = tile_under(point)
+  middle = body.middle_of(tile)
+  [left, right, above, below] = yard.sides(tile)
+  var spot = point
+  if @is_solid(left) { spot.x = max(spot.x, middle.x) }
+  if @is_solid(right) { spot.x = min(spot.x, middle.x) }
+  if @is_solid(above) { spot.y = max(spot.y, middle.y) }
+  if @is_solid(below) { spot.y = min(spot.y, middle.y) }
+  spot
 }

@@ -223,7 +223,7 @@ fn Recess.move_everyone(edit self) {
   @ticks += 1
   (before, previous_walls) = (@bodies, @walls())
   holds = @holds()
-  @catchers.advance(edit @bodies)
+  @catchers.advance(edit @bodies, @setup.layout)
 
   walls = @walls()
   var swept = copy walls

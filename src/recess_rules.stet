@@ -26,7 +26,7 @@ spec fn Recess.moved(self) -> Recess {
 
 spec fn Recess.catchers_after_one_move(self) -> Catchers {
   var moving = @catchers, bodies = @bodies
-  moving.advance(edit bodies)
+  moving.advance(edit bodies, @setup.layout)
   moving
 }
 
