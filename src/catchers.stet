@@ -163,7 +163,8 @@ pub fn Catchers.advance(edit self, edit bodies: [Body], layout: Layout) {
     haul(edit line[led..], still, layout)
   } else {
     partner = line[led - 1].position
-    haul(edit line[led..], direction(line[led].position, partner) * rejoining_speed, layout)
+    aim = layout.waypoint(line[led].position, partner)
+    haul(edit line[led..], direction(line[led].position, aim) * rejoining_speed, layout)
     loose = line[led].position
     if distance(loose, partner) <= arm_span and layout.is_clear(loose, partner) {
       @chain.mend()

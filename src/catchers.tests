@@ -538,3 +538,86 @@ test "the longest chain stays within arm's length when it's whipped among fixtur
   set_time_limit(120s)
   play_wildly(each(Layout.all), 24, each(0..10))
 }
+
+fn Field.break_at(edit self, grip: Size) {
+  @catchers.chain.bear(List.filled_by(@bodies.size - 1, i => if i == grip { 1000 } else { 0 }))
+  @catchers.stumble_left = 25
+}
+
+// Stands still until the chain is whole, and returns how many ticks that took.
+fn Field.wait_to_rejoin(edit self) -> Int {
+  var ticks = 0
+  while not @catchers.chain.is_whole() and ticks < 1000 {
+    @run_checked(still, 1)
+    ticks += 1
+  }
+
+  ticks
+}
+
+test "a loose half runs round the end of a railing to rejoin, and not through it" {
+  var field = field_in(:bike_racks, [(10, 2), (12, 2), (14, 2), (16, 2)])
+  field.break_at(1)
+  field.run_checked(still, 25)
+  expect field.place_of(2) == (14, 2) and field.wait_to_rejoin() <= 100
+  expect field.bodies.all(own => own.position.x < 13.0)
+  expect field.catchers.chain.order == [0, 1, 2, 3] and field.catchers.hold_tight_left == 50
+}
+
+fn clear_places(layout: Layout) -> List<(Int, Int)> {
+  List
+    .filled_by(780, tile => tile)
+    .filter(tile => not layout.is_solid(tile))
+    .map(tile => (tile % 39, tile / 39))
+}
+
+test "wherever the halves are, they rejoin within ten seconds if the leader stands" (
+  layout: Layout,
+  seed: Int,
+) {
+  set_time_limit(120s)
+  var rng = random.new(seed), places = clear_places(layout)
+  rng.shuffle(edit places)
+  for pair in places[..20].chunks(2) {
+    size = rng.between(2, 24)
+    grip = rng.below(size - 1)
+    var field = field_in(layout, List.filled_by(size, i => pair[if i <= grip { 0 } else { 1 }]))
+    field.break_at(grip)
+    if rng.chance(0.5) { field.swap_ends() }
+    expect field.wait_to_rejoin() <= 250
+  }
+}
+
+// Steers a tile at a time, with four keys, and returns whether the leader got there in ten seconds.
+fn Field.leads_to(edit self, goal: Tile) -> Bool {
+  var steps = List.filled(780, 780), queue = Deque<Tile>()
+  steps[goal] = 0
+  queue.push_back(goal)
+  while queue.pop_front() is some(tile) {
+    for side in yard.sides(tile) {
+      if steps[side] < 780 or @layout.is_solid(side) { continue }
+      steps[side] = steps[tile] + 1
+      queue.push_back(side)
+    }
+  }
+
+  for _ in 0..250 {
+    tile = @bodies[0].tile()
+    if tile == goal { return true }
+    next = yard.sides(tile).min_by(side => steps[side]) else panic("a tile has sides")
+    @run_checked(body.middle_of(next) - body.middle_of(tile), 1)
+  }
+
+  false
+}
+
+test "a whole chain can be led to every clear tile, one after another" {
+  set_time_limit(120s)
+  var field = field_in(each(Layout.all), trailing_from(16, 10, each(3, 24)))
+
+  // With no strain, a chain that snagged couldn't get free by breaking.
+  field.catchers.hold_tight_left = 1_000_000
+  var places = clear_places(field.layout), rng = random.new(1)
+  rng.shuffle(edit places)
+  for (column, row) in places { expect field.leads_to(yard.tile_at(column, row)) }
+}

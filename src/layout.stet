@@ -1,6 +1,6 @@
 // The fixtures that stand in each day's yard, and what they get in the way of.
 import vectors { vec2 }
-import ./body { Vector, tile_under }
+import ./body { Vector, distance, middle_of, tile_under }
 import ./yard { Tile, TileSet, column_of, row_of }
 
 pub type Kind = shed | railing | bed
@@ -108,7 +108,7 @@ pub fn Layout.wall_between(self, a: Tile, b: Tile) -> List<Tile>? {
 // Like the fence, a fixture holds a catcher back to the middle of the tile beside it.
 pub fn Layout.held_back(self, point: Vector) -> Vector {
   tile = tile_under(point)
-  middle = body.middle_of(tile)
+  middle = middle_of(tile)
   [left, right, above, below] = yard.sides(tile)
   var spot = point
   if @is_solid(left) { spot.x = max(spot.x, middle.x) }
@@ -116,4 +116,16 @@ pub fn Layout.held_back(self, point: Vector) -> Vector {
   if @is_solid(above) { spot.y = max(spot.y, middle.y) }
   if @is_solid(below) { spot.y = min(spot.y, middle.y) }
   spot
+}
+
+// Returns the point to run straight at in order to get to `goal`. If a fixture is in the way, it's
+// the tile in sight that leaves the shortest walk, so getting there always brings the goal nearer.
+pub fn Layout.waypoint(self, from: Vector, goal: Vector) -> Vector {
+  if @is_clear(from, goal) { return goal }
+
+  var hidden = yard.no_tiles()
+  for tile in 0..yard.tile_count { hidden[tile] = not @is_clear(from, middle_of(tile)) }
+  in_sight = yard.nearest_exits(hidden, tile_under(goal), @solid_tiles())
+  nearest = in_sight.min_by(tile => distance(from, middle_of(tile)))
+  middle_of(nearest else panic("the fixtures cut nothing off"))
 }
