@@ -327,6 +327,40 @@ test "if the nearer end is behind a railing, the other one tags" {
   expect game.order() == [0, 1, 2]
 }
 
+// Returns where a runner is on each tick, and expects them to reach friends who stay put, in time.
+fn stroll(layout: Layout, from: Tile, friends: Tile, seconds: Size) -> List<Tile> {
+  var game = scene_in(layout, [(6, 10), (4, 10)], [(from % 39, from / 39)])
+  var way: List<Tile> = [from]
+  while game.ticks < seconds * 25 and not game.is_with_friends(friends) {
+    game.hangouts = List.filled(group_count, body.middle_of(friends))
+    game.tick()
+    expect game.runners() == [2] and not layout.is_solid(game.bodies[2].tile())
+    way.push(game.bodies[2].tile())
+  }
+
+  expect game.is_with_friends(friends)
+  way
+}
+
+fn Recess.is_with_friends(self, friends: Tile) -> Bool {
+  (own, hangout) = (@bodies[2].position, body.middle_of(friends))
+  body.distance(own, hangout) < 2.5 and @setup.layout.is_clear(own, hangout)
+}
+
+test "a runner leaves the garden by its open side, to reach friends behind its railing" {
+  columns = stroll(:garden, yard.tile_at(31, 10), yard.tile_at(35, 10), 20).map(tile => tile % 39)
+  expect columns.has(23) and columns[columns.size - 1] > 32
+}
+
+test "no fixture keeps a runner from their friends" (layout: Layout, seed: Int) {
+  set_time_limit(120s)
+  var rng = random.new(seed)
+  starts =
+    List.filled_by(780, tile => tile).filter(tile => tile % 39 > 11 and not layout.is_solid(tile))
+  from = rng.choice(starts) else panic("most tiles are clear")
+  _ = stroll(layout, from, body.tile_under(random_spot(edit rng, 12, layout)), 30)
+}
+
 test "everyone starts on a clear tile, and so do the places where friends meet" (
   layout: Layout,
   seed: Int,

@@ -16,7 +16,7 @@ const seconds_of_breath = 3.0
 const winded_share = 0.65
 
 // What a runner goes by. `hands` are the chain's two ends, and `hangout` is where their friends
-// are.
+// are, or seem to be if there's a fixture between.
 pub data Outlook { walls: TileSet, hands: [Vector; 2], others: [Vector], hangout: Vector }
 
 pub type Runner {
@@ -26,6 +26,13 @@ pub type Runner {
 }
 
 pub fn Runner.new() -> Runner { Runner {} }
+
+// Friends who are behind a fixture seem to be far off along the way round it, so a runner doesn't
+// settle down at a corner as if they'd arrived.
+pub fn apparent_hangout(position: Vector, hangout: Vector, layout: Layout) -> Vector {
+  if layout.is_clear(position, hangout) { return hangout }
+  position + direction(position, layout.waypoint(position, hangout)) * F64(yard.columns)
+}
 
 // Picks the best of standing still and running in each of 16 directions.
 pub fn Runner.think(edit self, position: Vector, outlook: Outlook) {
