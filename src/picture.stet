@@ -3,6 +3,7 @@ import extra/tui { Color, Frame, Style }
 import ./body { Vector }
 import ./catchers { Hold }
 import ./chain { Child }
+import ./layout { Kind, Layout }
 import ./recess { Recess, name_of }
 import ./yard { Tile, column_of, row_of }
 
@@ -20,6 +21,7 @@ pub fn draw(edit frame: Frame, game: Recess) {
   draw_ground(edit frame)
   draw_ring(edit frame, game)
   draw_pointer(edit frame, game)
+  draw_fixtures(edit frame, game.setup.layout)
   for hold in game.holds() { draw_arms(edit frame, game, hold) }
   draw_catchers(edit frame, game)
   draw_runners(edit frame, game)
@@ -41,6 +43,19 @@ fn draw_ground(edit frame: Frame) {
   for tile in 0..yard.tile_count {
     has_pebble = (column_of(tile) + 2 * row_of(tile)) % 6 == 0 and row_of(tile) % 2 == 1
     put(edit frame, tile, if has_pebble { "· " } else { "  " }, on_ground(:numbered(239)))
+  }
+}
+
+table fixture_look(kind: Kind) -> (Str, Style) {
+  :shed    => ("▒▒", Style { color: :numbered(137), background: :numbered(52) })
+  :railing => ("╫╫", on_ground(:numbered(109)))
+  :bed     => ("%%", Style { color: :numbered(213), background: :numbered(22) })
+}
+
+fn draw_fixtures(edit frame: Frame, layout: Layout) {
+  for tile in 0..yard.tile_count {
+    (glyph, style) = fixture_look(layout.kind_at(tile) else continue)
+    put(edit frame, tile, glyph, style)
   }
 }
 

@@ -2,7 +2,14 @@ import random
 import ./players
 
 // What the player sees on a tile.
-type Sight = ground | arms | catcher(Text) | runner(Text)
+type Sight = ground | fixture(Kind) | arms | catcher(Text) | runner(Text)
+
+table kind_drawn_as(text: Str) -> Kind? {
+  "▒▒" => :shed
+  "╫╫" => :railing
+  "%%" => :bed
+  else => none
+}
 
 // Reads the yard back from the picture, going only by what's drawn.
 fn sights(game: Recess) -> List<Sight> {
@@ -24,6 +31,8 @@ fn sights(game: Recess) -> List<Sight> {
           :runner(text)
         } else if ["━━", "▐▌", "▀▄", "▄▀"].has(text) {
           :arms
+        } else if kind_drawn_as(text) is some(kind) {
+          :fixture(kind)
         } else {
           :ground
         }
@@ -45,8 +54,13 @@ fn expect_true_picture(game: Recess) {
   for child in runners { has_runner[game.bodies[child].tile()] = true }
   for child in line.order { has_catcher[game.bodies[child].tile()] = true }
   for tile, sight in sights(game) {
-    // Of several things on one tile, a runner is on top, and then the leader.
-    if has_runner[tile] {
+    if game.setup.layout.kind_at(tile) is some(kind) {
+      expect sight == :fixture(kind)
+        and walls[tile]
+        and not has_runner[tile]
+        and not has_catcher[tile]
+    } else if has_runner[tile] {
+      // Of several things on one tile, a runner is on top, and then the leader.
       expect sight is :runner(name) and names_on(tile, runners, game).has(name)
     } else if tile == game.bodies[leader].tile() {
       expect sight == :catcher(name_of(leader).upper_ascii())
@@ -80,6 +94,27 @@ test "on every tick of a game, the picture has each child and each wall, and not
 
   // Game 2 is won by tags alone.
   expect has_broken and has_closed and (game.last_ring is none) == (seed == 2)
+}
+
+test "in every yard, the picture has each fixture on every tick, and nothing covers one" {
+  set_time_limit(120s)
+  layout = each(Layout.shed, Layout.bike_racks, Layout.ball_court, Layout.garden)
+  var game = players.slow_class(1, layout), rng = random.new(1)
+  while game.outcome() is none {
+    _ = players.press_wildly(edit game, edit rng)
+    game.tick()
+    expect_true_picture(game)
+  }
+
+  expect game.catchers.chain.order.size > 12
+}
+
+test "a railing still shows between two ends that would otherwise join hands" {
+  (layout, sight) =
+    each((Layout.bike_racks, Sight.fixture(:railing)), (Layout.blacktop, Sight.arms))
+  var game = recess.scene_in(layout, recess.round_the_railing, [(36, 10)])
+  game.tick()
+  expect sights(game)[yard.tile_at(13, 4)] == sight
 }
 
 // Returns the color of the left half of a tile.

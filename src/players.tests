@@ -1,11 +1,12 @@
 // A scripted player, for tests that need whole games.
 import random { Rng }
 import vectors { vec2 }
+import ./layout { Layout }
 import ./recess { Recess, Setup }
 
 // The largest class, with runners who are slow enough for a wild player to catch.
-pub fn slow_class(seed: Int) -> Recess {
-  Recess.new(Setup { runner_count: 22, runner_speed: 2.0, seconds: 120 }, seed)
+pub fn slow_class(seed: Int, layout: Layout = :blacktop) -> Recess {
+  Recess.new(Setup { runner_count: 22, runner_speed: 2.0, seconds: 120, layout }, seed)
 }
 
 // Presses whatever keys a wild player would in one tick, and returns whether they swapped ends.
