@@ -474,6 +474,15 @@ test "a runner who's squeezed against the fence slips out along it, and not thro
   expect game.bodies[7].tile() == yard.tile_at(9, 0)
 }
 
+test "a runner who's squeezed against a railing slips out along it, and not through it" {
+  var game = scene(List.filled_by(7, i => (25.5 + F64(i), 7.05)), [(27.5, 6.5)])
+  game.setup.layout = :garden
+  game.slide(0.0, -1.0)
+  game.move_everyone()
+  expect game.bodies[2].tile() == yard.tile_at(27, 6)
+  expect game.bodies[7].tile() == yard.tile_at(24, 6)
+}
+
 test "a chain that slides past runners without touching them leaves them where they are" {
   spots = [(12.5, 7.5), (13.5, 8.5)]
   var game = scene(List.filled_by(7, i => (10.05 + F64(i), 10.95 - F64(i))), spots)
@@ -528,7 +537,25 @@ test "however the chain moves, it never passes through a runner in the open yard
   seed: Int,
 ) {
   set_time_limit(120s)
-  var game = scene(List.filled(size, (19.5, 10.5)), List.filled(12, (0.5, 0.5)))
+  play_in_a_crowd(scene(List.filled(size, (19.5, 10.5)), List.filled(12, (0.5, 0.5))), seed)
+}
+
+test "among fixtures, the chain passes through no runner, and shoves none onto one" (
+  size: ChainSize,
+  seed: Int,
+) {
+  set_time_limit(120s)
+  (layout, start) = each(
+    (Layout.shed, (17, 10)),
+    (Layout.bike_racks, (12, 5)),
+    (Layout.ball_court, (25, 10)),
+    (Layout.garden, (28, 10)),
+  )
+
+  play_in_a_crowd(scene_in(layout, List.filled(size, start), List.filled(12, (0, 0))), seed)
+}
+
+fn play_in_a_crowd(take game: Recess, seed: Int) {
   var rng = random.new(seed)
   for _ in 0..250 {
     _ = players.press_wildly(edit game, edit rng)
