@@ -1,13 +1,15 @@
 // A school week of recesses, each harder than the last. This module knows nothing about the screen.
 import ./body { Vector }
+import ./layout { Layout }
 import ./recess { Recess, Setup }
 
-pub table Day | title: Str  | runner_count: Size | runner_speed: F64 | seconds: Size {
-  monday      | "Monday"    | 10                 | 6.5               | 90
-  tuesday     | "Tuesday"   | 13                 | 7.3               | 90
-  wednesday   | "Wednesday" | 16                 | 7.8               | 100
-  thursday    | "Thursday"  | 19                 | 8.2               | 110
-  friday      | "Friday"    | 22                 | 8.5               | 120
+pub table Day | title: Str | runner_count: Size | runner_speed: F64 | seconds: Size
+    | layout: Layout {
+  monday    | "Monday"    | 10 | 6.5 | 90  | :blacktop
+  tuesday   | "Tuesday"   | 13 | 7.3 | 90  | :shed
+  wednesday | "Wednesday" | 16 | 7.8 | 100 | :bike_racks
+  thursday  | "Thursday"  | 19 | 8.2 | 110 | :ball_court
+  friday    | "Friday"    | 22 | 8.5 | 120 | :garden
 }
 
 pub fn Day.next(self) -> Day? { Day.all.get(Int(self) + 1) }
@@ -32,7 +34,7 @@ pub type App {
 }
   // The recess is the one that the day calls for.
   claim @game.setup.runner_count == @day.runner_count and @game.setup.seconds == @day.seconds
-  claim @game.setup.runner_speed == @day.runner_speed
+  claim @game.setup.runner_speed == @day.runner_speed and @game.setup.layout == @day.layout
 
   claim @has_begun or not @is_paused
 
@@ -43,6 +45,7 @@ fn recess_on(day: Day, seed: Int) -> Recess {
     runner_count: day.runner_count,
     runner_speed: day.runner_speed,
     seconds: day.seconds,
+    layout: day.layout,
   }
 
   Recess.new(setup, seed)

@@ -2,10 +2,16 @@ import vectors { vec2 }
 import ./card
 import ./chain
 
-// Play has just begun on this day.
-pub fn playing_on(day: Day) -> App {
+// The week has reached this day's opening message.
+pub fn ready_on(day: Day) -> App {
   var app = App.new(1)
   app.line_up(day, 0)
+  app
+}
+
+// Play has just begun on this day.
+pub fn playing_on(day: Day) -> App {
+  var app = ready_on(day)
   app.proceed()
   app
 }
@@ -13,28 +19,35 @@ pub fn playing_on(day: Day) -> App {
 // Lets a test of the view set up the yard.
 pub fn arrange(edit app: App, change: fn(edit Recess)) { change(edit app.game) }
 
-// Chases the nearest runner about four times a second, from the nearer end, with only four keys.
+// Chases the nearest runner from the nearer end, with four arrows and Space, at four keys a second.
 fn App.chase(edit self) {
   @proceed()
   while @phase() is :playing {
     (from, to) = @closest_pair(@game.catchers.lead)
     (other_from, other_to) = @closest_pair(@game.catchers.lead.other())
-    way = to - from
-    if (other_to - other_from).length() + 2.0 < way.length() {
+    way = @day.layout.waypoint(from, body.within_fence(to)) - from
+    if (other_to - other_from).length() + 2.0 < (to - from).length() {
       @swap_ends()
     } else {
-      @steer(if way.x.abs() > way.y.abs() { vec2(way.x, 0.0) } else { vec2(0.0, way.y) })
+      arrows = [vec2(0.0, way.y), vec2(way.x, 0.0)].filter(
+        arrow => @day.layout.is_clear(from, body.within_fence(from + arrow.normalize_or_zero()))
+      )
+      @steer(arrows.max_by(arrow => arrow.length()) else body.still)
     }
 
-    for _ in 0..6 { @tick() }
+    for _ in 0..(if @game.ticks % 25 == 0 { 7 } else { 6 }) { @tick() }
   }
 }
 
 // Returns where an end is, and where the nearest runner is about to be.
 fn App.closest_pair(self, end: chain.End) -> (Vector, Vector) {
   from = @game.end_body(end).position
-  spots =
-    @game.runners().map(child => @game.bodies[child].position + @game.bodies[child].velocity * 0.25)
+  spots = @game.runners().map(child => {
+    own = @game.bodies[child]
+    soon = own.position + own.velocity * 0.25
+    if @day.layout.is_clear(own.position, body.within_fence(soon)) { soon } else { own.position }
+  })
+
   (from, spots.min_by(spot => body.distance(from, spot)) else panic("play is over"))
 }
 

@@ -22,10 +22,11 @@ pub fn card_for(app: App) -> Card? {
     :paused => Card { title: "Paused", lines: rules, prompt: "Enter to play on" }
     :ready => {
       task = "Catch all {left} runners in {app.day.seconds} seconds."
+      lines: List<Text> = [app.day.layout.title, app.day.layout.hint, "", task]
       if app.day is :monday {
-        Card { title: "CRACK THE CHAIN", lines: [task, ""] + rules, prompt: "Enter to start" }
+        Card { title: "CRACK THE CHAIN", lines: lines + [""] + rules, prompt: "Enter to start" }
       } else {
-        Card { title: app.day.title, lines: [task], prompt: "Enter to start" }
+        Card { title: app.day.title, lines, prompt: "Enter to start" }
       }
     }
     :over(:bell_rang) => Card {

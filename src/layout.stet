@@ -8,7 +8,13 @@ pub type Kind = shed | railing | bed
 // A block of tiles. Its columns and rows include both ends.
 pub data Fixture { kind: Kind, left: Size, right: Size, top: Size, bottom: Size }
 
-pub type Layout = blacktop | shed | bike_racks | ball_court | garden
+pub table Layout | title: Str       | hint: Str {
+  blacktop       | "The blacktop"   | "There's nowhere to hide, so circle wide."
+  shed           | "The shed"       | "Chase them round it, then swap ends to meet them."
+  bike_racks     | "The bike racks" | "Stretch from a railing to the fence to pen them."
+  ball_court     | "The ball court" | "Cover both gates at once to shut them in."
+  garden         | "The garden"     | "Herd them inside the railings, then close the open side."
+}
 
 table fixtures_in(layout: Layout) -> [Fixture] {
   :blacktop   => []

@@ -214,9 +214,9 @@ fn Player.play_alone(edit self, keys: Str, ticks: Size) {
 
 fn Player.is_told_to_hold_tight(edit self) -> Bool { @look().contains("Strain hold tight    ") }
 
-// A chain of 14 has broken in a hairpin, and its halves have just rejoined.
+// A chain of 14 has broken in a hairpin through a gate, and its halves have just rejoined.
 fn player_at_rejoin() -> Player {
-  var player = Player { app: app.playing_on(:wednesday), session: ui.Session.new((80, 24)) }
+  var player = Player { app: app.playing_on(:thursday), session: ui.Session.new((80, 24)) }
   app.arrange(edit player.app, (edit game) => recess.stand_in_line(edit game, 14))
   for (key, ticks) in [("d", 30), ("w", 5), ("a", 26)] { player.play_alone(key, ticks) }
   expect player.app.game.catchers.chain.gap == 1
@@ -269,7 +269,7 @@ test "a swap and a tag neither end the time to hold tight nor start it again" {
   end = each(chain.End.all)
   app.arrange(
     edit player.app,
-    (edit game) => recess.put_at(edit game, 14, game.end_body(end).position + vec2(0.0, -1.0)),
+    (edit game) => recess.put_at(edit game, 14, game.end_body(end).position + vec2(0.0, 1.0)),
   )
   expect player.play("", 1).contains("Score 100")
   expect player.app.game.catchers.chain.child_from(end) == 14
@@ -289,7 +289,7 @@ test "a new recess doesn't hold tight, even if the last one ended that way" {
   }
 
   expect player.is_told_to_hold_tight()
-  expect player.play("\r\r").contains("Thursday") and not player.is_told_to_hold_tight()
+  expect player.play("\r\r").contains("Friday") and not player.is_told_to_hold_tight()
 }
 
 test "the bottom line tells of a ring for three seconds, unless the chain is broken" {
@@ -424,3 +424,22 @@ test "no key is dropped, on any tick from the start to the bell" {
 }
 
 expect ring_news(4) == "Surrounded 4 at once! Bonus 1,200"
+
+test "each day has its own yard, and its opening message says which and how to use it" {
+  (day, name, glyph) = each(
+    (app.Day.monday, "The blacktop", "· "),
+    (app.Day.tuesday, "The shed", "▒▒▒▒▒▒▒▒▒▒"),
+    (app.Day.wednesday, "The bike racks", "╫╫"),
+    (app.Day.thursday, "The ball court", "╫╫"),
+    (app.Day.friday, "The garden", "%%%%%%%%"),
+  )
+
+  var player = Player { app: app.ready_on(day), session: ui.Session.new((80, 24)) }
+  expect player.look().contains(name) and player.look().contains(day.layout.hint)
+  expect player.play("\r").contains(glyph)
+}
+
+test "Friday's clock keeps time too" {
+  var player = Player { app: app.playing_on(:friday), session: ui.Session.new((80, 24)) }
+  expect player.play("", 75).contains("Bell in 1:57") and player.app.game.ticks == 75
+}
