@@ -23,11 +23,13 @@ claim every day: Day {
 
 pub type Phase = ready | playing | paused | over(recess.Outcome)
 
-// `banked` is the score from the days that have been won before this one.
+// `banked` is the score from the days that have been won before this one. Practice stays on one
+// day.
 pub type App {
   pub readonly day: Day = :monday,
   pub readonly game: Recess,
   pub readonly banked: Int = 0,
+  pub readonly is_practice: Bool = false,
   has_begun: Bool = false,
   is_paused: Bool = false,
   seed: Int,
@@ -38,7 +40,16 @@ pub type App {
 
   claim @has_begun or not @is_paused
 
+  // Practice never carries points over.
+  claim if @is_practice { @banked == 0 }
+
 pub fn App.new(seed: Int) -> App { App { game: recess_on(:monday, seed), seed } }
+
+pub fn App.practice(day: Day, seed: Int) -> App {
+  claim result.is_practice and result.day == day and result.game.points == 0
+
+  App { day, game: recess_on(day, seed), is_practice: true, seed }
+}
 
 fn recess_on(day: Day, seed: Int) -> Recess {
   setup = Setup {
@@ -104,9 +115,10 @@ pub fn App.toggle_pause(edit self) {
 
 // Goes on from whichever message is showing.
 pub fn App.proceed(edit self) {
-  // I only reach the next day, or keep a day's points, by catching everyone.
+  // I only reach the next day, or keep a day's points, by catching everyone, and not in practice.
+  claim @is_practice == old @is_practice
   claim match (old @game).outcome() {
-    some(:caught_everyone) => if (old @day).next() is some(day) {
+    some(:caught_everyone) if not @is_practice => if (old @day).next() is some(day) {
       @day == day and @banked == old @banked + (old @game).score()
     } else {
       @day == :monday and @banked == 0
@@ -128,6 +140,7 @@ pub fn App.proceed(edit self) {
     :playing => {}
     :paused => @is_paused = false
     :over(:bell_rang) => @line_up(@day, @banked)
+    :over(:caught_everyone) if @is_practice => @line_up(@day, 0)
     :over(:caught_everyone) => if @day.next() is some(day) {
       @line_up(day, @score())
     } else {
@@ -138,5 +151,5 @@ pub fn App.proceed(edit self) {
 
 fn App.line_up(edit self, day: Day, banked: Int) {
   seed = @seed +% 1
-  self = App { day, game: recess_on(day, seed), banked, seed }
+  self = App { day, game: recess_on(day, seed), banked, is_practice: @is_practice, seed }
 }

@@ -23,7 +23,9 @@ pub fn card_for(app: App) -> Card? {
     :ready => {
       task = "Catch all {left} runners in {app.day.seconds} seconds."
       lines: List<Text> = [app.day.layout.title, app.day.layout.hint, "", task]
-      if app.day is :monday {
+      if app.is_practice {
+        Card { title: "Practice", lines: lines + [""] + rules, prompt: "Enter to start" }
+      } else if app.day is :monday {
         Card { title: "CRACK THE CHAIN", lines: lines + [""] + rules, prompt: "Enter to start" }
       } else {
         Card { title: app.day.title, lines, prompt: "Enter to start" }
@@ -34,7 +36,9 @@ pub fn card_for(app: App) -> Card? {
       lines: ["{left.with_noun("runner", "runners")} got away."],
       prompt: "Enter to try {app.day.title} again",
     }
-    :over(:caught_everyone) => if app.day.next() is some(day) {
+    :over(:caught_everyone) => if app.is_practice {
+      Card { title: "Everyone's caught!", lines: tally(app), prompt: "Enter to play again" }
+    } else if app.day.next() is some(day) {
       Card { title: "Everyone's caught!", lines: tally(app), prompt: "Enter for {day.title}" }
     } else {
       Card { title: "You won the whole week!", lines: tally(app), prompt: "Enter for a new week" }
@@ -48,7 +52,7 @@ fn tally(app: App) -> List<Text> {
     ("Runners", catches),
     ("Ring bonuses", app.game.points - catches),
     ("Time to spare", app.game.time_bonus()),
-    ("This week", app.score()),
+    (if app.is_practice { "Total" } else { "This week" }, app.score()),
   ]
   rows.map(((label, points)) => label.pad_end(16) + points.with_commas().pad_start(8))
 }

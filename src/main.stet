@@ -6,15 +6,16 @@ import io
 import screen_io { ScreenIo }
 import terminal
 import extra/term_ui as ui
-import ./app { App }
+import ./app { App, Day }
 import ./view
 
 // Lead a playground chain, and catch everyone before recess ends.
 data Options {
   seed: Int?,  // start the runners in the same places each time
+  day: Day?,   // practice in this day's yard
 }
 
-Options is cli.Cli
+Options is cli.Cli { day as "--day" }
 
 // How long the program has to finish after a signal such as SIGTERM.
 const time_to_stop = 5s
@@ -36,7 +37,8 @@ fn run_on_screen(edit app: App) -> ui.Ending {
 
 fn main() -> u8 {
   options = cli.read<Options>("crack-the-chain") catch e { return cli.report(e) }
-  var app = App.new(options.seed else Random.below(Int.max_value()))
+  seed = options.seed else Random.below(Int.max_value())
+  var app = if options.day is some(day) { App.practice(day, seed) } else { App.new(seed) }
   ending = run_on_screen(edit app) catch e {
     return io.report(1, "crack-the-chain: can't use the terminal: {e}")
   }

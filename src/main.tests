@@ -85,9 +85,9 @@ test "it says so if there's no terminal" {
   expect main() == 1 and Log.lines.any(line => line.contains("can't use the terminal"))
 }
 
-// Starts play with this seed, quits after a second, and returns all that was drawn.
-fn drawn_with(seed: Str) -> List<u8> {
-  with Env = FakeEnv { arguments: ["--seed", seed] },
+// Starts play with these options, quits after a second, and returns all that was drawn.
+fn drawn_with(arguments: List<Text>) -> List<u8> {
+  with Env = FakeEnv { arguments },
       Stdin = FakeStdin { input: [], stays_open: true },
       Stdout, Console = FakeStdout.new() {
     Stdin.after(1s, "\r")
@@ -99,5 +99,21 @@ fn drawn_with(seed: Str) -> List<u8> {
 
 test "the same seed starts the runners in the same places, and another doesn't" {
   run_as_written()
-  expect drawn_with("7") == drawn_with("7") and drawn_with("7") != drawn_with("-8")
+  day: List<Text> = each([], ["--day", "friday"])
+  drawn = drawn_with(day + ["--seed", "7"])
+  expect drawn == drawn_with(day + ["--seed", "7"]) and drawn != drawn_with(day + ["--seed", "-8"])
+}
+
+test "--day starts practice on that day" {
+  run_as_written()
+  day = each(Day.all)
+  drawn = drawn_with(["--day", day.title.lower_ascii()])
+  expect ["Practice", day.title, day.layout.title].all(text => drawn.contains(text))
+  expect not drawn_with([]).contains("Practice")
+}
+
+test "--day takes only the five days' names, in lower case" {
+  with Env = FakeEnv { arguments: ["--day", each("saturday", "Friday", "fri", "4", "")] } {
+    expect main() == 2 and Log.lines.any(line => line.contains("--day"))
+  }
 }

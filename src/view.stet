@@ -103,6 +103,9 @@ fn press(edit app: App, typed: Key) -> Bool {
       and (app.day, app.banked) == old (app.day, app.banked)
   }
 
+  // No key leads out of practice, or to another day in it.
+  claim app.is_practice == old app.is_practice and (not app.is_practice or app.day == old app.day)
+
   // Caps Lock makes no difference.
   key: Key = if typed is :char(letter) { :char(letter.lower_ascii()) } else { typed }
   match key {

@@ -276,18 +276,22 @@ test "a swap and a tag neither end the time to hold tight nor start it again" {
   player.expect_hold_tight_for(36)
 }
 
-test "a new recess doesn't hold tight, even if the last one ended that way" {
-  var player = player_at_rejoin()
-  while player.app.phase() is :playing {
+// Wins by bringing the runners to the chain's ends.
+fn Player.catch_everyone(edit self) {
+  while @app.phase() is :playing {
     app.arrange(
-      edit player.app,
+      edit @app,
       (edit game) => for child in game.runners() {
         recess.put_at(edit game, child, game.end_body(chain.End.all[child % 2]).position)
       },
     )
-    _ = player.play("", 1)
+    _ = @play("", 1)
   }
+}
 
+test "a new recess doesn't hold tight, even if the last one ended that way" {
+  var player = player_at_rejoin()
+  player.catch_everyone()
   expect player.is_told_to_hold_tight()
   expect player.play("\r\r").contains("Friday") and not player.is_told_to_hold_tight()
 }
@@ -442,4 +446,31 @@ test "each day has its own yard, and its opening message says which and how to u
 test "Friday's clock keeps time too" {
   var player = Player { app: app.playing_on(:friday), session: ui.Session.new((80, 24)) }
   expect player.play("", 75).contains("Bell in 1:57") and player.app.game.ticks == 75
+}
+
+test "practice opens on its day's yard, with the rules" {
+  var player = Player { app: App.practice(:friday, 7), session: ui.Session.new((80, 24)) }
+  shown = player.look()
+  expect ["Practice", "The garden", "Space swaps ends."].all(text => shown.contains(text))
+  top = shown.lines()[0].words().list().join(" ")
+  expect top == "Friday Bell in 2:00 22 to catch Strain ░░░░░░░░░░ Score 0"
+}
+
+test "after a win or a loss, practice lines up the same day afresh, and speaks of no other" {
+  day = each(app.Day.all)
+  var player = Player { app: App.practice(day, 7), session: ui.Session.new((80, 24)) }
+  start = copy player.app.game.bodies
+  var messages: List<Text> = [player.look(), player.play("\rp"), player.play("\r")]
+  wins = each(false, true)
+  if wins { player.catch_everyone() } else { app.arrange(edit player.app, recess.ring_bell) }
+  expect player.look().contains(if wins { "Everyone's caught!" } else { "Recess is over" })
+  messages.push(player.look())
+
+  again = player.play("\r")
+  expect again.contains("Practice") and again.contains("Score 0") and again.contains(day.title)
+  expect player.app.game.bodies != start
+  for shown in messages + [again] {
+    expect not shown.lower_ascii().contains("week")
+    expect app.Day.all.all(other => other == day or not shown.contains(other.title))
+  }
 }
