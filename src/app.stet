@@ -150,6 +150,8 @@ pub fn App.proceed(edit self) {
 }
 
 fn App.line_up(edit self, day: Day, banked: Int) {
+  proved require banked == 0 or not @is_practice
+
   seed = @seed +% 1
   self = App { day, game: recess_on(day, seed), banked, is_practice: @is_practice, seed }
 }

@@ -351,6 +351,11 @@ pub fn Catchers.holds(self, bodies: [Body], layout: Layout) -> List<Hold> {
     holds.push(Hold { from: @chain.order[grip], to: @chain.order[grip + 1], strain })
   }
 
+  prove every grip, strain in @chain.strains {
+    @chain.gap == grip
+      or holds.has(Hold { from: @chain.order[grip], to: @chain.order[grip + 1], strain })
+  }
+
   (front, back) = (@chain.child_from(:front), @chain.child_from(:back))
   can_reach = distance(bodies[front].position, bodies[back].position) <= 2.0 * reach
     and layout.is_clear(bodies[back].position, bodies[front].position)

@@ -77,16 +77,14 @@ fn Fixture.is_crossed(self, from: Vector, to: Vector) -> Bool {
     return true
   }
 
-  @has_corners_on_both_sides(from, to)
+  @has_corner_to_right(from, to) and @has_corner_to_right(to, from)
 }
 
-fn Fixture.has_corners_on_both_sides(self, from: Vector, to: Vector) -> Bool {
+// Returns whether any corner is on the right of someone who runs along the line.
+fn Fixture.has_corner_to_right(self, from: Vector, to: Vector) -> Bool {
   (left, right, top, bottom) = (F64(@left), F64(@right + 1), F64(@top), F64(@bottom + 1))
   corners = [vec2(left, top), vec2(right, top), vec2(left, bottom), vec2(right, bottom)]
-
-  // Measuring from the corner rounds the same way whichever end comes first.
-  sides = corners.map(corner => (from - corner).cross(to - corner))
-  sides.any(side => side < 0.0) and sides.any(side => side > 0.0)
+  corners.any(corner => (from - corner).cross(to - corner) > 0.0)
 }
 
 // Returns whether the straight line between two points stays off every fixture's tiles.
