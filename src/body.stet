@@ -26,15 +26,20 @@ pub fn within_fence(point: Vector) -> Vector {
   vec2(point.x.clamp(0.5, F64(yard.columns) - 0.5), point.y.clamp(0.5, F64(yard.rows) - 0.5))
 }
 
-pub fn tile_under(point: Vector) -> Tile {
-  column = point.x.floor().to_int(0, yard.columns - 1) else panic("nobody crosses the fence")
-  row = point.y.floor().to_int(0, yard.rows - 1) else panic("nobody crosses the fence")
+// Returns none for a point that's outside the fence.
+pub fn find_tile(point: Vector) -> Tile? {
+  column = try point.x.floor().to_int(0, yard.columns - 1)
+  row = try point.y.floor().to_int(0, yard.rows - 1)
   yard.tile_at(column, row)
 }
 
-pub fn middle_of(tile: Tile) -> Vector {
-  claim tile_under(result) == tile
+pub fn tile_under(point: Vector) -> Tile { find_tile(point) else panic("nobody crosses the fence") }
 
+pub fn middle_of(tile: Tile) -> Vector {
+  claim find_tile(result) == tile
+
+  prove (F64(yard.column_of(tile)) + 0.5).floor() == F64(yard.column_of(tile))
+  prove (F64(yard.row_of(tile)) + 0.5).floor() == F64(yard.row_of(tile))
   vec2(F64(yard.column_of(tile)) + 0.5, F64(yard.row_of(tile)) + 0.5)
 }
 

@@ -2,7 +2,7 @@
 import vectors { vec2 }
 import ./body { Body, Vector, at_most, direction, distance, still, tick_seconds }
 import ./chain { Chain, Child, End }
-import ./layout { Layout }
+import ./layout { Layout, is_clear_both_ways }
 import ./yard { Tile, TileSet }
 
 // How far apart two children can be while they hold hands.
@@ -124,6 +124,18 @@ fn Catchers.led_count(self) -> Size {
   if @lead is :front { gap + 1 } else { @chain.strains.size - gap }
 }
 
+// No catcher is on a fixture, and no fixture is between two neighbors who are holding hands.
+pub spec fn Catchers.are_clear(self, bodies: [Body], layout: Layout) -> Bool {
+  order = @chain.order
+  (every child in order {
+    child < bodies.size and layout.has_room_at(bodies[child].position)
+  })
+    and every grip in 0..order.size - 1 {
+      @chain.gap == grip
+        or layout.is_clear(bodies[order[grip]].position, bodies[order[grip + 1]].position)
+    }
+}
+
 // Moves everyone in the chain by one tick. `bodies` has the whole class.
 pub fn Catchers.advance(edit self, edit bodies: [Body], layout: Layout) {
   claim @chain.order == old @chain.order and @lead == old @lead
@@ -133,6 +145,13 @@ pub fn Catchers.advance(edit self, edit bodies: [Body], layout: Layout) {
 
   claim if @is_whipping() { (old self).is_whipping() and (old @chain).is_whole() }
   claim @has_timed_holding_tight(old self)
+
+  // Fixtures are solid, even in a whip or a rejoin. No child's step crosses one.
+  claim if (old self).are_clear(old bodies, layout) {
+    @are_clear(bodies, layout) and every child in @chain.order {
+      layout.is_clear((old bodies)[child].position, bodies[child].position)
+    }
+  }
 
   // A whole chain bears the strain of every move, even in a whip, unless it's holding tight.
   claim if (old @chain).is_whole() and old @hold_tight_left == 0 {
@@ -151,6 +170,12 @@ pub fn Catchers.advance(edit self, edit bodies: [Body], layout: Layout) {
   children = @from_lead()
   var line = children.map(child => bodies[child])
   led = @led_count()
+  spec (was_clear, start) = (@are_clear(bodies, layout), line)
+  proof clear_from_lead(self, bodies, line, layout)
+  prove if was_clear {
+    has_clear_arms(line[..led], layout) and has_clear_arms(line[led..], layout)
+  }
+
   @slow_whip(line[line.size - 1])
   haul(edit line[..led], @heading * @top_speed(), layout, @whip_speed)
   if @is_holding_tight() {
@@ -172,12 +197,61 @@ pub fn Catchers.advance(edit self, edit bodies: [Body], layout: Layout) {
     }
   }
 
-  for place, child in children { bodies[child] = line[place] }
+  prove if was_clear {
+    has_clear_arms(line[..led], layout) and has_clear_arms(line[led..], layout)
+  }
+
+  prove if was_clear { has_clear_halves(line, @led_count(), layout) }
+  prove if was_clear {
+    every place in 0..line.size { layout.is_clear(start[place].position, line[place].position) }
+  }
+
+  @put_back(line, edit bodies)
+  proof clear_from_lead(self, bodies, line, layout)
 }
+
+// Stores each child's place in `line`, which starts with the leader.
+fn Catchers.put_back(self, line: [Body], edit bodies: [Body]) {
+  claim every place, child in @from_lead() { identical(bodies[child], line[place]) }
+  claim every child in 0..bodies.size {
+    @chain.order.has(child) or identical(bodies[child], (old bodies)[child])
+  }
+
+  for place, child in @from_lead() { bodies[child] = line[place] }
+}
+
+// It makes no difference which end the chain is read from.
+proof fn clear_from_lead(catchers: Catchers, bodies: [Body], line: [Body], layout: Layout) {
+  require line.size == catchers.chain.order.size
+  require every place, child in catchers.from_lead() {
+    child < bodies.size and identical(bodies[child], line[place])
+  }
+
+  claim catchers.are_clear(bodies, layout) == has_clear_halves(line, catchers.led_count(), layout)
+
+  is_clear_both_ways(layout)
+}
+
+// Nobody in the line is on a fixture, and only the one at `loose` may have one between them and the
+// child ahead.
+spec fn has_clear_halves(line: [Body], loose: Int, layout: Layout) -> Bool {
+  (every place in 0..line.size { layout.has_room_at(line[place].position) })
+    and every place in 1..line.size {
+      place == loose or layout.is_clear(line[place].position, line[place - 1].position)
+    }
+}
+
+spec fn has_clear_arms(line: [Body], layout: Layout) -> Bool { has_clear_halves(line, 0, layout) }
 
 // Moves children who are holding hands. The first tries to run at `wanted`, and pulls the others.
 // If the last is being whipped, they keep to `whip_speed` and pull too, but can't move the first.
 fn haul(edit line: [Body], wanted: Vector, layout: Layout, whip_speed: F64? = none) {
+  claim if has_clear_arms(old line, layout) {
+    has_clear_arms(line, layout) and every place in 0..line.size {
+      layout.is_clear((old line)[place].position, line[place].position)
+    }
+  }
+
   before = copy line
   last = line.size - 1
   line[0].accelerate(wanted, acceleration)
@@ -195,6 +269,11 @@ fn haul(edit line: [Body], wanted: Vector, layout: Layout, whip_speed: F64? = no
 
   if whip_speed is not none { draw_out(edit line) }
   for place in 1..line.size {
+    invariant if has_clear_arms(before, layout) {
+      has_clear_arms(line[..place], layout)
+        and every done in 0..place { layout.is_clear(before[done].position, line[done].position) }
+    }
+
     pull(edit line, place, toward: place - 1)
     line[place].position = round_fixtures(before, line, place, layout)
   }
@@ -215,6 +294,8 @@ fn can_step(from: Vector, to: Vector, layout: Layout) -> Bool {
 
 // Returns where a child's own step ends. If a fixture is in the way, they slide along it or stop.
 fn step(from: Vector, to: Vector, layout: Layout) -> Vector {
+  claim if layout.has_room_at(from) { layout.is_clear(from, result) }
+
   for aim in [to, vec2(to.x, from.y), vec2(from.x, to.y)] {
     spot = layout.held_back(aim)
     if can_step(from, spot, layout) { return spot }
@@ -226,6 +307,13 @@ fn step(from: Vector, to: Vector, layout: Layout) -> Vector {
 // Returns where a child ends up, once the one ahead has moved. If a fixture is in the way of their
 // step or their arms, they go along where those arms were, as far as it takes to get round it.
 fn round_fixtures(before: [Body], line: [Body], place: Size, layout: Layout) -> Vector {
+  proved require 0 < place < line.size and before.size == line.size
+  claim if layout.is_clear(before[place].position, before[place - 1].position)
+      and layout.is_clear(before[place - 1].position, line[place - 1].position) {
+    layout.is_clear(before[place].position, result)
+      and layout.is_clear(result, line[place - 1].position)
+  }
+
   (stood, ahead_stood) = (before[place].position, before[place - 1].position)
   ahead = line[place - 1].position
   var spot = line[place].position
@@ -242,6 +330,8 @@ fn round_fixtures(before: [Body], line: [Body], place: Size, layout: Layout) -> 
 // Lets the last child straighten the line, without moving the first. Pulling from each end in turn
 // settles on a shape that reaches both, if there is one.
 fn draw_out(edit line: [Body]) {
+  claim line.is_empty() or identical(line[0], (old line)[0])
+
   last = line.size - 1
   for _ in 0..20 {
     for place in 1..last { pull(edit line, place, toward: place - 1) }

@@ -1,6 +1,6 @@
 // The fixtures that stand in each day's yard, and what they get in the way of.
 import vectors { vec2 }
-import ./body { Vector, distance, middle_of, tile_under }
+import ./body { Vector, distance, find_tile, middle_of, tile_under }
 import ./yard { Tile, TileSet, column_of, row_of }
 
 pub type Kind = shed | railing | bed
@@ -65,9 +65,8 @@ pub fn Layout.solid_tiles(self) -> TileSet {
   tiles
 }
 
-// A line that only touches a corner doesn't cross the fixture.
-fn Fixture.is_crossed(self, from: Vector, to: Vector) -> Bool {
-  (a, b) = (tile_under(from), tile_under(to))
+// The line's ends are on tiles `a` and `b`. If it only touches a corner, it doesn't cross.
+fn Fixture.is_crossed(self, from: Vector, to: Vector, a: Tile, b: Tile) -> Bool {
   if max(column_of(a), column_of(b)) < @left or min(column_of(a), column_of(b)) > @right {
     return false
   }
@@ -87,9 +86,23 @@ fn Fixture.has_corner_to_right(self, from: Vector, to: Vector) -> Bool {
   corners.any(corner => (from - corner).cross(to - corner) > 0.0)
 }
 
-// Returns whether the straight line between two points stays off every fixture's tiles.
+// The point is in the yard, on a tile that has no fixture.
+pub spec fn Layout.has_room_at(self, point: Vector) -> Bool {
+  find_tile(point) is some(tile) and not @is_solid(tile)
+}
+
+// Returns whether the straight line between two points stays in the yard and off every fixture.
 pub fn Layout.is_clear(self, from: Vector, to: Vector) -> Bool {
-  not fixtures_in(self).any(fixture => fixture.is_crossed(from, to))
+  claim never panics
+  claim if result { @has_room_at(from) and @has_room_at(to) }
+  claim if find_tile(from) == find_tile(to) { result == @has_room_at(from) }
+
+  (some(a), some(b)) = (find_tile(from), find_tile(to)) else return false
+  not fixtures_in(self).any(fixture => fixture.is_crossed(from, to, a, b))
+}
+
+pub proof fn is_clear_both_ways(layout: Layout) {
+  claim every a: Vector, b: Vector { layout.is_clear(a, b) == layout.is_clear(b, a) }
 }
 
 // Returns the tiles for arms that lead from `a` to `b`. Where the nearest to a straight line would
