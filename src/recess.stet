@@ -70,6 +70,10 @@ pub type Recess {
   claim @bodies.size == @setup.runner_count + 2 and @minds.size == @bodies.size
   claim every child in @catchers.chain.order { child < @bodies.size }
 
+  // No child is ever on a fixture, and no two neighbors hold hands through one.
+  claim every own in @bodies { @setup.layout.has_room_at(own.position) }
+  claim @catchers.are_clear(@bodies, @setup.layout)
+
   // No tick is played after the bell.
   claim @ticks <= @setup.seconds * body.ticks_per_second
 
@@ -91,6 +95,8 @@ pub fn Recess.new(setup: Setup, seed: Int) -> Recess {
 
 // Returns a spot that's clear of the fence, and isn't on a fixture.
 fn random_spot(edit rng: Rng, first_column: Int, layout: Layout) -> Vector {
+  claim layout.has_room_at(result)
+
   loop {
     column = rng.between(first_column, yard.columns - 5)
     tile = yard.tile_at(column, rng.between(4, yard.rows - 5))
@@ -219,6 +225,8 @@ fn Recess.move_everyone(edit self) {
 
   // The chain makes just one move in a tick, so a break lasts its second by the clock.
   claim identical(@catchers, (old self).catchers_after_one_move())
+  claim if @catchers.is_whipping() { (old @catchers).is_whipping() }
+  claim @catchers.has_timed_holding_tight(old @catchers)
 
   @ticks += 1
   (before, previous_walls) = (@bodies, @walls())
@@ -234,7 +242,14 @@ fn Recess.move_everyone(edit self) {
   @move_runners(walls, swept, previous_walls)
 }
 
-pub fn Recess.holds(self) -> List<Hold> { @catchers.holds(@bodies, @setup.layout) }
+pub fn Recess.holds(self) -> List<Hold> {
+  // No hands are ever joined through a fixture, in the line or to close a ring.
+  claim every hold in result {
+    @setup.layout.is_clear(@bodies[hold.from].position, @bodies[hold.to].position)
+  }
+
+  @catchers.holds(@bodies, @setup.layout)
+}
 
 pub fn Recess.walls(self) -> TileSet { @catchers.walls(@bodies, @setup.layout) }
 
@@ -400,6 +415,8 @@ fn Recess.catch_runner(edit self, child: Child, end: End) {
 }
 
 fn Recess.move_runners(edit self, walls: TileSet, swept: TileSet, previous_walls: TileSet) {
+  proved require yard.is_within(@setup.layout.solid_tiles(), walls) and yard.is_within(walls, swept)
+
   // The chain stays where it is, so these are still its walls when a ring is looked for.
   claim every child in @catchers.chain.order { identical(@bodies[child], (old @bodies)[child]) }
 
@@ -410,6 +427,8 @@ fn Recess.move_runners(edit self, walls: TileSet, swept: TileSet, previous_walls
   runners = @runners()
   hands = [@looming_hand(:front), @looming_hand(:back)]
   for child in runners {
+    invariant every own in @bodies { @setup.layout.has_room_at(own.position) }
+
     runner.shove(edit @bodies[child], swept, previous_walls, @setup.layout)
     if (@ticks + child) % reaction_ticks == 0 {
       others = runners.filter(other => other != child).map(other => @bodies[other].position)

@@ -79,9 +79,15 @@ fn comfort(spot: Vector, outlook: Outlook) -> F64 {
   -(danger(spot, outlook) + 3.0 * crowding + 0.8 * cornering + 0.8 * loneliness)
 }
 
+spec fn is_off(walls: TileSet, point: Vector) -> Bool {
+  body.find_tile(point) is some(tile) and not walls[tile]
+}
+
 // Moves by less than a tile, first across and then down, and never onto a wall. Taking the two in
 // turn means that a runner only ever passes between tiles that are side by side.
 fn step(from: Vector, by: Vector, walls: TileSet) -> Vector {
+  claim if is_off(walls, from) { is_off(walls, result) }
+
   var spot = from
   for part in [vec2(by.x, 0.0), vec2(0.0, by.y)] {
     next = within_fence(spot + part)
@@ -93,6 +99,8 @@ fn step(from: Vector, by: Vector, walls: TileSet) -> Vector {
 
 // Moves a runner by one tick.
 pub fn Runner.run(edit self, edit own: Body, top_speed: F64, walls: TileSet) {
+  claim if is_off(walls, old own.position) { is_off(walls, own.position) }
+
   change = tick_seconds / seconds_of_breath
   @breath = (@breath + (if @is_alarmed { -change } else { change })).clamp(0.0, 1.0)
   sprint = top_speed * (winded_share + (1.0 - winded_share) * @breath)

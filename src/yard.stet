@@ -146,7 +146,7 @@ spec fn is_sealed(area: TileSet, walls: TileSet) -> Bool {
   }
 }
 
-spec fn is_within(inner: TileSet, outer: TileSet) -> Bool {
+pub spec fn is_within(inner: TileSet, outer: TileSet) -> Bool {
   every tile: Tile { not inner[tile] or outer[tile] }
 }
 
