@@ -167,14 +167,10 @@ pub fn Catchers.advance(edit self, edit bodies: [Body], layout: Layout) {
     @chain == old @chain or @chain.is_whole()
   }
 
-  children = @from_lead()
-  var line = children.map(child => bodies[child])
+  var line = @from_lead().map(child => bodies[child])
   led = @led_count()
   spec (was_clear, start) = (@are_clear(bodies, layout), line)
   proof clear_from_lead(self, bodies, line, layout)
-  prove if was_clear {
-    has_clear_arms(line[..led], layout) and has_clear_arms(line[led..], layout)
-  }
 
   @slow_whip(line[line.size - 1])
   haul(edit line[..led], @heading * @top_speed(), layout, @whip_speed)
@@ -197,17 +193,12 @@ pub fn Catchers.advance(edit self, edit bodies: [Body], layout: Layout) {
     }
   }
 
-  prove if was_clear {
-    has_clear_arms(line[..led], layout) and has_clear_arms(line[led..], layout)
-  }
-
   prove if was_clear { has_clear_halves(line, @led_count(), layout) }
   prove if was_clear {
     every place in 0..line.size { layout.is_clear(start[place].position, line[place].position) }
   }
 
   @put_back(line, edit bodies)
-  proof clear_from_lead(self, bodies, line, layout)
 }
 
 // Stores each child's place in `line`, which starts with the leader.
@@ -441,6 +432,7 @@ pub fn Catchers.holds(self, bodies: [Body], layout: Layout) -> List<Hold> {
     holds.push(Hold { from: @chain.order[grip], to: @chain.order[grip + 1], strain })
   }
 
+  // This step keeps the search short.
   prove every grip, strain in @chain.strains {
     @chain.gap == grip
       or holds.has(Hold { from: @chain.order[grip], to: @chain.order[grip + 1], strain })
@@ -488,6 +480,7 @@ pub fn Catchers.walls(self, bodies: [Body], layout: Layout) -> TileSet {
         or any hold in @holds(bodies, layout) { hold.tiles(bodies, layout).has(tile) })
   }
 
+  // The invariants show the walls growing from the fixtures, by the children and then their arms.
   var walls = layout.solid_tiles()
   for at, child in @chain.order {
     invariant every tile: Tile {
