@@ -361,6 +361,22 @@ test "no fixture keeps a runner from their friends" (layout: Layout, seed: Int) 
   _ = stroll(layout, from, body.tile_under(random_spot(edit rng, 12, layout)), 30)
 }
 
+test "runners who are left alone roam on every side of the fixtures" {
+  set_time_limit(120s)
+  setup = Setup { runner_count: 9, runner_speed: 8.5, seconds: 120, layout: each(Layout.all) }
+  var game = Recess.new(setup, 1), parts = Set<(Int, Int)>()
+  while game.outcome() is none {
+    game.tick()
+    for child in game.runners() {
+      tile = game.bodies[child].tile()
+      parts.add((yard.column_of(tile) / 13, yard.row_of(tile) / 7))
+    }
+  }
+
+  // The yard is three parts wide and three high.
+  expect parts.size == 9
+}
+
 test "everyone starts on a clear tile, and so do the places where friends meet" (
   layout: Layout,
   seed: Int,
