@@ -27,7 +27,7 @@ None.
 - A fixture stops a leader or a whip as the fence does, and one who meets it at a slant slides along it. The chain follows round it within arm's length, never snags, and is strained by that bend as by any other.
 - To tag, close a ring or rejoin, the straight line between the two children mustn't cross a fixture's tile. A line that only touches a corner doesn't cross it.
 - A loose half runs round fixtures. If I stand still, it rejoins within ten seconds of the break.
-- Runners start on clear tiles, and go round fixtures to reach their friends. They keep off the fence, but not off fixtures. No shove puts them on or through one, and nobody ducks under one.
+- Runners start on clear tiles, and go round fixtures to reach their friends. They keep off the fence, but not off fixtures. No shove puts them on or through one, though one who's squeezed may slip out round its corner. Nobody ducks under one.
 - `--day` takes a day's name in lower case, and anything else exits with status 2. It's practice: the opening message says so and shows the rules, and after a win or a loss Enter lines up the same day, with the runners in new places and a score of 0. No message then speaks of the week or of another day.
 - The chain, the fence and the fixtures cut the yard into patches. A fixture's tiles are in no patch, and an arm that touches one, even at a corner, leaves no gap. The largest patch is the open yard, tied patches are all open, and a pen has no size limit. So a line right across the yard catches everyone on its smaller side, and one that leaves as many clear tiles on each side catches nobody.
 - A ring is credited to the whipped end in a whip, and otherwise to the steered end, even if it was the other end or the middle that closed the gap.

@@ -3,8 +3,9 @@
 Chain tag in your terminal. You lead a line of children that grows with everyone it catches. Catch them all before the bell, on each day from Monday to Friday.
 
     stet build
-    tmp/main             # needs a terminal of at least 80 by 24
-    tmp/main --seed 7    # starts the runners in the same places each time
+    tmp/main                   # needs a terminal of at least 80 by 24
+    tmp/main --seed 7          # starts the runners in the same places each time
+    tmp/main --day thursday    # practice: one day's yard again and again, each time from 0 points
 
 | Key | What it does |
 |-|-|
@@ -19,39 +20,53 @@ Chain tag in your terminal. You lead a line of children that grows with everyone
 While the window is too small, the game waits as you left it, and only Q and Ctrl-C do anything.
 
 - **Tag** a blue runner with either end, for 100 points. They join at that end.
-- **Surround** runners to catch them all at once, in a ring or against the fence. Two earn a bonus of 200, three 600, and five 2,000. They scatter if you charge at them, so circle wide.
+- **Surround** runners to catch them all at once, in a ring or against the fence or a fixture. Two earn a bonus of 200, three 600, and five 2,000. They scatter if you charge at them, so circle wide.
 - **Crack the whip** by turning and then swapping ends. The old leader swings round at about twice their speed.
 - **Mind the strain.** A hairpin turn breaks a long chain, and it can't catch until the halves rejoin. To go back the way you came, swap ends.
 - **Hold tight.** For two seconds after the halves rejoin, the meter reads `hold tight` and no grip takes any strain. They catch as usual. Then strain builds from nothing. A bend that's still in the line counts like any other, so it can break the chain again.
 - Each second to spare is worth 10 points.
 
+## The yards
+| Day | Yard | What's in it |
+|-|-|-|
+| Monday | The blacktop | Nothing |
+| Tuesday | The shed | A shed, `▒▒`, in the middle |
+| Wednesday | The bike racks | A railing, `╫╫`, from the top fence, and another from the bottom |
+| Thursday | The ball court | Railings right across, with two gates |
+| Friday | The garden | Railings on three sides, and two flower beds, `%%` |
+
+Fixtures are solid, and count as fence when you surround. Nobody can tag, close a ring or rejoin through one. The chain follows you round them, but a hairpin round a railing's end strains it like any other.
+
 ## What's proved
 Each point ends with where its proof stops.
 
-- **Walls.** The walls are exactly the tiles under the catchers and their joined arms. Neighbors hold hands unless their grip has broken, and the ends of a whole chain of four or more do when they're close. An arm's tiles run from one child to the other with no hole or detour. Which tile a child stands on, and that the screen shows these same walls, are only tested.
+- **Fixtures.** No child is ever on a fixture. The straight line between two who hold hands never crosses one, and nor does any catcher's step, even in a whip. That no arm's tile is on one is checked on every call. Where the fixtures are, working out whether a line crosses one, that runners never step or are shoved through one, sliding along them and finding the way round are only tested.
+- **Walls.** The walls are exactly the tiles under the fixtures, the catchers and their joined arms. Neighbors hold hands unless their grip has broken, and the ends of a whole chain of four or more do when they're close and no fixture is between them. An arm's tiles run from one child to the other with no hole or detour. Which tile a child stands on, and that the screen shows these same walls, are only tested.
 - **Surrounding.** The open yard is the largest patch that the walls leave, or all of the largest in a tie. No path of side-by-side tiles leads to it from a runner who's surrounded, and every runner in any other patch is surrounded. One who has the run of half the yard never is. That runners don't walk through walls is only tested.
 - **Shoving.** A runner on a tile that the chain has swept is moved to one that it hasn't. They could have walked there before the chain moved, unless their side has no room left. That a tick shoves every runner, with the right swept tiles and old walls, and by the nearest way out, is only tested.
-- **Catching.** In each tick, a whole chain catches everyone who's surrounded, and leaves nobody in reach of an end that's ready to tag. It catches nobody else, and a broken chain catches nobody. An end takes one ring or tags one runner in a tick, and its new catcher waits 0.6 seconds to tag. Measuring a distance is only tested.
+- **Catching.** In each tick, a whole chain catches everyone who's surrounded, and leaves nobody in reach of an end that's ready to tag. It catches nobody else, no end reaches through a fixture, and a broken chain catches nobody. An end takes one ring or tags one runner in a tick, and its new catcher waits 0.6 seconds to tag. Measuring a distance is only tested.
 - **Joining.** A new catcher joins at the end that tagged them or closed the ring. Of two ends that can tag, the nearer is chosen, and the front in a tie. A ring is credited to the whipped end in a whip, and otherwise to the steered end. Steering, catching and moving never start a whip. That a swap starts one, and how long it lasts, are only tested.
 - **Breaks.** Unless it's holding tight, a whole chain's strains are worked out afresh at every move, and it breaks exactly when one reaches the limit. The most strained grip breaks, or the one nearer the front in a tie. The break stays at that grip for at least a second, and until it's mended. How turns make strain, and how the halves move and rejoin, are only tested.
 - **Holding tight.** For exactly two seconds of play after a rejoin, no grip breaks or has any strain, even in a whip or for a new catcher. Only a rejoin starts that time, no catch or key changes it, and a new recess begins without it. That the meter says so is only tested.
 - **Order.** A tick only adds to the chain's ends, even if it breaks or mends. Nobody is in the chain twice, or leaves the class. That the children also stand in that order, within arm's length, is only tested.
 - **Keys.** Space swaps ends at any moment of play, and no other key does. Until the recess is over, no key changes the chain, the clock or the score, or moves anyone. No key that's read in a window under 80 by 24 changes the game at all. Getting keys and the window's size from the terminal, quitting and steering are only tested.
 - **Winning.** A recess is won exactly when the whole class is in the chain. It's over once time is up, and no tick changes anything after that. Only a win leads to the next day or keeps a day's points, and each day has more runners and faster ones. That the clock keeps real time is only tested.
+- **Practice.** No key leads out of practice or to another day, and no points are carried over. Reading `--day`, and what the messages say, are only tested.
 - **Points.** A tick scores 100 for each catch and 100 × n × (n − 1) for a ring of n, and nothing else. One ring's bonus is more than that of two smaller rings with the same runners. Time to spare only scores in a win. Rounding it up to seconds, and showing the score, are only tested.
 
-The rest of movement, the runners' choices and the rest of the screen are only tested. The tests include a scripted player who wins the whole week, chains that are whipped through a crowd without passing through anyone, and whole games in which each tick's picture is read back and compared with the walls.
+The rest of movement, the runners' choices and the rest of the screen are only tested. The tests include a scripted player who wins the whole week at four keys a second, Mondays that were recorded before there were fixtures, chains that are whipped through a crowd without passing through anyone, and whole games in which each tick's picture is read back and compared with the walls.
 
-The proofs are about calls that return, so they don't rule out a panic. These are checked as the game runs: that nobody is outside the fence, that a strain is a number in range, that a shoved runner has a clear tile to go to, and any index or arithmetic that isn't proved safe.
+The proofs are about calls that return, so they don't rule out a panic. These are checked as the game runs: that nobody is outside the fence, that a strain is a number in range, that a shoved runner has a clear tile to go to, that joined arms have clear tiles to lie on, that there's a way round the fixtures, and any index or arithmetic that isn't proved safe.
 
 ## The code
 | In src/ | What it has |
 |-|-|
 | chain.stet | The order of the line, its grips and its breaks |
 | yard.stet, yard_lemmas.stet | The tiles, which of them are cut off, and the ways between them |
+| layout.stet | Each yard's fixtures, the lines that they block, and the ways round them |
 | body.stet, catchers.stet, runner.stet | How everyone moves |
 | recess.stet | Catching, the clock and the score |
 | recess_rules.stet | The rules of catching, as the claims state them |
-| app.stet | The days of the week, and pausing |
+| app.stet | The days of the week, practice and pausing |
 | view.stet, picture.stet, card.stet | The keys and the screen |
 | players.tests | A scripted player that several tests share |
