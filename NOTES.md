@@ -25,7 +25,7 @@ None.
   - Friday, the garden: railings on rows 5 and 14, columns 24–32, and column 32, rows 6–13. Flower beds on columns 11–14, rows 4–6 and 13–15.
 - Sheds, railings and beds each have their own look, even without color, and only a message covers them. A day's opening message names its yard, and says how to use it.
 - A fixture stops a leader or a whip as the fence does, and one who meets it at a slant slides along it. The chain follows round it within arm's length, never snags, and is strained by that bend as by any other.
-- To tag, close a ring or rejoin, the straight line between the two children mustn't cross a fixture's tile. A line that only touches a corner doesn't cross it.
+- To tag, close a ring or rejoin, the straight line between the two children mustn't cross a fixture's tile. A line that only touches a corner doesn't cross it, unless that tile is diagonally between the two children's.
 - A loose half runs round fixtures. If I stand still, it rejoins within ten seconds of the break.
 - Runners start on clear tiles, and go round fixtures to reach their friends. They keep off the fence, but not off fixtures. No shove puts them on or through one, though one who's squeezed may slip out round its corner. Nobody ducks under one.
 - `--day` takes a day's name in lower case, and anything else exits with status 2. It's practice: the opening message says so and shows the rules, and after a win or a loss Enter lines up the same day, with the runners in new places and a score of 0. No message then speaks of the week or of another day.

@@ -76,6 +76,12 @@ fn Fixture.is_crossed(self, from: Vector, to: Vector, a: Tile, b: Tile) -> Bool 
     return true
   }
 
+  // A line along a diagonal of tiles crosses each of them, even if it runs by their corners.
+  is_diagonal = (column_of(a) - column_of(b)).abs() == (row_of(a) - row_of(b)).abs()
+  @straddles(from, to) or (is_diagonal and @straddles(middle_of(a), middle_of(b)))
+}
+
+fn Fixture.straddles(self, from: Vector, to: Vector) -> Bool {
   @has_corner_to_right(from, to) and @has_corner_to_right(to, from)
 }
 

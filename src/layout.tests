@@ -42,13 +42,17 @@ fn span_in(strip: Int, from: F64, to: F64) -> (F64, F64) {
 
 // A plain version, which cuts the line down to each solid tile in turn.
 fn is_clear_slowly(solid: TileSet, from: Vector, to: Vector) -> Bool {
+  (a, b) = (tile_under(from), tile_under(to))
+  is_diagonal = (a % 39 - b % 39).abs() == (a / 39 - b / 39).abs()
+  if is_diagonal and yard.tiles_between(a, b).any(tile => solid[tile]) { return false }
+
   for tile, is_solid in solid {
     if not is_solid { continue }
     (across, down) = (span_in(tile % 39, from.x, to.x), span_in(tile / 39, from.y, to.y))
     if max(across.0, down.0) < min(across.1, down.1) { return false }
   }
 
-  not solid[tile_under(from)] and not solid[tile_under(to)]
+  not solid[a] and not solid[b]
 }
 
 test "a line is clear unless it crosses a fixture's tile, from either end" (
@@ -68,6 +72,9 @@ test "a line is clear unless it crosses a fixture's tile, from either end" (
 // One line touches a corner, and the other runs along the seam between two railings.
 expect Layout.bike_racks.is_clear(vec2(12.5, 7.5), vec2(13.5, 8.5))
 expect not Layout.garden.is_clear(vec2(31.5, 6.0), vec2(33.5, 6.0))
+
+// These two are at the very corners of their tiles, and the one tile between them is the shed's.
+expect not Layout.shed.is_clear(vec2(17.0, 9.0), vec2(19.0, 7.0))
 
 test "arms that would clip the end of a railing pass beside it" {
   (a, b) = (yard.tile_at(25, 12), yard.tile_at(27, 11))
