@@ -46,7 +46,7 @@ pub type App {
 pub fn App.new(seed: Int) -> App { App { game: recess_on(:monday, seed), seed } }
 
 pub fn App.practice(day: Day, seed: Int) -> App {
-  claim result.is_practice and result.day == day and result.game.points == 0
+  claim result.is_practice and result.day == day and result.game.points.total() == 0
 
   App { day, game: recess_on(day, seed), is_practice: true, seed }
 }
@@ -130,7 +130,7 @@ pub fn App.proceed(edit self) {
     identical(@game, old @game) and @phase() is :playing
   } else {
     @game.ticks == 0
-      and @game.points == 0
+      and @game.points.total() == 0
       and @game.catchers.chain.order == [0, 1]
       and @game.catchers.hold_tight_left == 0
   }

@@ -77,7 +77,7 @@ test "a day that's lost is played again, without its points" {
   var app = App.new(1)
   app.line_up(:tuesday, 1500)
   app.proceed()
-  while app.game.points == 0 and app.phase() is :playing {
+  while app.game.points.total() == 0 and app.phase() is :playing {
     (from, to) = app.closest_pair(:front)
     app.steer(to - from)
     app.tick()

@@ -1,7 +1,6 @@
 // The messages that are shown over the yard while play is stopped.
 import extra/tui { Frame, Style }
 import ./app { App }
-import ./recess
 
 pub data Card { title: Text, lines: List<Text>, prompt: Text }
 
@@ -47,10 +46,9 @@ pub fn card_for(app: App) -> Card? {
 }
 
 fn tally(app: App) -> List<Text> {
-  catches = app.day.runner_count * recess.points_per_runner
   rows = [
-    ("Runners", catches),
-    ("Ring bonuses", app.game.points - catches),
+    ("Runners", app.game.points.runners),
+    ("Ring bonuses", app.game.points.rings),
     ("Time to spare", app.game.time_bonus()),
     (if app.is_practice { "Total" } else { "This week" }, app.score()),
   ]

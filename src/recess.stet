@@ -27,7 +27,7 @@ const reaction_ticks = 5
 // A new catcher takes this long to get a grip, and can't tag until then.
 const ticks_to_take_hold = 15
 
-pub const points_per_runner = 100
+const points_per_runner = 100
 pub const points_per_spare_second = 10
 
 pub data Setup { runner_count: Size, runner_speed: F64, seconds: Size, layout: Layout = :blacktop }
@@ -49,6 +49,11 @@ pub proof fn one_ring_beats_two(a: Size, b: Size) {
 // Some runners who were surrounded at once, and the tiles that were cut off.
 pub data Ring { tick: Size, count: Size, tiles: TileSet }
 
+// The points for catches so far, by what earned them.
+pub data Points { runners: Size = 0, rings: Size = 0 }
+
+pub fn Points.total(self) -> Int { @runners + @rings }
+
 pub type Outcome = caught_everyone | bell_rang
 
 // `bodies` and `minds` have the whole class, in the order of the register. A runner is any child
@@ -59,7 +64,7 @@ pub type Recess {
   pub readonly bodies: List<Body>,
   pub readonly minds: List<Runner>,
   pub readonly ticks: Size = 0,
-  pub readonly points: Size = 0,
+  pub readonly points: Points = Points {},
   pub readonly last_ring: Ring? = none,
   front_ready_at: Size = 0,
   back_ready_at: Size = 0,
@@ -80,7 +85,7 @@ pub type Recess {
 // The two who are it start on the left, and the runners well away from them.
 pub fn Recess.new(setup: Setup, seed: Int) -> Recess {
   claim identical(result.setup, setup) and result.catchers.chain.order == [0, 1]
-  claim result.ticks == 0 and result.points == 0 and result.catchers.hold_tight_left == 0
+  claim result.ticks == 0 and result.points.total() == 0 and result.catchers.hold_tight_left == 0
 
   var rng = random.new(seed)
   var bodies: List<Body> = [Body { position: vec2(6.5, 10.5) }, Body { position: vec2(4.5, 10.5) }]
@@ -152,12 +157,12 @@ pub fn Recess.time_bonus(self) -> Int {
 pub fn Recess.score(self) -> Int {
   // Time only counts in a win, and never against me.
   claim if @outcome() == :caught_everyone {
-    result == @points + 10 * @seconds_left() and @seconds_left() >= 0
+    result == @points.total() + 10 * @seconds_left() and @seconds_left() >= 0
   } else {
-    result == @points
+    result == @points.total()
   }
 
-  @points + @time_bonus()
+  @points.total() + @time_bonus()
 }
 
 pub fn Recess.steer(edit self, toward: Vector) {
@@ -299,8 +304,8 @@ fn Recess.catch_surrounded(edit self) {
       old @catchers.chain.order + (old self).surrounded()
     }
 
-  claim @points
-    == old @points + 100 * (old self).surrounded().size + ring_bonus((old self).surrounded().size)
+  claim @points.runners == old @points.runners + 100 * (old self).surrounded().size
+  claim @points.rings == old @points.rings + ring_bonus((old self).surrounded().size)
 
   claim @is_same_moment(old self) and @new_catchers_wait(old self)
   claim if (old self).surrounded().is_empty() { identical(self, old self) }
@@ -320,7 +325,7 @@ fn Recess.catch_surrounded(edit self) {
     @catch_runner(child, end)
   }
 
-  @points += ring_bonus(surrounded.size)
+  @points.rings += ring_bonus(surrounded.size)
   @last_ring = Ring { tick: @ticks, count: surrounded.size, tiles }
 }
 
@@ -329,7 +334,8 @@ fn Recess.tag_runners(edit self) {
   claim (any at: Int { @has_tagged_fairly(old self, at) }) and @right_end_tagged(old self)
   claim every child in @runners() { not @can_tag(:front, child) and not @can_tag(:back, child) }
   claim @is_same_moment(old self) and @new_catchers_wait(old self)
-  claim @points == old @points + 100 * @caught_since(old self)
+  claim @points.runners == old @points.runners + 100 * @caught_since(old self)
+  claim @points.rings == old @points.rings
 
   spec var joined_front = 0
   runners = @runners()
@@ -341,7 +347,7 @@ fn Recess.tag_runners(edit self) {
       not @is_runner(each) or (not @can_tag(:front, each) and not @can_tag(:back, each))
     }
 
-    invariant @points == old @points + 100 * @caught_since(old self)
+    invariant @points.runners == old @points.runners + 100 * @caught_since(old self)
     invariant every later in at..runners.size { @is_runner(runners[later]) }
 
     end = @tagging_end(child) else continue
@@ -398,7 +404,7 @@ fn Recess.catch_runner(edit self, child: Child, end: End) {
       old @catchers.chain.order + [child]
     }
 
-  claim @points == old @points + 100
+  claim @points.runners == old @points.runners + 100 and @points.rings == old @points.rings
 
   // The new catcher waits 0.6 seconds, and the other end doesn't.
   claim @ready_at(end) == @ticks + 6 * body.ticks_per_second / 10
@@ -409,7 +415,7 @@ fn Recess.catch_runner(edit self, child: Child, end: End) {
 
   @bodies[child] = @end_body(end)
   @catchers.join(child, end)
-  @points += points_per_runner
+  @points.runners += points_per_runner
   ready_at = @ticks + ticks_to_take_hold
   if end is :front { @front_ready_at = ready_at } else { @back_ready_at = ready_at }
 }

@@ -137,7 +137,7 @@ test "a chain that's holding tight surrounds as usual, and goes on holding tight
   while not game.catchers.chain.is_whole() { game.tick() }
   game.corner_the_runner()
   game.tick()
-  expect game.last_ring?.count == 1 and game.order()[0] == 10 and game.points == 100
+  expect game.last_ring?.count == 1 and game.order()[0] == 10 and game.points.total() == 100
   expect game.catchers.hold_tight_left == 49
 }
 
@@ -188,6 +188,7 @@ test "everyone in a ring is caught at once, joins at the steered end and earns a
   game.tick()
   expect game.order() == if leads_with_back { line + [15, 17, 18] } else { [18, 17, 15] + line }
   expect game.runners() == [16] and game.score() == 300 + 600 and game.last_ring?.count == 3
+  expect game.points == Points { runners: 300, rings: 600 }
   expect game.last_ring is some(ring) and ring.tiles.count(is_in => is_in) == 25
 }
 

@@ -113,7 +113,8 @@ spec fn Recess.has_made_catches(self, start: Recess) -> Bool {
     and (every child in @runners() { not @can_tag(:front, child) and not @can_tag(:back, child) })
     and (not start.surrounded().is_empty() or @right_end_tagged(start))
     and @new_catchers_wait(start)
-    and @points == start.points + 100 * @caught_since(start) + ring_bonus(start.surrounded().size)
+    and @points.runners == start.points.runners + 100 * @caught_since(start)
+    and @points.rings == start.points.rings + ring_bonus(start.surrounded().size)
 }
 
 // Catching takes no time, starts no whip, and leaves the ends and the other runners in place.

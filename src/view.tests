@@ -378,7 +378,7 @@ test "a whole game shows who let go at a break, and ends with the tally" {
   words = screen.words().list().join(" ")
   game = player.app.game
   expect words.contains("Runners 1,000 ")
-  expect words.contains("Ring bonuses {(game.points - 1000).with_commas()} ")
+  expect words.contains("Ring bonuses {(game.points.total() - 1000).with_commas()} ")
   expect words.contains("Time to spare {10 * game.seconds_left()} ")
   expect player.play("\r").contains("Catch all 13 runners in 90 seconds.")
 }
