@@ -109,7 +109,8 @@ test "every child on every day has a name of their own" {
   expect Set.of(List.filled_by(count, child => recess.name_of(child))).size == count
 }
 
-// Plays Monday with plenty of whips and breaks, and returns its length, its score and the chain.
+// Plays Monday with plenty of whips and breaks, and returns its length, its score without the whip
+// bonuses, and the chain.
 fn monday_with(seed: Int) -> Text {
   var app = App.new(seed)
   app.proceed()
@@ -119,7 +120,7 @@ fn monday_with(seed: Int) -> Text {
     for _ in 0..6 { app.tick() }
   }
 
-  "{app.game.ticks} {app.score()} {app.game.catchers.chain.order}"
+  "{app.game.ticks} {app.score() - app.game.points.whips} {app.game.catchers.chain.order}"
 }
 
 // These come from the program as it was before any yard had fixtures. A whole game magnifies the

@@ -49,6 +49,7 @@ fn tally(app: App) -> List<Text> {
   rows = [
     ("Runners", app.game.points.runners),
     ("Ring bonuses", app.game.points.rings),
+    ("Whip bonuses", app.game.points.whips),
     ("Time to spare", app.game.time_bonus()),
     (if app.is_practice { "Total" } else { "This week" }, app.score()),
   ]

@@ -93,11 +93,16 @@ pub fn Catchers.join(edit self, child: Child, end: End) {
   if end != @lead { @whip_speed = none }
 }
 
+// Returns none unless a whip is under way.
+pub fn Catchers.whipped_end(self) -> End? {
+  if @whip_speed is none { none } else { @lead.other() }
+}
+
 // Returns the end that gets the credit for closing a ring.
 pub fn Catchers.closing_end(self) -> End {
   claim (result == @lead) == not @is_whipping()
 
-  if @whip_speed is none { @lead } else { @lead.other() }
+  @whipped_end() else @lead
 }
 
 // A long chain is heavier to pull.

@@ -28,6 +28,7 @@ const reaction_ticks = 5
 const ticks_to_take_hold = 15
 
 const points_per_runner = 100
+const whip_points_per_child = 10
 pub const points_per_spare_second = 10
 
 pub data Setup { runner_count: Size, runner_speed: F64, seconds: Size, layout: Layout = :blacktop }
@@ -46,13 +47,19 @@ pub proof fn one_ring_beats_two(a: Size, b: Size) {
   claim ring_bonus(a + b) > ring_bonus(a) + ring_bonus(b)
 }
 
+// This is on top of the points for the tag. A ring of two has to be worth more than any two tags,
+// so it's cut short if it and the `best` one so far would add up to that ring's bonus.
+fn whip_bonus(chain_size: Size, best: Size) -> Size {
+  min(whip_points_per_child * chain_size, ring_bonus(2) - whip_points_per_child - best)
+}
+
 // Some runners who were surrounded at once, and the tiles that were cut off.
 pub data Ring { tick: Size, count: Size, tiles: TileSet }
 
 // The points for catches so far, by what earned them.
-pub data Points { runners: Size = 0, rings: Size = 0 }
+pub data Points { runners: Size = 0, rings: Size = 0, whips: Size = 0 }
 
-pub fn Points.total(self) -> Int { @runners + @rings }
+pub fn Points.total(self) -> Int { @runners + @rings + @whips }
 
 pub type Outcome = caught_everyone | bell_rang
 
@@ -66,6 +73,7 @@ pub type Recess {
   pub readonly ticks: Size = 0,
   pub readonly points: Points = Points {},
   pub readonly last_ring: Ring? = none,
+  best_whip_bonus: Size = 0,
   front_ready_at: Size = 0,
   back_ready_at: Size = 0,
   hangouts: List<Vector>,
@@ -339,6 +347,9 @@ fn Recess.tag_runners(edit self) {
 
   spec var joined_front = 0
   runners = @runners()
+
+  // A ring ends a whip, so if there still is one, nobody has joined yet in this tick.
+  chain_size = @catchers.chain.order.size
   for at, child in runners {
     // The old chain is still there, behind those who have joined its front.
     invariant @has_tagged_fairly(old self, joined_front) and @right_end_tagged(old self)
@@ -352,12 +363,19 @@ fn Recess.tag_runners(edit self) {
 
     end = @tagging_end(child) else continue
     spec before = self
+    if end == @catchers.whipped_end() { @reward_whip(chain_size) }
     @catch_runner(child, end)
 
     // This step keeps the search short.
     proof right_end_tags_next(old self, before, self, end, child)
     spec joined_front += if end is :front { 1 } else { 0 }
   }
+}
+
+fn Recess.reward_whip(edit self, chain_size: Size) {
+  bonus = whip_bonus(chain_size, @best_whip_bonus)
+  @points.whips += bonus
+  @best_whip_bonus = max(@best_whip_bonus, bonus)
 }
 
 // Only the ends have a hand free. If both can reach a runner, the nearer one tags them.

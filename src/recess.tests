@@ -23,7 +23,11 @@ pub fn stand_in_line(edit game: Recess, size: Size) {
   }
 }
 
-pub fn ring_bell(edit game: Recess) { game.ticks = game.setup.seconds * body.ticks_per_second }
+pub fn ring_bell(edit game: Recess) { leave_seconds(edit game, 0) }
+
+pub fn leave_seconds(edit game: Recess, seconds: Size) {
+  game.ticks = (game.setup.seconds - seconds) * body.ticks_per_second
+}
 
 fn Recess.order(self) -> List<Child> { @catchers.chain.order }
 
@@ -192,13 +196,36 @@ test "everyone in a ring is caught at once, joins at the steered end and earns a
   expect game.last_ring is some(ring) and ring.tiles.count(is_in => is_in) == 25
 }
 
-test "a ring that's closed by a whip is joined at the whipped end" {
-  line = List.filled_by(8, i => (10.5 - 1.4 * F64(i), 5.5 + 0.4 * F64(i)))
-  var game = scene(line, [(2.5, 2.5), (4.5, 2.5), (30.5, 10.5)])
+// A chain of eight has just been whipped, and is about to fence off the top left corner.
+pub fn whip_round_corner(runners: [(F64, F64)]) -> Recess {
+  var game = scene(List.filled_by(8, i => (10.5 - 1.4 * F64(i), 5.5 + 0.4 * F64(i))), runners)
   game.bodies[0].velocity = vec2(0.0, -8.0)
   game.swap_ends()
+  game
+}
+
+test "a ring that's closed by a whip is joined at the whipped end" {
+  var game = whip_round_corner([(2.5, 2.5), (4.5, 2.5), (30.5, 10.5)])
   for _ in 0..15 { game.tick() }
   expect game.catchers.lead == :back and game.order() == [9, 8, 0, 1, 2, 3, 4, 5, 6, 7]
+  expect game.points == Points { runners: 200, rings: 200 }
+}
+
+test "a runner who's surrounded by a whip earns no whip bonus, even in reach of that end" {
+  var game = whip_round_corner([(2.5, 2.5), (30.5, 10.5)])
+  while game.after_moving().surrounded().is_empty() { game.tick() }
+  put_at(edit game, 8, game.after_moving().bodies[0].position + vec2(-1.2, 0.0))
+  moved = game.after_moving()
+  expect moved.surrounded() == [8] and moved.distance_to(:front, 8) < 1.6
+  expect moved.catchers.whipped_end() == :front
+  game.tick()
+  expect game.runners() == [9] and game.score() == 100
+}
+
+fn Recess.after_moving(self) -> Recess {
+  var game = self
+  game.move_everyone()
+  game
 }
 
 test "a ring whose ends can't reach each other catches nobody" {
@@ -326,6 +353,148 @@ test "if the nearer end is behind a railing, the other one tags" {
   game.setup.layout = :bike_racks
   game.tag_runners()
   expect game.order() == [0, 1, 2]
+}
+
+// The chain stands along row 15, two columns apart, with its leader in column 28 and the rest to
+// the left. One more runner is far away.
+fn standing_chain(size: Size, runners: [(Int, Int)], lead: End = :front) -> Recess {
+  line = List.filled_by(size, i => (28 - 2 * i, 15))
+  var game =
+    scene_in(:blacktop, if lead is :front { line } else { line.reversed() }, runners + [(36, 2)])
+  if lead is :back { game.swap_ends() }
+  game
+}
+
+// The same, but its leader is running up.
+pub fn running_chain(size: Size, runners: [(Int, Int)], lead: End = :front) -> Recess {
+  var game = standing_chain(size, runners, lead)
+  game.run_up()
+  game
+}
+
+fn Recess.run_up(edit self) {
+  @bodies[@catchers.chain.child_from(@catchers.lead)].velocity = vec2(0.0, -7.0)
+}
+
+// Returns the score after each of these ticks.
+fn Recess.scores_over(edit self, ticks: Size) -> List<Int> {
+  var scores = List<Int>()
+  for _ in 0..ticks {
+    @tick()
+    scores.push(@score())
+  }
+
+  scores
+}
+
+test "a tag by the whip earns 10 for each child in the chain, once, whichever end was leading" {
+  (size, row, scores) = each((6, 12, [0, 0, 160]), (8, 12, [0, 0, 180]), (2, 13, [120, 120, 120]))
+  lead = each(End.all)
+  var game = running_chain(size, [(28, row)], lead)
+  game.swap_ends()
+  expect game.scores_over(3) == scores and game.catchers.chain.child_from(lead) == size
+  _ = game.scores_over(25)
+  expect game.points == Points { runners: 100, whips: 10 * size }
+}
+
+test "a tag by the leader earns no whip bonus" {
+  var game = running_chain(6, [(28, 12)], each(End.all))
+  game.steer(vec2(0.0, -1.0))
+  expect game.scores_over(5) == [0, 0, 0, 0, 100]
+}
+
+test "a swap from standing is no whip, and earns no bonus" {
+  var game = standing_chain(6, [(28, 14)], each(End.all))
+  game.swap_ends()
+  expect game.scores_over(1) == [100]
+}
+
+test "the steered end earns no bonus during a whip, and its catch doesn't end the whip" {
+  var game = running_chain(6, [(17, 15), (28, 12)], each(End.all))
+  game.swap_ends()
+
+  // By the time that the whip lands, the chain has seven.
+  expect game.scores_over(3) == [100, 100, 270]
+}
+
+test "a catch by the other end in the same tick doesn't count toward the whip's bonus" {
+  runners = each([(17, 15), (28, 14)], [(28, 14), (17, 15)])
+  var game = running_chain(6, runners, each(End.all))
+  game.swap_ends()
+  expect game.scores_over(1) == [260]
+}
+
+test "a tag on a whip's last tick earns the bonus, and one on the next doesn't" {
+  var game = running_chain(6, [(5, 2)])
+  game.swap_ends()
+  while game.after_moving().after_moving().catchers.whipped_end() is not none { game.tick() }
+  expect game.ticks > 10
+
+  is_late = each(false, true)
+  if is_late { game.tick() }
+  put_at(edit game, 6, game.after_moving().bodies[0].position + vec2(1.0, -1.0))
+  expect game.scores_over(1) == [if is_late { 100 } else { 160 }]
+}
+
+// Stands the chain in a row, and has its leader catch the first runner, by a whip or a plain tag.
+pub fn catch_next(edit game: Recess, by_whip: Bool) {
+  for child in game.runners() { put_at(edit game, child, vec2(36.5, 2.5)) }
+  size = game.order().size
+  for place in 0..size {
+    child = game.catchers.chain.child_from(game.catchers.lead, place)
+    put_at(edit game, child, vec2(28.5 - F64(place), 15.5))
+  }
+
+  (game.front_ready_at, game.back_ready_at) = (0, 0)
+  put_at(edit game, game.runners()[0], vec2(28.5, 14.0))
+  if by_whip {
+    game.run_up()
+    game.swap_ends()
+  }
+
+  game.tick()
+  expect game.order().size == size + 1
+}
+
+// Stands a chain of eight across the top left corner, and has it catch three runners there.
+pub fn ring_three(edit game: Recess) {
+  for place, child in game.order() {
+    put_at(edit game, child, vec2(7.5 - F64(place), 0.5 + F64(place)))
+  }
+
+  for i, child in game.runners()[..3] { put_at(edit game, child, vec2(1.5 + F64(i), 1.5)) }
+  game.tick()
+  expect game.order().size == 11
+}
+
+// Returns what each whip earns, in a recess that has one with a chain of each of these sizes.
+fn bonuses_for(sizes: [Int]) -> List<Int> {
+  var game = Recess.new(Setup { runner_count: 22, runner_speed: 0.0, seconds: 60 }, 1)
+  var bonuses = List<Int>()
+  for size in sizes {
+    while game.order().size < size { catch_next(edit game, false) }
+    before = game.points.whips
+    catch_next(edit game, true)
+    bonuses.push(game.points.whips - before)
+  }
+
+  bonuses
+}
+
+test "a whip's bonus is only cut short where two tags would be worth a ring of two" {
+  expect bonuses_for([2, 3, 4, 5, 6, 7, 8, 9, 10]) == [20, 30, 40, 50, 60, 70, 80, 90, 100]
+  expect bonuses_for([4, 15]) == [40, 150] and bonuses_for([19]) == [190]
+  expect bonuses_for([10, 11]) == [100, 90] and bonuses_for([12, 13, 14]) == [120, 70, 70]
+  expect bonuses_for([20, 23]) == [190, 0]
+}
+
+test "runners who are whipped one by one never score as much as a ring round them" (seed: Int) {
+  var rng = random.new(seed)
+  sizes = List.filled_by(22, i => i + 2).filter(_ => rng.chance(0.3))
+
+  // The 0 is for a runner who's tagged without the whip.
+  best_first = (bonuses_for(sizes) + [0]).sorted().reversed()
+  for count in 2..=best_first.size { expect best_first[..count].sum() < ring_bonus(count) }
 }
 
 // Returns where a runner is on each tick, and expects them to reach friends who stay put, in time.

@@ -266,12 +266,13 @@ test "a swap and a tag neither end the time to hold tight nor start it again" {
   player.play_alone(" ", 1)
   expect player.app.game.catchers.lead == :back
 
-  end = each(chain.End.all)
+  // The front is being whipped, with a chain of 14.
+  (end, score) = each((chain.End.front, 240), (chain.End.back, 100))
   app.arrange(
     edit player.app,
     (edit game) => recess.put_at(edit game, 14, game.end_body(end).position + vec2(0.0, 1.0)),
   )
-  expect player.play("", 1).contains("Score 100")
+  expect player.play("", 1).contains("Score {score}")
   expect player.app.game.catchers.chain.child_from(end) == 14
   player.expect_hold_tight_for(36)
 }
@@ -379,8 +380,57 @@ test "a whole game shows who let go at a break, and ends with the tally" {
   game = player.app.game
   expect words.contains("Runners 1,000 ")
   expect words.contains("Ring bonuses {(game.points.total() - 1000).with_commas()} ")
+  expect words.contains("Whip bonuses 0 ")
   expect words.contains("Time to spare {10 * game.seconds_left()} ")
   expect player.play("\r").contains("Catch all 13 runners in 90 seconds.")
+}
+
+// Catches a runner for each of these, by the whip if it's true.
+fn Player.catch_in_turn(edit self, whips: [Bool]) {
+  for by_whip in whips {
+    app.arrange(edit @app, (edit game) => recess.catch_next(edit game, by_whip))
+  }
+}
+
+// Returns the four kinds of points and the total, as the screen has them.
+fn Player.tally(edit self) -> Text {
+  rows = @look().lines().filter_map(row => row.split_text("│").get(1))
+  rows[2..7].map(row => row.words().list().join(" ")).join("; ")
+}
+
+test "the tally has a line for each kind of points, and a win keeps them all" {
+  var player = Player.new()
+  player.catch_in_turn([false, false, true, false, false, true])
+  app.arrange(edit player.app, recess.ring_three)
+  app.arrange(edit player.app, (edit game) => recess.leave_seconds(edit game, 20))
+  player.catch_in_turn([false])
+  expect player.tally()
+    == "Runners 1,000; Ring bonuses 600; Whip bonuses 110; Time to spare 200; This week 1,910"
+
+  tuesday = player.play("\r")
+  expect tuesday.contains("The shed") and tuesday.contains("Score 1,910")
+  _ = player.play("\r")
+  player.catch_in_turn(List.filled(13, false))
+  expect player.tally()
+    == "Runners 1,300; Ring bonuses 0; Whip bonuses 0; Time to spare 900; This week 4,110"
+}
+
+test "whip bonuses are lost with the day, and practice doesn't carry them over" {
+  is_practice = each(false, true)
+  var player = Player.new()
+  if is_practice { player.app = App.practice(:monday, 1) }
+  _ = player.play("\r")
+  player.catch_in_turn([true])
+  expect player.look().contains("Score 120")
+  if is_practice {
+    player.catch_in_turn(List.filled(9, false))
+    expect player.tally()
+      == "Runners 1,000; Ring bonuses 0; Whip bonuses 20; Time to spare 900; Total 1,920"
+  } else {
+    app.arrange(edit player.app, recess.ring_bell)
+  }
+
+  expect player.play("\r").contains("Score 0")
 }
 
 test "during play, nothing is drawn over the yard" {
