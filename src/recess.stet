@@ -56,6 +56,9 @@ fn whip_bonus(chain_size: Size, best: Size) -> Size {
 // Some runners who were surrounded at once, and the tiles that were cut off.
 pub data Ring { tick: Size, count: Size, tiles: TileSet }
 
+// A runner who was tagged by the whip.
+pub data WhipTag { tick: Size, child: Child, bonus: Size }
+
 // The points for catches so far, by what earned them.
 pub data Points { runners: Size = 0, rings: Size = 0, whips: Size = 0 }
 
@@ -73,6 +76,7 @@ pub type Recess {
   pub readonly ticks: Size = 0,
   pub readonly points: Points = Points {},
   pub readonly last_ring: Ring? = none,
+  pub readonly last_whip_tag: WhipTag? = none,
   best_whip_bonus: Size = 0,
   front_ready_at: Size = 0,
   back_ready_at: Size = 0,
@@ -363,7 +367,7 @@ fn Recess.tag_runners(edit self) {
 
     end = @tagging_end(child) else continue
     spec before = self
-    if end == @catchers.whipped_end() { @reward_whip(chain_size) }
+    if end == @catchers.whipped_end() { @reward_whip(child, chain_size) }
     @catch_runner(child, end)
 
     // This step keeps the search short.
@@ -372,10 +376,11 @@ fn Recess.tag_runners(edit self) {
   }
 }
 
-fn Recess.reward_whip(edit self, chain_size: Size) {
+fn Recess.reward_whip(edit self, child: Child, chain_size: Size) {
   bonus = whip_bonus(chain_size, @best_whip_bonus)
   @points.whips += bonus
   @best_whip_bonus = max(@best_whip_bonus, bonus)
+  @last_whip_tag = WhipTag { tick: @ticks, child, bonus }
 }
 
 // Only the ends have a hand free. If both can reach a runner, the nearer one tags them.

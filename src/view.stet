@@ -21,7 +21,7 @@ const width = picture.width
 const height = picture.height + 2
 
 const meter_width = 10
-const ring_news_ticks = 3 * body.ticks_per_second
+const news_ticks = 3 * body.ticks_per_second
 const key_help = "arrows steer  space swap ends  x stand  p pause  q quit"
 
 // The digits are laid out as on a number pad.
@@ -158,19 +158,30 @@ fn draw_meter(edit frame: Frame, line: Catchers) {
   frame.put(49, 0, "█".repeat(filled), Style { color: picture.strain_color(strain) })
 }
 
-// The bottom line tells of a break or a ring, and otherwise lists the keys.
+// The bottom line tells of a break, a ring or a whip, and otherwise lists the keys.
 fn draw_news(edit frame: Frame, game: Recess) {
   line = game.catchers.chain
   (text, style): (Text, Style) = if line.gap is some(gap) {
     pair = "{name_of(line.order[gap])} and {name_of(line.order[gap + 1])}"
     ("CRACK! {pair} let go. No catching until they join hands.", Style { color: :red, bold: true })
-  } else if game.last_ring is some(ring) and game.ticks - ring.tick < ring_news_ticks {
-    (ring_news(ring.count), Style { color: :green, bold: true })
+  } else if latest_news(game) is some((told_at, news)) and game.ticks - told_at < news_ticks {
+    (news, Style { color: :green, bold: true })
   } else {
     (key_help, Style { dim: true })
   }
 
   frame.put(1, height - 1, text, style)
+}
+
+// Returns the tick of the last ring or whip tag, whichever came later, and what to say of it.
+fn latest_news(game: Recess) -> (Size, Text)? {
+  var news = List<(Size, Text)>()
+  if game.last_ring is some(ring) { news.push((ring.tick, ring_news(ring.count))) }
+  if game.last_whip_tag is some(tag) {
+    news.push((tag.tick, "Whipped {name_of(tag.child)}! Bonus {tag.bonus}"))
+  }
+
+  news.max_by(((told_at, _)) => told_at)
 }
 
 fn ring_news(count: Size) -> Text {

@@ -297,22 +297,31 @@ test "a new recess doesn't hold tight, even if the last one ended that way" {
   expect player.play("\r\r").contains("Friday") and not player.is_told_to_hold_tight()
 }
 
-test "the bottom line tells of a ring for three seconds, unless the chain is broken" {
+test "the bottom line tells of the latest ring or whip for three seconds, but a break comes first" {
   seed = each(0..4)
   var game = players.slow_class(seed), rng = random.new(seed), ticks_told = 0
+  var news = "", told_until = 0
   while game.outcome() is none {
     _ = players.press_wildly(edit game, edit rng)
+    (whipped, whip_points) = (game.catchers.lead.other(), game.points.whips)
     game.tick()
-    if not game.catchers.chain.is_whole() { continue }
+    if game.last_ring is some(ring) and ring.tick == game.ticks {
+      news = if ring.count == 1 { "Surrounded one!" } else { "Surrounded {ring.count} at" }
+      told_until = game.ticks + 75
+    } else if game.last_whip_tag?.tick == game.ticks {
+      name = name_of(game.catchers.chain.child_from(whipped))
+      news = "Whipped {name}! Bonus {game.points.whips - whip_points}"
+      told_until = game.ticks + 75
+    }
 
     var frame = Frame.new((80, 24))
     draw_news(edit frame, game)
     bottom = frame.text().trim()
-    if game.last_ring is some(ring) and game.ticks < ring.tick + 75 {
-      expect bottom.starts_with(
-        if ring.count == 1 { "Surrounded one!" } else { "Surrounded {ring.count} at" }
-      )
-      ticks_told += 1
+    if not game.catchers.chain.is_whole() {
+      expect bottom.starts_with("CRACK!")
+    } else if game.ticks < told_until {
+      expect bottom.starts_with(news)
+      if news.starts_with("Surrounded") { ticks_told += 1 }
     } else {
       expect bottom.starts_with("arrows steer")
     }
@@ -320,6 +329,61 @@ test "the bottom line tells of a ring for three seconds, unless the chain is bro
 
   // Game 2 is won by tags alone.
   expect (ticks_told == 0) == (seed == 2)
+}
+
+// Play has just begun, in a yard that's set out like this.
+fn player_in(game: Recess) -> Player {
+  var player = Player.new()
+  app.arrange(edit player.app, (edit own) => { own = game })
+  player
+}
+
+fn bottom_line(screen: Str) -> Text { screen.lines()[23].trim() }
+
+test "the bottom line names a whipped runner for three seconds of play, in a ring's style" {
+  var player = player_in(recess.running_chain(6, [(28, 12)], each(chain.End.all)))
+  expect bottom_line(player.play(" ", 2)) == key_help
+  shown = player.play("", 1)
+  expect shown.contains("Score 160") and bottom_line(shown) == "Whipped Fi! Bonus 60"
+  expect screen(player.app)
+    .runs()[23]
+    .any(run => run.text.contains("Whipped") and run.style == Style { color: :green, bold: true })
+
+  _ = player.play("", 30)
+  expect player.play("p", 250).contains("Paused")
+  expect bottom_line(player.play("p", 44)) == "Whipped Fi! Bonus 60"
+  expect bottom_line(player.play("", 1)) == key_help
+}
+
+test "a tag by the leader is no news" {
+  var player = player_in(recess.running_chain(6, [(28, 12)]))
+  shown = player.play("\x1b[A", 5)
+  expect shown.contains("Score 100") and bottom_line(shown) == key_help
+}
+
+test "a ring that's closed by a whip is told of as a ring" {
+  var player = player_in(recess.whip_round_corner([(2.5, 2.5), (4.5, 2.5), (30.5, 10.5)]))
+  shown = player.play("", 15)
+  expect shown.contains("Score 400") and bottom_line(shown) == "Surrounded 2 at once! Bonus 200"
+}
+
+test "news of a ring replaces that of a whip, and the other way round" {
+  var player = Player { app: app.playing_on(:tuesday), session: ui.Session.new((80, 24)) }
+  player.catch_in_turn([false, false, false, false, true])
+  expect bottom_line(player.look()) == "Whipped Fi! Bonus 60"
+  player.catch_in_turn([true])
+  expect bottom_line(player.look()) == "Whipped Hu! Bonus 70"
+  app.arrange(edit player.app, recess.ring_three)
+  expect bottom_line(player.look()) == "Surrounded 3 at once! Bonus 600"
+  player.catch_in_turn([true, false])
+  expect bottom_line(player.look()) == "Whipped Lu! Bonus 110"
+}
+
+test "the next day opens with no news of a whip" {
+  var player = Player.new()
+  player.catch_in_turn(List.filled(9, false) + [true])
+  expect bottom_line(player.look()) == "Whipped Lu! Bonus 110"
+  for _ in 0..2 { expect bottom_line(player.play("\r")) == key_help }
 }
 
 test "the rules show first, and only Enter starts the clock" {
