@@ -11,6 +11,7 @@ const rules: List<Text> = [
   "",
   "Arrows or WASD steer the end that's in CAPITALS.",
   "Space swaps ends. Turn and then swap to crack the whip!",
+  "Tag someone with the whip for a bonus.",
 ]
 
 pub fn card_for(app: App) -> Card? {

@@ -570,6 +570,20 @@ test "practice opens on its day's yard, with the rules" {
   expect top == "Friday Bell in 2:00 22 to catch Strain ░░░░░░░░░░ Score 0"
 }
 
+test "the rules end with the whip's bonus, and their whole border fits in 80 by 24" {
+  var player = Player { app: App.practice(:friday, 7), session: ui.Session.new((80, 24)) }
+  shown = player.play(each("", "\rp"))
+  expect row_with(shown, "crack the whip!") is some(row)
+    and row_with(shown, "Tag someone with the whip for a bonus.") == row + 1
+
+  top = row_with(shown, "╭─") else panic("it has no top")
+  bottom = row_with(shown, "╰─") else panic("it has no bottom")
+  rows = shown.lines()
+  expect rows[top].contains("─╮") and rows[bottom].contains("─╯")
+  expect rows[top + 1..bottom].all(row => row.count("│") == 2)
+  expect row_with(shown, "Tag someone") == bottom - 3
+}
+
 test "after a win or a loss, practice lines up the same day afresh, and speaks of no other" {
   day = each(app.Day.all)
   var player = Player { app: App.practice(day, 7), session: ui.Session.new((80, 24)) }
