@@ -50,7 +50,16 @@ pub proof fn one_ring_beats_two(a: Size, b: Size) {
 // This is on top of the points for the tag. A ring of two has to be worth more than any two tags,
 // so it's cut short if it and the `best` one so far would add up to that ring's bonus.
 fn whip_bonus(chain_size: Size, best: Size) -> Size {
+  proved require best <= 190
+  claim result == if 10 * chain_size + best <= 190 { 10 * chain_size } else { 190 - best }
+
   min(whip_points_per_child * chain_size, ring_bonus(2) - whip_points_per_child - best)
+}
+
+// It always pays to have one more runner in a ring, and not to whip them as well.
+pub proof fn ring_beats_whip(count: Size, chain_size: Size, best: Size) {
+  require 1 <= count <= 1000 and best <= 190
+  claim ring_bonus(count + 1) > ring_bonus(count) + whip_bonus(chain_size, best)
 }
 
 // Some runners who were surrounded at once, and the tiles that were cut off.
@@ -91,6 +100,9 @@ pub type Recess {
   claim every own in @bodies { @setup.layout.has_room_at(own.position) }
   claim @catchers.are_clear(@bodies, @setup.layout)
 
+  // Not even the best whip bonus is worth a ring of two.
+  claim @best_whip_bonus <= 190
+
   // No tick is played after the bell.
   claim @ticks <= @setup.seconds * body.ticks_per_second
 
@@ -98,6 +110,7 @@ pub type Recess {
 pub fn Recess.new(setup: Setup, seed: Int) -> Recess {
   claim identical(result.setup, setup) and result.catchers.chain.order == [0, 1]
   claim result.ticks == 0 and result.points.total() == 0 and result.catchers.hold_tight_left == 0
+  claim result.best_whip_bonus == 0 and result.last_whip_tag is none
 
   var rng = random.new(seed)
   var bodies: List<Body> = [Body { position: vec2(6.5, 10.5) }, Body { position: vec2(4.5, 10.5) }]
@@ -174,6 +187,9 @@ pub fn Recess.score(self) -> Int {
     result == @points.total()
   }
 
+  // The four lines of the tally make the day's score.
+  claim result == @points.runners + @points.rings + @points.whips + @time_bonus()
+
   @points.total() + @time_bonus()
 }
 
@@ -203,6 +219,17 @@ pub fn Recess.tick(edit self) {
 
   // Holding tight keeps time with the clock, whoever is caught.
   claim if (old self).outcome() is none { @catchers.has_timed_holding_tight(old @catchers) }
+
+  // However long the chain, no two whip bonuses of a recess add up to the bonus for a ring of two.
+  claim @points.whips - old @points.whips + old @best_whip_bonus < ring_bonus(2)
+  claim @best_whip_bonus == max(old @best_whip_bonus, @points.whips - old @points.whips)
+
+  // A whip pays only if it was under way and its end has a new catcher, and then it's over.
+  claim if @points.whips != old @points.whips {
+    (old @catchers).is_whipping()
+      and not @catchers.is_whipping()
+      and (old self).is_runner(@end_child(@catchers.lead.other()))
+  }
 
   // A whole chain catches all that it should and no more, and a broken one catches nobody.
   claim if (old self).outcome() is none {
@@ -239,6 +266,7 @@ fn Recess.move_everyone(edit self) {
   claim @ticks == old @ticks + 1 and @points == old @points and identical(@setup, old @setup)
   claim @catchers.chain.order == old @catchers.chain.order and @catchers.lead == old @catchers.lead
   claim every end: End { @ready_at(end) == (old self).ready_at(end) }
+  claim @has_same_whip_bonuses(old self)
 
   // The chain makes just one move in a tick, so a break lasts its second by the clock.
   claim identical(@catchers, (old self).catchers_after_one_move())
@@ -319,6 +347,10 @@ fn Recess.catch_surrounded(edit self) {
   claim @points.runners == old @points.runners + 100 * (old self).surrounded().size
   claim @points.rings == old @points.rings + ring_bonus((old self).surrounded().size)
 
+  // A ring earns no whip bonus, and ends any whip.
+  claim @has_same_whip_bonuses(old self)
+  claim (old self).surrounded().is_empty() or not @catchers.is_whipping()
+
   claim @is_same_moment(old self) and @new_catchers_wait(old self)
   claim if (old self).surrounded().is_empty() { identical(self, old self) }
 
@@ -334,6 +366,8 @@ fn Recess.catch_surrounded(edit self) {
         old @catchers.chain.order + surrounded[..at]
       }
 
+    invariant @catchers.is_whipping() == ((old @catchers).is_whipping() and at == 0)
+
     @catch_runner(child, end)
   }
 
@@ -348,6 +382,7 @@ fn Recess.tag_runners(edit self) {
   claim @is_same_moment(old self) and @new_catchers_wait(old self)
   claim @points.runners == old @points.runners + 100 * @caught_since(old self)
   claim @points.rings == old @points.rings
+  claim @has_scored_whip(old self, @has_new_whipped_end(old self))
 
   spec var joined_front = 0
   runners = @runners()
@@ -363,6 +398,9 @@ fn Recess.tag_runners(edit self) {
     }
 
     invariant @points.runners == old @points.runners + 100 * @caught_since(old self)
+    invariant @has_scored_whip(old self, @has_new_whipped_end(old self))
+    invariant @catchers.is_whipping()
+      == ((old @catchers).is_whipping() and not @has_new_whipped_end(old self))
     invariant every later in at..runners.size { @is_runner(runners[later]) }
 
     end = @tagging_end(child) else continue
@@ -428,6 +466,8 @@ fn Recess.catch_runner(edit self, child: Child, end: End) {
     }
 
   claim @points.runners == old @points.runners + 100 and @points.rings == old @points.rings
+  claim @has_same_whip_bonuses(old self)
+  claim @catchers.is_whipping() == ((old @catchers).is_whipping() and end == @catchers.lead)
 
   // The new catcher waits 0.6 seconds, and the other end doesn't.
   claim @ready_at(end) == @ticks + 6 * body.ticks_per_second / 10
