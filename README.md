@@ -21,7 +21,7 @@ While the window is too small, the game waits as you left it, and only Q and Ctr
 
 - **Tag** a blue runner with either end, for 100 points. They join at that end.
 - **Surround** runners to catch them all at once, in a ring or against the fence or a fixture. Two earn a bonus of 200, three 600, and five 2,000. They scatter if you charge at them, so circle wide.
-- **Crack the whip** by turning and then swapping ends. The old leader swings round at about twice their speed.
+- **Crack the whip** by turning and then swapping ends. The old leader swings round at about twice their speed. If they tag someone while the whip lasts, that earns a bonus of 10 for each child in the chain. A ring always pays better, so no two whip bonuses in a day come to more than 190, and the later one is cut short if they would.
 - **Mind the strain.** A hairpin turn breaks a long chain, and it can't catch until the halves rejoin. To go back the way you came, swap ends.
 - **Hold tight.** For two seconds after the halves rejoin, the meter reads `hold tight` and no grip takes any strain. They catch as usual. Then strain builds from nothing. A bend that's still in the line counts like any other, so it can break the chain again.
 - Each second to spare is worth 10 points.
@@ -52,7 +52,8 @@ Each point ends with where its proof stops.
 - **Keys.** Space swaps ends at any moment of play, and no other key does. Until the recess is over, no key changes the chain, the clock or the score, or moves anyone. No key that's read in a window under 80 by 24 changes the game at all. Getting keys and the window's size from the terminal, quitting and steering are only tested.
 - **Winning.** A recess is won exactly when the whole class is in the chain. It's over once time is up, and no tick changes anything after that. Only a win leads to the next day or keeps a day's points, and each day has more runners and faster ones. That the clock keeps real time is only tested.
 - **Practice.** No key leads out of practice or to another day, and no points are carried over. Reading `--day`, and what the messages say, are only tested.
-- **Points.** A tick scores 100 for each catch and 100 × n × (n − 1) for a ring of n, and nothing else. One ring's bonus is more than that of two smaller rings with the same runners. Time to spare only scores in a win. Rounding it up to seconds, and showing the score, are only tested.
+- **Points.** A tick scores 100 for each catch, 100 × n × (n − 1) for a ring of n and any whip bonus, and nothing else. Each kind is counted apart, and with time to spare they make the day's score. One ring's bonus is more than that of two smaller rings with the same runners. Time to spare only scores in a win. Rounding it up to seconds, showing the score and putting each kind on its line of the tally are only tested.
+- **Whip bonuses.** Every tag by the whipped end during its whip earns one, and ends the whip. No other tag does, and no ring. It's 10 for each child who was in the chain when the tick began, or what's left of 190 after the day's best so far, if that's less. So a ring of two beats any two tags, and one more runner in a ring beats whipping them. When a whip starts and dies down, and the news on the bottom line, are only tested.
 
 The rest of movement, the runners' choices and the rest of the screen are only tested. The tests include a scripted player who wins the whole week at four keys a second, Mondays that were recorded before there were fixtures, chains that are whipped through a crowd without passing through anyone, and whole games in which each tick's picture is read back and compared with the walls.
 
