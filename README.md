@@ -21,7 +21,7 @@ While the window is too small, the game waits as you left it, and only Q and Ctr
 
 - **Tag** a blue runner with either end, for 100 points. They join at that end.
 - **Surround** runners to catch them all at once, in a ring or against the fence or a fixture. Two earn a bonus of 200, three 600, and five 2,000. They scatter if you charge at them, so circle wide.
-- **Crack the whip** by turning and then swapping ends. The old leader swings round at about twice their speed. If they tag someone while the whip lasts, that earns a bonus of 10 for each child in the chain. A ring always pays better, so no two whip bonuses in a day come to more than 190, and the later one is cut short if they would.
+- **Crack the whip** by turning and then swapping ends. The old leader swings round at about twice their speed. If they tag someone while the whip lasts, that earns a bonus of 10 for each child in the chain. So that a ring of two always beats two tags, no two whip bonuses in a day come to more than 190. The later one is cut short if they would, even to 0.
 - **Mind the strain.** A hairpin turn breaks a long chain, and it can't catch until the halves rejoin. To go back the way you came, swap ends.
 - **Hold tight.** For two seconds after the halves rejoin, the meter reads `hold tight` and no grip takes any strain. They catch as usual. Then strain builds from nothing. A bend that's still in the line counts like any other, so it can break the chain again.
 - Each second to spare is worth 10 points.
@@ -38,24 +38,24 @@ While the window is too small, the game waits as you left it, and only Q and Ctr
 Fixtures are solid, and count as fence when you surround. Nobody can tag, close a ring or rejoin through one. The chain follows you round them, but a hairpin round a railing's end strains it like any other.
 
 ## What's proved
-Each point ends with where its proof stops.
+A tick is one step of play, and there are 25 in a second. All of these rules rely on some things that are only tested: where the fixtures are, which tile a child stands on, how far apart two children are, whether a line crosses a fixture, that ticks keep real time, and that the screen shows what's happening. Each point ends with any gap of its own.
 
-- **Fixtures.** No child is ever on a fixture. The straight line between two who hold hands never crosses one, and nor does any catcher's step, even in a whip. That no arm's tile is on one is checked on every call. Where the fixtures are, working out whether a line crosses one, that runners never step or are shoved through one, sliding along them and finding the way round are only tested.
-- **Walls.** The walls are exactly the tiles under the fixtures, the catchers and their joined arms. Neighbors hold hands unless their grip has broken, and the ends of a whole chain of four or more do when they're close and no fixture is between them. An arm's tiles run from one child to the other with no hole or detour. Which tile a child stands on, and that the screen shows these same walls, are only tested.
-- **Surrounding.** The open yard is the largest patch that the walls leave, or all of the largest in a tie. No path of side-by-side tiles leads to it from a runner who's surrounded, and every runner in any other patch is surrounded. One who has the run of half the yard never is. That runners don't walk through walls is only tested.
-- **Shoving.** A runner on a tile that the chain has swept is moved to one that it hasn't. They could have walked there before the chain moved, unless their side has no room left. That a tick shoves every runner, with the right swept tiles and old walls, and by the nearest way out, is only tested.
-- **Catching.** In each tick, a whole chain catches everyone who's surrounded, and leaves nobody in reach of an end that's ready to tag. It catches nobody else, no end reaches through a fixture, and a broken chain catches nobody. An end takes one ring or tags one runner in a tick, and its new catcher waits 0.6 seconds to tag. Measuring a distance is only tested.
-- **Joining.** A new catcher joins at the end that tagged them or closed the ring. Of two ends that can tag, the nearer is chosen, and the front in a tie. A ring is credited to the whipped end in a whip, and otherwise to the steered end. Steering, catching and moving never start a whip. That a swap starts one, and how long it lasts, are only tested.
-- **Breaks.** Unless it's holding tight, a whole chain's strains are worked out afresh at every move, and it breaks exactly when one reaches the limit. The most strained grip breaks, or the one nearer the front in a tie. The break stays at that grip for at least a second, and until it's mended. How turns make strain, and how the halves move and rejoin, are only tested.
-- **Holding tight.** For exactly two seconds of play after a rejoin, no grip breaks or has any strain, even in a whip or for a new catcher. Only a rejoin starts that time, no catch or key changes it, and a new recess begins without it. That the meter says so is only tested.
+- **Fixtures.** No child is ever on a fixture. No catcher steps through one, even in a whip, and no hands are joined through one. That no arm lies on a fixture's tile is checked on every call. That runners never step or are shoved through one, sliding along them and finding the way round are only tested.
+- **Walls.** The walls that hold runners in are exactly the tiles under the fixtures, the catchers and their joined arms. Arms run from one child to the other with no hole or detour. Neighbors hold hands unless their grip has broken. So do the ends of a whole chain of four or more, when they're close and no fixture is between them.
+- **Surrounding.** The walls cut the yard into patches. The open yard is the largest, or all of the largest in a tie. Every runner in another patch is surrounded, and nobody who could walk to the open yard is. Nor is anyone who has the run of half the yard. That runners don't walk through walls is only tested.
+- **Shoving.** A shove takes a runner out of the chain's way, to a tile that they could have walked to before it moved, unless their side has no room left. That everyone in its way is shoved, and by the nearest way out, is only tested. So it's only tested that the chain never passes through a runner.
+- **Catching.** In each tick, a whole chain catches everyone who's surrounded, and leaves nobody in reach of an end that's ready to tag. It catches nobody else, no end reaches through a fixture, and a broken chain catches nobody. An end takes one ring or tags one runner in a tick, and its new catcher waits 0.6 seconds to tag. How far an end reaches is only tested.
+- **Joining.** A tagged runner joins at the end that tagged them. If both ends can tag them, the nearer does, and the front wins a tie. Surrounded runners join at the whipped end during a whip, and otherwise at the steered end, whichever part of the chain closed the ring.
+- **Breaks.** Unless it's holding tight, a whole chain takes the strain of every move, and breaks exactly when a grip reaches the limit. The most strained grip breaks, or the one nearer the front in a tie. The break lasts at least a second, and stays at that grip until it's mended. How much strain a turn makes, and how the halves move and rejoin, are only tested.
+- **Holding tight.** For two seconds of play after a rejoin, no grip breaks or has any strain, even in a whip or for a new catcher. Only a rejoin starts that time, no catch or key changes it, and a new recess begins without it.
 - **Order.** A tick only adds to the chain's ends, even if it breaks or mends. Nobody is in the chain twice, or leaves the class. That the children also stand in that order, within arm's length, is only tested.
-- **Keys.** Space swaps ends at any moment of play, and no other key does. Until the recess is over, no key changes the chain, the clock or the score, or moves anyone. No key that's read in a window under 80 by 24 changes the game at all. Getting keys and the window's size from the terminal, quitting and steering are only tested.
-- **Winning.** A recess is won exactly when the whole class is in the chain. It's over once time is up, and no tick changes anything after that. Only a win leads to the next day or keeps a day's points, and each day has more runners and faster ones. That the clock keeps real time is only tested.
-- **Practice.** No key leads out of practice or to another day, and no points are carried over. Reading `--day`, and what the messages say, are only tested.
-- **Points.** A tick scores 100 for each catch, 100 × n × (n − 1) for a ring of n and any whip bonus, and nothing else. Each kind is counted apart, and with time to spare they make the day's score. One ring's bonus is more than that of two smaller rings with the same runners. Time to spare only scores in a win. Rounding it up to seconds, showing the score and putting each kind on its line of the tally are only tested.
-- **Whip bonuses.** Every tag by the whipped end during its whip earns one, and ends the whip. No other tag does, and no ring. It's 10 for each child who was in the chain when the tick began, or what's left of 190 after the day's best so far, if that's less. So a ring of two beats any two tags, and one more runner in a ring beats whipping them. When a whip starts and dies down, and the news on the bottom line, are only tested.
+- **Keys.** Space swaps ends at any moment of play, and no other key does. Until the recess is over, no key by itself moves anyone, or changes the chain, the score or the time that's left. No key that's read in a window under 80 by 24 changes the game at all. Getting keys and the window's size from the terminal, quitting and steering are only tested.
+- **Winning.** A recess is won exactly when the whole class is in the chain. It's over once time is up, and no tick changes anything after that. Only a win leads to the next day or keeps a day's points. Each day has more runners, with a higher top speed.
+- **Practice.** No key leads out of practice or to another day, and no points are carried over. Reading `--day` is only tested.
+- **Points.** A tick scores 100 for each catch, 100 × n × (n − 1) for a ring of n, any whip bonus, and nothing else. Each kind is counted apart, and with time to spare they make the day's score. Time to spare only scores in a win. One ring earns more than two smaller rings with the same runners. Counting the seconds to spare, and putting each kind on its own line of the tally, are only tested.
+- **Whip bonuses.** Only a tag by the whipped end during its whip earns one, and that tag ends the whip. It earns 10 for each child who was in the chain when the tick began, but no more than 190 less the day's best whip bonus so far, which can leave 0. So a ring of two beats any two tags in one day, and adding a runner to a ring beats whipping them. Nothing but a swap starts a whip. That a running swap starts one, that a standing swap earns nothing, and how long a whip lasts are only tested.
 
-The rest of movement, the runners' choices and the rest of the screen are only tested. The tests include a scripted player who wins the whole week at four keys a second, Mondays that were recorded before there were fixtures, chains that are whipped through a crowd without passing through anyone, and whole games in which each tick's picture is read back and compared with the walls.
+The rest of movement and the runners' choices are only tested. The tests include a scripted player who wins the whole week at four keys a second, Mondays that were recorded before there were fixtures, chains that are whipped through a crowd without passing through anyone, and whole games in which each tick's picture is read back and compared with the walls.
 
 The proofs are about calls that return, so they don't rule out a panic. These are checked as the game runs: that nobody is outside the fence, that a strain is a number in range, that a shoved runner has a clear tile to go to, that joined arms have clear tiles to lie on, that there's a way round the fixtures, and any index or arithmetic that isn't proved safe.
 
