@@ -4,7 +4,8 @@
 **No bug found.**
 
 ### What I tried
-- 20,000 scripted games, 4,000 in each yard, with eight-way steering, swaps, whips and breaks. There was no panic. No chain passed through a runner in the open yard, no arm overstretched, no whip lasted much over a second, and every broken chain that stood still rejoined in ten seconds. Every whip bonus went to a tag by the whipped end, during its whip.
+- 20,000 scripted games, 4,000 in each yard, with eight-way steering, swaps, whips and breaks. There was no panic. No chain passed through a runner in the open yard, no arm overstretched, and no whip lasted much over a second. Every whip bonus went to a tag by the whipped end, during its whip.
+- 1,316 breaks in 150 more games, in which the leader stood still soon after each. All rejoined within two seconds.
 - Every pair of nearby tiles that arms can't join, in all five yards, from 100 spots on each tile. None counts as a clear line, so I couldn't reach the panic for hands joined through a fixture.
 - The built program in a terminal: Friday's opening message at 80 by 24, Ctrl-Z and `fg`, keys in a small window, function keys, bytes that aren't UTF-8, 40,000 keys at once, a hangup and bad options. With 100 keys a second, Monday's bell came after 90.01 seconds.
 
