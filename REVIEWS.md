@@ -19,3 +19,34 @@ NOTES.md allows each of these, but a player could feel cheated by them.
 Two small things about keys:
 - With Num Lock off, the number pad's eight directions steer, but its middle key (`ESC [ E`) doesn't stop the leader.
 - NOTES.md says that Alt with an arrow does nothing. On a terminal that sends it as Esc and then the arrow, it pauses, since the two can't be told apart.
+
+## 2027-01-08, at ee725aa
+**One bug found.** It affects how runners roam, and loses no catch or points that were earned.
+
+### Bug: runners who meet block each other, and don't reach their friends
+- **Input.** Run `tmp/main --day wednesday --seed 17`, press Enter, and press nothing else.
+- **Right answer.** NOTES.md says that runners "go round fixtures to reach their friends". Cy, Ed and Em should pass the end of the railing, where 12 rows are open. The chain is 20 tiles away.
+- **What it did.** From 1:25 to 0:53 on the clock, Cy stands at (27, 12), Ed at (28, 11) and Em at (28, 13), in a knot with Fi and Jo. Meanwhile Cy's and Em's friends meet in three places beyond the railing, and go on without them.
+
+Two runners are enough. In a test like "a runner leaves the garden by its open side", start two from different groups, each where the other's friends are staying:
+
+| Yard | They start at | The first, alone | Both, after 60 seconds |
+|-|-|-|-|
+| Thursday | (30, 10) and (22, 10) | arrives in 4 seconds | face to face in a gate four tiles wide, at (27, 13) and (25, 13) |
+| Friday | (31, 10) and (35, 10) | arrives in 12 seconds | at (25, 16) and (26, 16), and the first has never arrived |
+| Monday | (25, 10) and (15, 10) | arrives in 4 seconds | face to face in the open, at (21, 10) and (19, 10) |
+
+It's common. With no keys after Enter, and seeds 0 to 199, a runner stood for ten seconds or more, over 7 tiles from their friends and well away from the chain, in 13% of Tuesdays, 29% of Wednesdays, 43% of Thursdays and 80% of Fridays. The longest stand was 45 seconds. With the fixtures taken out, the same classes gave 4%, 16%, 34% and 51%. I didn't measure it with a player who keeps chasing.
+
+It happens on Monday too, so a fix may change the Mondays that are recorded in src/app.tests.
+
+### What else I tried
+- 500 games, 100 in each yard, with the same keys before the whip bonus (c504dd8) and now. Everyone was in exactly the same place on every tick, and the chains and the other points matched.
+- 4,600 games that mixed chasing with Space on every tick, random keys, long stands and long runs with no key. There was no panic, and no arm overstretched. No break lasted much over four seconds. A whole chain never left a runner uncaught in a pen, and runners only ducked out under a broken one.
+- 1,000 games with no keys after Enter, watching the runners.
+- The built program: Esc followed at once by each of 11 keys, a paste, focus reports, Ctrl-S, Ctrl-D, `NO_COLOR`, `TERM=dumb`, a window of 600 by 200, the least and greatest seeds, redirected input and output, six seconds under SIGSTOP, and a terminal that reads nothing for 15 seconds.
+
+### For the owner to decide
+1. **One runner can hide another for seconds.** Only one name is drawn on a tile, and runners can share one. With `--day friday --seed 21` and no keys after Enter, the top line says `22 to catch`, but 21 show for the first eight seconds, since Ed is under Vi. In one scripted game the last two runners shared a tile for 11 seconds, and in another two did for 18. The picture's tests allow it, and NOTES.md doesn't mention it. Should runners keep to separate tiles, or should a shared one look different?
+
+One small thing about keys: NOTES.md says that Alt with a letter counts as Esc and then that letter. Alt with a capital O doesn't pause, since some terminals begin an arrow that way.
