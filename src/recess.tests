@@ -481,6 +481,11 @@ fn bonuses_for(sizes: [Int]) -> List<Int> {
   bonuses
 }
 
+test "a whip's bonus grows with the chain up to 90, whatever came before it" {
+  expect bonuses_for([4, 15, 16, 23]) == [40, 90, 90, 90]
+  expect bonuses_for([8, 9, 10]) == [80, 90, 90]
+}
+
 test "a whip's bonus is only cut short where two tags would be worth a ring of two" {
   expect bonuses_for([2, 3, 4, 5, 6, 7, 8, 9, 10]) == [20, 30, 40, 50, 60, 70, 80, 90, 100]
   expect bonuses_for([4, 15]) == [40, 150] and bonuses_for([19]) == [190]

@@ -355,6 +355,16 @@ test "the bottom line names a whipped runner for three seconds of play, in a rin
   expect bottom_line(player.play("", 1)) == key_help
 }
 
+test "whips with chains of 19 and 20 score 190 each, which is less than a ring of two" {
+  var player = player_in(players.slow_class(1))
+  player.catch_in_turn(List.filled(17, false))
+  start = player.app.score()
+  player.catch_in_turn([true])
+  expect bottom_line(player.look()) == "Whipped Vi! Bonus 90" and player.app.score() == start + 190
+  player.catch_in_turn([true])
+  expect bottom_line(player.look()) == "Whipped Wu! Bonus 90" and player.app.score() == start + 380
+}
+
 test "a tag by the leader is no news" {
   var player = player_in(recess.running_chain(6, [(28, 12)]))
   shown = player.play("\x1b[A", 5)
