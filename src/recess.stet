@@ -62,6 +62,15 @@ pub proof fn ring_beats_whip(count: Size, chain_size: Size, best: Size) {
   claim ring_bonus(count + 1) > ring_bonus(count) + whip_bonus(chain_size, best)
 }
 
+// Take any two whips, on any days and after any others. The one with the longer chain never earns
+// less, so two with chains of the same length earn the same.
+pub proof fn longer_chain_never_earns_less(shorter: Recess, longer: Recess) {
+  require shorter.catchers.chain.order.size <= longer.catchers.chain.order.size
+  claim if shorter.next_whip_bonus() is some(first) and longer.next_whip_bonus() is some(second) {
+    first <= second
+  }
+}
+
 // Some runners who were surrounded at once, and the tiles that were cut off.
 pub data Ring { tick: Size, count: Size, tiles: TileSet }
 

@@ -24,6 +24,14 @@ spec fn Recess.moved(self) -> Recess {
   game
 }
 
+// What the next tick scores for a tag by the whip, if it has one. This isn't a spec function, so
+// that a claim which calls it may suppose that the tick returns.
+fn Recess.next_whip_bonus(self) -> Int? {
+  var game = self
+  game.tick()
+  if game.last_whip_tag == @last_whip_tag { none } else { game.points.whips - @points.whips }
+}
+
 spec fn Recess.catchers_after_one_move(self) -> Catchers {
   var moving = @catchers, bodies = @bodies
   moving.advance(edit bodies, @setup.layout)
