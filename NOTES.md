@@ -1,8 +1,5 @@
 # Notes
 
-## Open questions about the spec
-- Should the whip be allowed to pay as much as a ring? At 10 points a child, two whips with chains of 10 and 11 would score 410, and a ring round the same two runners scores 400. That breaks rule 7, which the whip's ticket doesn't name. So a whip bonus is cut short just where it would break that rule, as below. If rule 7 isn't meant to cover whips, or if a ring should pay more, that cut can go.
-
 ## Rules that must always hold
 1. A runner is surrounded only when the chain, the fence and the fixtures that I see leave them no path to the open yard. The chain is its children and their joined arms. It never passes through a runner who's in the open yard.
 2. A new catcher joins at the end that caught them. For a tag, that's the end that reached them. For a ring, it's the whipped end during a whip, and otherwise the steered end.
@@ -10,13 +7,14 @@
 4. Nobody in the chain changes places, drops out or is in it twice, whether it breaks or I swap ends.
 5. I can swap ends at any moment of play, even while the chain is broken.
 6. I win only by catching everyone before the bell, and nothing is caught or scored after it.
-7. Surrounding several runners at once is worth more than catching them separately.
+7. Surrounding several runners at once is worth more than catching them separately, whips included.
 8. No grip breaks in the two seconds after a rejoin, and nothing else ever spares a grip its strain.
 9. While the yard is hidden, no key changes the game.
 10. No child or arm is ever on a fixture, or passes or reaches through one.
 11. Practice never leads to another day, or carries points over.
 12. Only a tag by the whipped end, during its whip, earns a whip bonus, and only once.
 13. Each line of the tally counts only its own kind of points, and together they make the day's score.
+14. A whip bonus depends only on the chain's length, and a longer chain never earns less.
 
 ## Other rules
 - Each day has its own yard. Columns and rows count from 0, and ranges include both ends.
@@ -41,8 +39,7 @@
 - Runners who are cut off in separate pockets at the same moment count as one ring. The bonus for n runners is 100 × n × (n − 1).
 - A runner who's surrounded and in reach at the same moment counts as surrounded.
 - Only a swap starts a whip, and a swap from standing doesn't. It dies down in about a second at most, and ends sooner if the whipped end is stopped short or catches someone, or if the chain breaks.
-- A whip bonus is 10 points for each child who was in the chain when that tick began, on top of the tag's 100. A runner who's surrounded earns none.
-- To keep rule 7, a whip bonus and the best earlier one of that recess come to 190 at most, since a ring of two earns 200. So whips with chains of 12 and then 13 earn 120 and 70, and one with a chain of 19 or more earns 190 if it's the first, and leaves 0 for the rest. With chains of up to 10, nothing is cut.
+- A whip bonus is 10 points for each child who was in the chain when that tick began, up to 90, on top of the tag's 100. A runner who's surrounded earns none.
 - For three seconds of play, the bottom line tells of the latest ring or whip, as in `Whipped Fi! Bonus 60`. A break's news comes first.
 - The tally has `Whip bonuses` below `Ring bonuses`, even when it's 0. They're kept or lost with the rest of the day's points.
 - After a swap, the new leader stands until they're steered.

@@ -21,7 +21,7 @@ While the window is too small, the game waits as you left it, and only Q and Ctr
 
 - **Tag** a blue runner with either end, for 100 points. They join at that end.
 - **Surround** runners to catch them all at once, in a ring or against the fence or a fixture. Two earn a bonus of 200, three 600, and five 2,000. They scatter if you charge at them, so circle wide.
-- **Crack the whip** by turning and then swapping ends. The old leader swings round at about twice their speed. If they tag someone while the whip lasts, that earns a bonus of 10 for each child in the chain. So that a ring of two always beats two tags, no two whip bonuses in a day come to more than 190. The later one is cut short if they would, even to 0.
+- **Crack the whip** by turning and then swapping ends. The old leader swings round at about twice their speed. If they tag someone while the whip lasts, that earns a bonus of 10 for each child in the chain, up to 90. So a ring of two always beats two whips.
 - **Mind the strain.** A hairpin turn breaks a long chain, and it can't catch until the halves rejoin. To go back the way you came, swap ends.
 - **Hold tight.** For two seconds after the halves rejoin, the meter reads `hold tight` and no grip takes any strain. They catch as usual. Then strain builds from nothing. A bend that's still in the line counts like any other, so it can break the chain again.
 - Each second to spare is worth 10 points.
@@ -53,7 +53,7 @@ A tick is one step of play, and there are 25 in a second. All of these rules rel
 - **Winning.** A recess is won exactly when the whole class is in the chain. It's over once time is up, and no tick changes anything after that. Only a win leads to the next day or keeps a day's points. Each day has more runners, with a higher top speed.
 - **Practice.** No key leads out of practice or to another day, and no points are carried over. Reading `--day` is only tested.
 - **Points.** A tick scores 100 for each catch, 100 × n × (n − 1) for a ring of n, any whip bonus, and nothing else. Each kind is counted apart, and with time to spare they make the day's score. Time to spare only scores in a win. One ring earns more than two smaller rings with the same runners. Counting the seconds to spare, and putting each kind on its own line of the tally, are only tested.
-- **Whip bonuses.** Only a tag by the whipped end during its whip earns one, and that tag ends the whip. It earns 10 for each child who was in the chain when the tick began, but no more than 190 less the day's best whip bonus so far, which can leave 0. So a ring of two beats any two tags in one day, and adding a runner to a ring beats whipping them. Nothing but a swap starts a whip. That a running swap starts one, that a standing swap earns nothing, and how long a whip lasts are only tested.
+- **Whip bonuses.** Only a tag by the whipped end during its whip earns one, and that tag ends the whip. It earns 10 for each child who was in the chain when the tick began, up to 90, whatever came before it. So a longer chain never earns less, a ring of two or more beats whipping each of its runners, and adding a runner to a ring beats whipping them. Nothing but a swap starts a whip. That a running swap starts one, that a standing swap earns nothing, and how long a whip lasts are only tested.
 
 The rest of movement and the runners' choices are only tested. The tests include a scripted player who wins the whole week at four keys a second, Mondays that were recorded before there were fixtures, chains that are whipped through a crowd without passing through anyone, and whole games in which each tick's picture is read back and compared with the walls.
 

@@ -29,6 +29,7 @@ const ticks_to_take_hold = 15
 
 const points_per_runner = 100
 const whip_points_per_child = 10
+const max_whip_bonus = 90
 pub const points_per_spare_second = 10
 
 pub data Setup { runner_count: Size, runner_speed: F64, seconds: Size, layout: Layout = :blacktop }
@@ -47,19 +48,19 @@ pub proof fn one_ring_beats_two(a: Size, b: Size) {
   claim ring_bonus(a + b) > ring_bonus(a) + ring_bonus(b)
 }
 
-// This is on top of the points for the tag. A ring of two has to be worth more than any two tags,
-// so it's cut short if it and the `best` one so far would add up to that ring's bonus.
-fn whip_bonus(chain_size: Size, best: Size) -> Size {
-  proved require best <= 190
-  claim result == if 10 * chain_size + best <= 190 { 10 * chain_size } else { 190 - best }
+// This is on top of the points for the tag. It has a limit so that a ring of two beats two whips.
+fn whip_bonus(chain_size: Size) -> Size {
+  claim result == if chain_size <= 9 { 10 * chain_size } else { 90 }
 
-  min(whip_points_per_child * chain_size, ring_bonus(2) - whip_points_per_child - best)
+  min(whip_points_per_child * chain_size, max_whip_bonus)
 }
 
-// It always pays to have one more runner in a ring, and not to whip them as well.
-pub proof fn ring_beats_whip(count: Size, chain_size: Size, best: Size) {
-  require 1 <= count <= 1000 and best <= 190
-  claim ring_bonus(count + 1) > ring_bonus(count) + whip_bonus(chain_size, best)
+// It always pays to have one more runner in a ring, and not to whip them as well. And a ring of
+// several beats whipping each of them.
+pub proof fn ring_beats_whip(count: Size, chain_size: Size) {
+  require 1 <= count <= 1000
+  claim ring_bonus(count + 1) > ring_bonus(count) + whip_bonus(chain_size)
+  claim if count >= 2 { ring_bonus(count) > count * whip_bonus(chain_size) }
 }
 
 // Take any two whips, on any days and after any others. The one with the longer chain never earns
@@ -95,7 +96,6 @@ pub type Recess {
   pub readonly points: Points = Points {},
   pub readonly last_ring: Ring? = none,
   pub readonly last_whip_tag: WhipTag? = none,
-  best_whip_bonus: Size = 0,
   front_ready_at: Size = 0,
   back_ready_at: Size = 0,
   hangouts: List<Vector>,
@@ -109,9 +109,6 @@ pub type Recess {
   claim every own in @bodies { @setup.layout.has_room_at(own.position) }
   claim @catchers.are_clear(@bodies, @setup.layout)
 
-  // Not even the best whip bonus is worth a ring of two.
-  claim @best_whip_bonus <= 190
-
   // No tick is played after the bell.
   claim @ticks <= @setup.seconds * body.ticks_per_second
 
@@ -119,7 +116,7 @@ pub type Recess {
 pub fn Recess.new(setup: Setup, seed: Int) -> Recess {
   claim identical(result.setup, setup) and result.catchers.chain.order == [0, 1]
   claim result.ticks == 0 and result.points.total() == 0 and result.catchers.hold_tight_left == 0
-  claim result.best_whip_bonus == 0 and result.last_whip_tag is none
+  claim result.last_whip_tag is none
 
   var rng = random.new(seed)
   var bodies: List<Body> = [Body { position: vec2(6.5, 10.5) }, Body { position: vec2(4.5, 10.5) }]
@@ -229,9 +226,8 @@ pub fn Recess.tick(edit self) {
   // Holding tight keeps time with the clock, whoever is caught.
   claim if (old self).outcome() is none { @catchers.has_timed_holding_tight(old @catchers) }
 
-  // However long the chain, no two whip bonuses of a recess add up to the bonus for a ring of two.
-  claim @points.whips - old @points.whips + old @best_whip_bonus < ring_bonus(2)
-  claim @best_whip_bonus == max(old @best_whip_bonus, @points.whips - old @points.whips)
+  // However long the chain, no two whip bonuses add up to the bonus for a ring of two.
+  claim 2 * (@points.whips - old @points.whips) < ring_bonus(2)
 
   // A whip pays only if it was under way and its end has a new catcher, and then it's over.
   claim if @points.whips != old @points.whips {
@@ -424,9 +420,8 @@ fn Recess.tag_runners(edit self) {
 }
 
 fn Recess.reward_whip(edit self, child: Child, chain_size: Size) {
-  bonus = whip_bonus(chain_size, @best_whip_bonus)
+  bonus = whip_bonus(chain_size)
   @points.whips += bonus
-  @best_whip_bonus = max(@best_whip_bonus, bonus)
   @last_whip_tag = WhipTag { tick: @ticks, child, bonus }
 }
 

@@ -484,13 +484,10 @@ fn bonuses_for(sizes: [Int]) -> List<Int> {
 test "a whip's bonus grows with the chain up to 90, whatever came before it" {
   expect bonuses_for([4, 15, 16, 23]) == [40, 90, 90, 90]
   expect bonuses_for([8, 9, 10]) == [80, 90, 90]
-}
-
-test "a whip's bonus is only cut short where two tags would be worth a ring of two" {
-  expect bonuses_for([2, 3, 4, 5, 6, 7, 8, 9, 10]) == [20, 30, 40, 50, 60, 70, 80, 90, 100]
-  expect bonuses_for([4, 15]) == [40, 150] and bonuses_for([19]) == [190]
-  expect bonuses_for([10, 11]) == [100, 90] and bonuses_for([12, 13, 14]) == [120, 70, 70]
-  expect bonuses_for([20, 23]) == [190, 0]
+  expect bonuses_for([2, 3, 4, 5, 6, 7, 8, 9, 10]) == [20, 30, 40, 50, 60, 70, 80, 90, 90]
+  expect bonuses_for([4, 15]) == [40, 90] and bonuses_for([19]) == [90]
+  expect bonuses_for([10, 11]) == [90, 90] and bonuses_for([12, 13, 14]) == [90, 90, 90]
+  expect bonuses_for([20, 23]) == [90, 90]
 }
 
 test "runners who are whipped one by one never score as much as a ring round them" (seed: Int) {

@@ -132,23 +132,20 @@ spec fn Recess.has_new_whipped_end(self, start: Recess) -> Bool {
   start.catchers.is_whipping() and @end_child(end) != start.end_child(end)
 }
 
-// A tag by the whip earns 10 for each child in the chain of `start`, as far as a ring of two still
-// beats it and the best before it. It ends the whip, and nothing else earns a whip bonus.
+// A tag by the whip earns 10 for each child in the chain of `start`, up to 90. It ends the whip,
+// and nothing else earns a whip bonus.
 spec fn Recess.has_scored_whip(self, start: Recess, has_tagged: Bool) -> Bool {
   if not has_tagged { return @has_same_whip_bonuses(start) }
   tag = @last_whip_tag else return false
   tag.tick == @ticks
     and tag.child == @end_child(start.catchers.lead.other())
-    and tag.bonus == min(10 * start.catchers.chain.order.size, 190 - start.best_whip_bonus)
+    and tag.bonus == min(10 * start.catchers.chain.order.size, 90)
     and @points.whips == start.points.whips + tag.bonus
-    and @best_whip_bonus == max(start.best_whip_bonus, tag.bonus)
     and not @catchers.is_whipping()
 }
 
 spec fn Recess.has_same_whip_bonuses(self, start: Recess) -> Bool {
-  @points.whips == start.points.whips
-    and @best_whip_bonus == start.best_whip_bonus
-    and @last_whip_tag == start.last_whip_tag
+  @points.whips == start.points.whips and @last_whip_tag == start.last_whip_tag
 }
 
 // Catching takes no time, starts no whip, and leaves the ends and the other runners in place.

@@ -267,7 +267,7 @@ test "a swap and a tag neither end the time to hold tight nor start it again" {
   expect player.app.game.catchers.lead == :back
 
   // The front is being whipped, with a chain of 14.
-  (end, score) = each((chain.End.front, 240), (chain.End.back, 100))
+  (end, score) = each((chain.End.front, 190), (chain.End.back, 100))
   app.arrange(
     edit player.app,
     (edit game) => recess.put_at(edit game, 14, game.end_body(end).position + vec2(0.0, 1.0)),
@@ -386,13 +386,13 @@ test "news of a ring replaces that of a whip, and the other way round" {
   app.arrange(edit player.app, recess.ring_three)
   expect bottom_line(player.look()) == "Surrounded 3 at once! Bonus 600"
   player.catch_in_turn([true, false])
-  expect bottom_line(player.look()) == "Whipped Lu! Bonus 110"
+  expect bottom_line(player.look()) == "Whipped Lu! Bonus 90"
 }
 
 test "the next day opens with no news of a whip" {
   var player = Player.new()
   player.catch_in_turn(List.filled(9, false) + [true])
-  expect bottom_line(player.look()) == "Whipped Lu! Bonus 110"
+  expect bottom_line(player.look()) == "Whipped Lu! Bonus 90"
   for _ in 0..2 { expect bottom_line(player.play("\r")) == key_help }
 }
 
