@@ -131,3 +131,29 @@ test "Monday plays as it always has, for the same seed and keys" {
   expect monday_with(3) == "438 1730 [5, 11, 6, 7, 4, 10, 0, 1, 9, 3, 8, 2]"
   expect monday_with(7) == "369 1760 [9, 3, 4, 8, 7, 11, 5, 0, 1, 2, 10, 6]"
 }
+
+// Presses only Enter, and expects that nobody stays on one tile for five seconds, far from both
+// their friends and the chain.
+fn expect_nobody_stuck(day: Day, seed: Int) {
+  var app = App.practice(day, seed), ticks_stood = List.filled(day.runner_count + 2, 0)
+  app.proceed()
+  while app.phase() is :playing {
+    tiles = app.game.bodies.map(own => own.tile())
+    app.tick()
+    for child in app.game.runners() {
+      is_standing =
+        app.game.bodies[child].tile() == tiles[child] and recess.is_on_their_own(app.game, child)
+      ticks_stood[child] = if is_standing { ticks_stood[child] + 1 } else { 0 }
+      expect ticks_stood[child] < 5 * 25
+    }
+  }
+}
+
+test "nobody is stuck in a knot at the railing's end, on Wednesday with seed 17" {
+  expect_nobody_stuck(:wednesday, 17)
+}
+
+test "on every day, runners who are left alone keep going to their friends until the bell" {
+  set_time_limit(120s)
+  expect_nobody_stuck(each(Day.all), each(0..10))
+}

@@ -503,20 +503,57 @@ test "runners who are whipped one by one never score as much as a ring round the
 fn stroll(layout: Layout, from: Tile, friends: Tile, seconds: Size) -> List<Tile> {
   var game = scene_in(layout, [(6, 10), (4, 10)], [(from % 39, from / 39)])
   var way: List<Tile> = [from]
-  while game.ticks < seconds * 25 and not game.is_with_friends(friends) {
-    game.hangouts = List.filled(group_count, body.middle_of(friends))
-    game.tick()
+  game.hangouts = List.filled(group_count, body.middle_of(friends))
+  while game.ticks < seconds * 25 and not game.is_with_friends(2) {
+    game.tick_with_friends_staying()
     expect game.runners() == [2] and not layout.is_solid(game.bodies[2].tile())
     way.push(game.bodies[2].tile())
   }
 
-  expect game.is_with_friends(friends)
+  expect game.is_with_friends(2)
   way
 }
 
-fn Recess.is_with_friends(self, friends: Tile) -> Bool {
-  (own, hangout) = (@bodies[2].position, body.middle_of(friends))
+fn Recess.is_with_friends(self, child: Child) -> Bool {
+  (own, hangout) = (@bodies[child].position, @hangouts[child % group_count])
   body.distance(own, hangout) < 2.5 and @setup.layout.is_clear(own, hangout)
+}
+
+// They're over 7 tiles from where their friends are meeting, and over 8 from every catcher.
+pub fn is_on_their_own(game: Recess, child: Child) -> Bool {
+  own = game.bodies[child].position
+  body.distance(own, game.hangouts[child % group_count]) > 7.0
+    and game.order().all(catcher => body.distance(own, game.bodies[catcher].position) > 8.0)
+}
+
+fn Recess.tick_with_friends_staying(edit self) {
+  hangouts = @hangouts
+  @tick()
+  @hangouts = hangouts
+}
+
+// Expects every runner to reach friends who stay put, in time.
+fn Recess.expect_everyone_arrives(edit self, seconds: Size) {
+  var on_the_way = @runners()
+  while @ticks < seconds * 25 and not on_the_way.is_empty() {
+    @tick_with_friends_staying()
+    on_the_way.retain(child => not @is_with_friends(child))
+  }
+
+  expect on_the_way == []
+}
+
+test "two runners who meet head on get past each other" {
+  (layout, first, second, seconds) = each(
+    (Layout.blacktop, (25, 10), (15, 10), 10),
+    (Layout.ball_court, (30, 10), (22, 10), 10),
+    (Layout.garden, (31, 10), (35, 10), 20),
+  )
+
+  var game = scene_in(layout, [(6, 10), (4, 10)], [first, second])
+  game.hangouts[2 % group_count] = game.bodies[3].position
+  game.hangouts[3 % group_count] = game.bodies[2].position
+  game.expect_everyone_arrives(seconds)
 }
 
 test "a runner leaves the garden by its open side, to reach friends behind its railing" {
