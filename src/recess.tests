@@ -556,6 +556,40 @@ test "two runners who meet head on get past each other" {
   game.expect_everyone_arrives(seconds)
 }
 
+// They have as long as a runner who's alone.
+test "wherever they start and meet, runners never keep each other from their friends" (
+  layout: Layout,
+  runner_count: RunnerCount,
+  seed: Int,
+) {
+  set_time_limit(120s)
+  var game = Recess.new(Setup { runner_count, runner_speed: 8.5, seconds: 120, layout }, seed)
+  game.expect_everyone_arrives(30)
+}
+
+test "a runner gets through a crowd that won't budge, wherever it stands" (
+  layout: Layout,
+  seed: Int,
+) {
+  set_time_limit(120s)
+  var game = Recess.new(Setup { runner_count: 22, runner_speed: 8.5, seconds: 120, layout }, seed)
+  var rng = random.new(seed)
+
+  // The rest of the class stand round a tile on the way that the runner would take alone.
+  way = stroll(layout, game.bodies[2].tile(), body.tile_under(game.hangouts[2]), 30)
+  middle = body.middle_of(rng.choice(way) else panic("the way has a tile"))
+  nearby = List
+    .filled_by(780, tile => tile)
+    .filter(tile => body.distance(body.middle_of(tile), middle) < 3.0 and not layout.is_solid(tile))
+  crowd = List.filled_by(21, _ => rng.choice(nearby) else panic("that tile is clear"))
+  while game.ticks < 30 * 25 and not game.is_with_friends(2) {
+    for i, tile in crowd { put_at(edit game, 3 + i, body.middle_of(tile)) }
+    game.tick_with_friends_staying()
+  }
+
+  expect game.is_with_friends(2)
+}
+
 test "a runner leaves the garden by its open side, to reach friends behind its railing" {
   columns = stroll(:garden, yard.tile_at(31, 10), yard.tile_at(35, 10), 20).map(tile => tile % 39)
   expect columns.has(23) and columns[columns.size - 1] > 32
