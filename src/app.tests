@@ -132,6 +132,16 @@ test "Monday plays as it always has, for the same seed and keys" {
   expect monday_with(7) == "369 1760 [9, 3, 4, 8, 7, 11, 5, 0, 1, 2, 10, 6]"
 }
 
+fn starting_tiles(day: Day, seed: Int) -> List<Int> {
+  App.practice(day, seed).game.bodies.map(own => own.tile())
+}
+
+test "a seed starts everyone where it always has" {
+  expect starting_tiles(:monday, 1) == [396, 394, 418, 338, 223, 327, 422, 618, 501, 572, 366, 170]
+  expect starting_tiles(:wednesday, 17)
+    == [396, 394, 495, 618, 612, 578, 454, 599, 256, 216, 249, 423, 189, 413, 328, 561, 289, 326]
+}
+
 // Presses only Enter, and expects that nobody stays on one tile for five seconds, far from both
 // their friends and the chain.
 fn expect_nobody_stuck(day: Day, seed: Int) {
