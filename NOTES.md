@@ -15,6 +15,7 @@
 12. Only a tag by the whipped end, during its whip, earns a whip bonus, and only once.
 13. Each line of the tally counts only its own kind of points, and together they make the day's score.
 14. A whip bonus depends only on the chain's length, and a longer chain never earns less.
+15. Runners never keep each other from going to their friends.
 
 ## Other rules
 - Each day has its own yard. Columns and rows count from 0, and ranges include both ends.
@@ -28,6 +29,7 @@
 - To tag, close a ring or rejoin, the straight line between the two children mustn't cross a fixture's tile. A line that only touches a corner doesn't cross it, unless that tile is diagonally between the two children's.
 - A loose half runs round fixtures. If I stand still, it rejoins within ten seconds of the break.
 - Runners start on clear tiles, and go round fixtures to reach their friends. They keep off the fence, but not off fixtures. No shove puts them on or through one, though one who's squeezed may slip out round its corner. Nobody ducks under one.
+- Runners who meet step round each other where there's room, and push past where there isn't, so they may share a tile. They come within 2.5 tiles of where their friends are meeting, and then spread out in a loose group. They may wait where the chain is in their way, but nobody stays on one tile for five seconds while they're over 7 tiles from that place, and over 8 from every catcher.
 - `--day` takes a day's name in lower case, and anything else exits with status 2. It's practice: the opening message says so and shows the rules, and after a win or a loss Enter lines up the same day, with the runners in new places and a score of 0. No message then speaks of the week or of another day.
 - The chain, the fence and the fixtures cut the yard into patches. A fixture's tiles are in no patch, and an arm that touches one, even at a corner, leaves no gap. The largest patch is the open yard, tied patches are all open, and a pen has no size limit. So a line right across the yard catches everyone on its smaller side, and one that leaves as many clear tiles on each side catches nobody.
 - A ring is credited to the whipped end in a whip, and otherwise to the steered end, even if it was the other end or the middle that closed the gap.

@@ -55,7 +55,7 @@ A tick is one step of play, and there are 25 in a second. All of these rules rel
 - **Points.** A tick scores 100 for each catch, 100 × n × (n − 1) for a ring of n, any whip bonus, and nothing else. Each kind is counted apart, and with time to spare they make the day's score. Time to spare only scores in a win. One ring earns more than two smaller rings with the same runners. Counting the seconds to spare, and putting each kind on its own line of the tally, are only tested.
 - **Whip bonuses.** Only a tag by the whipped end during its whip earns one, and that tag ends the whip. It earns 10 for each child who was in the chain when the tick began, up to 90, whatever came before it. So a longer chain never earns less, a ring of two or more beats whipping each of its runners, and adding a runner to a ring beats whipping them. Nothing but a swap starts a whip. That a running swap starts one, that a standing swap earns nothing, and how long a whip lasts are only tested.
 
-The rest of movement and the runners' choices are only tested. The tests include a scripted player who wins the whole week at four keys a second, Mondays that were recorded before there were fixtures, chains that are whipped through a crowd without passing through anyone, and whole games in which each tick's picture is read back and compared with the walls.
+The rest of movement and the runners' choices are only tested, and so is the rule that runners never keep each other from their friends. The tests include a scripted player who wins the whole week at four keys a second, recorded Mondays, whole classes who have to get past each other in every yard, chains that are whipped through a crowd without passing through anyone, and whole games in which each tick's picture is read back and compared with the walls.
 
 The proofs are about calls that return, so they don't rule out a panic. These are checked as the game runs: that nobody is outside the fence, that a strain is a number in range, that a shoved runner has a clear tile to go to, that joined arms have clear tiles to lie on, that there's a way round the fixtures, and any index or arithmetic that isn't proved safe.
 

@@ -81,7 +81,7 @@ fn has_closing_arms(game: Recess) -> Bool {
 
 test "on every tick of a game, the picture has each child and each wall, and nothing else" {
   set_time_limit(120s)
-  seed = each(0..4)
+  seed = each(0..6)
   var game = players.slow_class(seed), rng = random.new(seed)
   var has_broken = false, has_closed = false
   while game.outcome() is none {
@@ -92,8 +92,8 @@ test "on every tick of a game, the picture has each child and each wall, and not
     has_closed = has_closed or has_closing_arms(game)
   }
 
-  // Game 2 is won by tags alone.
-  expect has_broken and has_closed and (game.last_ring is none) == (seed == 2)
+  // Games 0, 1 and 4 are won by tags alone.
+  expect has_broken and has_closed and (game.last_ring is none) == [0, 1, 4].has(seed)
 }
 
 test "in every yard, the picture has each fixture on every tick, and nothing covers one" {

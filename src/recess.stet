@@ -505,9 +505,9 @@ fn Recess.move_runners(edit self, walls: TileSet, swept: TileSet, previous_walls
     runner.shove(edit @bodies[child], swept, previous_walls, @setup.layout)
     if (@ticks + child) % reaction_ticks == 0 {
       others = runners.filter(other => other != child).map(other => @bodies[other].position)
-      position = @bodies[child].position
-      hangout = runner.apparent_hangout(position, @hangouts[child % group_count], @setup.layout)
-      @minds[child].think(position, Outlook { walls, hands, others, hangout })
+      hangout = @hangouts[child % group_count]
+      outlook = Outlook { walls, hands, others, hangout, layout: @setup.layout }
+      @minds[child].think(@bodies[child].position, outlook)
     }
 
     @minds[child].run(edit @bodies[child], @setup.runner_speed, walls)

@@ -567,13 +567,47 @@ test "wherever they start and meet, runners never keep each other from their fri
   game.expect_everyone_arrives(30)
 }
 
+fn friday_class(layout: Layout, seed: Int) -> Recess {
+  Recess.new(Setup { runner_count: 22, runner_speed: 8.5, seconds: 120, layout }, seed)
+}
+
+// In these games, a careless step aside would lose the way round a fixture again and again.
+test "nobody dithers in a crowd at a corner, or between the two ways out of the garden" {
+  (layout, seed) = each(
+    (Layout.shed, 95),
+    (Layout.bike_racks, 467),
+    (Layout.ball_court, 382),
+    (Layout.garden, 472),
+  )
+  var game = friday_class(layout, seed)
+  game.expect_everyone_arrives(30)
+}
+
+test "friends gather in loose groups, and scatter when the chain comes" (seed: Int) {
+  set_time_limit(120s)
+  var game = friday_class(:blacktop, seed)
+  game.hangouts = [vec2(16.5, 4.5), vec2(24.5, 14.5), vec2(33.5, 5.5)]
+  for _ in 0..20 * 25 { game.tick_with_friends_staying() }
+  runners = game.runners()
+  for child in runners {
+    own = game.bodies[child]
+    expect body.distance(own.position, game.hangouts[child % group_count]) < 4.5
+    expect runners.count(other => game.bodies[other].tile() == own.tile()) == 1
+  }
+
+  // The two catchers stand among one group, and don't tag.
+  hand = game.hangouts[1]
+  for child in game.order() { put_at(edit game, child, hand) }
+  for _ in 0..2 * 25 { game.move_everyone() }
+  expect runners.all(child => body.distance(hand, game.bodies[child].position) > 3.0)
+}
+
 test "a runner gets through a crowd that won't budge, wherever it stands" (
   layout: Layout,
   seed: Int,
 ) {
   set_time_limit(120s)
-  var game = Recess.new(Setup { runner_count: 22, runner_speed: 8.5, seconds: 120, layout }, seed)
-  var rng = random.new(seed)
+  var game = friday_class(layout, seed), rng = random.new(seed)
 
   // The rest of the class stand round a tile on the way that the runner would take alone.
   way = stroll(layout, game.bodies[2].tile(), body.tile_under(game.hangouts[2]), 30)

@@ -11,17 +11,47 @@ const strolling_speed = 2.0
 // A runner sprints while one of the chain's ends is this close.
 const alarm_distance = 3.5
 
+// A runner can stand still, or run in any of 16 directions. The first wins a tie.
+const headings: List<Vector> = [still] + List.filled_by(16, turn => {
+  angle = tau * F64(turn) / 16.0
+  vec2(angle.cos(), angle.sin())
+})
+
+// They look this many half tiles ahead.
+const strolling_stride = 2
+const sprinting_stride = 6
+
+// A runner has joined their friends once they're this close to where they're meeting. They can
+// then drift further out to make room, or those at a group's edge would keep pushing back in.
+const joining_distance = 2.5
+const parting_distance = 4.0
+
+// A stride straight toward friends gains 0.8 in comfort. If none gains this much, the chain is in
+// the way.
+const min_headway = 0.25
+
+// To get round others, a runner settles for this share of the best stride's gain.
+const sidestep_share = 0.5
+
 // Sprinting uses up breath, and with none left a runner has this share of their top speed.
 const seconds_of_breath = 3.0
 const winded_share = 0.65
 
 // What a runner goes by. `hands` are the chain's two ends, and `hangout` is where their friends
-// are, or seem to be if there's a fixture between.
-pub data Outlook { walls: TileSet, hands: [Vector; 2], others: [Vector], hangout: Vector }
+// are meeting.
+pub data Outlook {
+  walls: TileSet,
+  hands: [Vector; 2],
+  others: [Vector],
+  hangout: Vector,
+  layout: Layout,
+}
 
+// `joined_at` is where their friends are meeting, for as long as they're with them.
 pub type Runner {
   pub readonly heading: Vector = still,
   pub readonly is_alarmed: Bool = false,
+  joined_at: Vector? = none,
   breath: F64 = 1.0,
 }
 
@@ -29,27 +59,55 @@ pub fn Runner.new() -> Runner { Runner {} }
 
 // Friends who are behind a fixture seem to be far off along the way round it, so a runner doesn't
 // settle down at a corner as if they'd arrived.
-pub fn apparent_hangout(position: Vector, hangout: Vector, layout: Layout) -> Vector {
-  if layout.is_clear(position, hangout) { return hangout }
-  position + direction(position, layout.waypoint(position, hangout)) * F64(yard.columns)
+fn apparent_hangout(position: Vector, hangout: Vector, waypoint: Vector) -> Vector {
+  if waypoint == hangout { return hangout }
+  position + direction(position, waypoint) * F64(yard.columns)
 }
 
-// Picks the best of standing still and running in each of 16 directions.
+// Picks the most comfortable of the headings that are open to a runner.
 pub fn Runner.think(edit self, position: Vector, outlook: Outlook) {
   @is_alarmed = outlook.hands.any(hand => distance(hand, position) < alarm_distance)
-  stride = if @is_alarmed { 6 } else { 2 }
-  var best = comfort(position, outlook)
-  @heading = still
-  for turn in 0..16 {
-    angle = tau * F64(turn) / 16.0
-    heading = vec2(angle.cos(), angle.sin())
-    spot = look_along(position, heading, stride, outlook.walls)
-
-    // A safe spot is no good if the way there passes a hand.
-    value =
-      comfort(spot, outlook) - danger(position.mix(spot, 0.4), outlook) + danger(position, outlook)
-    if value > best { (best, @heading) = (value, heading) }
+  waypoint = outlook.layout.waypoint(position, outlook.hangout)
+  seen = Outlook { ..outlook, hangout: apparent_hangout(position, outlook.hangout, waypoint) }
+  near_enough = if @joined_at == outlook.hangout { parting_distance } else { joining_distance }
+  @joined_at = if distance(position, seen.hangout) < near_enough { outlook.hangout } else { none }
+  @heading = if @is_alarmed {
+    best_of(headings, position, sprinting_stride, seen)
+  } else if @joined_at is not none {
+    best_of(headings, position, strolling_stride, seen)
+  } else {
+    choices = ways_forward(position, waypoint, Outlook { ..seen, others: [] })
+    best_of(choices, position, strolling_stride, seen)
   }
+}
+
+// A runner who has yet to join their friends has to make headway, unless the chain is in the way.
+// That's judged as if they were `alone`, so other runners can turn them aside but never stop them.
+fn ways_forward(position: Vector, waypoint: Vector, alone: Outlook) -> List<Vector> {
+  direct = best_of(headings, position, strolling_stride, alone)
+  headway = gain(position, direct, strolling_stride, alone)
+  if headway < min_headway { return headings }
+
+  // One who stepped aside and lost sight of their waypoint would turn back, and a crowd could make
+  // them do that for ever.
+  choices = headings.filter(
+    heading => gain(position, heading, strolling_stride, alone) >= headway * sidestep_share
+      and alone.layout.is_clear(position + heading, waypoint)
+  )
+  if choices.is_empty() { [direct] } else { choices }
+}
+
+fn best_of(choices: [Vector], position: Vector, stride: Size, outlook: Outlook) -> Vector {
+  choices.max_by(heading => gain(position, heading, stride, outlook)) else panic("there's a choice")
+}
+
+// Returns how much more comfortable a runner would be after a stride of this many half tiles.
+fn gain(position: Vector, heading: Vector, stride: Size, outlook: Outlook) -> F64 {
+  spot = look_along(position, heading, stride, outlook.walls)
+
+  // A safe spot is no good if the way there passes a hand.
+  risk = danger(position.mix(spot, 0.4), outlook) - danger(position, outlook)
+  comfort(spot, outlook) - comfort(position, outlook) - risk
 }
 
 // Returns how far a runner would get in this many half tiles.

@@ -24,13 +24,27 @@ fn walls_down(columns: [Int]) -> TileSet {
 
 test "a runner who's left alone strolls over to their friends" {
   hangout = vec2(30.0, 12.0)
-  outlook = Outlook { walls: yard.no_tiles(), hands: [far_away, far_away], others: [], hangout }
+  outlook = Outlook {
+    walls: yard.no_tiles(),
+    hands: [far_away, far_away],
+    others: [],
+    hangout,
+    layout: :blacktop,
+  }
+
   expect distance(after(6, vec2(20.0, 6.0), outlook), hangout) < 2.5
 }
 
 test "a runner keeps away from a hand, even one that's at their hangout" {
   hand = vec2(20.0, 10.0)
-  outlook = Outlook { walls: yard.no_tiles(), hands: [far_away, hand], others: [], hangout: hand }
+  outlook = Outlook {
+    walls: yard.no_tiles(),
+    hands: [far_away, hand],
+    others: [],
+    hangout: hand,
+    layout: :blacktop,
+  }
+
   expect distance(after(each(1, 5), vec2(22.0, 10.0), outlook), hand) > 4.0
 }
 

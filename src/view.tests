@@ -298,7 +298,7 @@ test "a new recess doesn't hold tight, even if the last one ended that way" {
 }
 
 test "the bottom line tells of the latest ring or whip for three seconds, but a break comes first" {
-  seed = each(0..4)
+  seed = each(0..6)
   var game = players.slow_class(seed), rng = random.new(seed), ticks_told = 0
   var news = "", told_until = 0
   while game.outcome() is none {
@@ -327,8 +327,8 @@ test "the bottom line tells of the latest ring or whip for three seconds, but a 
     }
   }
 
-  // Game 2 is won by tags alone.
-  expect (ticks_told == 0) == (seed == 2)
+  // Games 0, 1 and 4 are won by tags alone.
+  expect (ticks_told == 0) == [0, 1, 4].has(seed)
 }
 
 // Play has just begun, in a yard that's set out like this.
