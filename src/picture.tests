@@ -1,4 +1,5 @@
 import random
+import ./app
 import ./players
 
 // What the player sees on a tile.
@@ -115,6 +116,41 @@ test "a railing still shows between two ends that would otherwise join hands" {
   var game = recess.scene_in(layout, recess.round_the_railing, [(36, 10)])
   game.tick()
   expect sights(game)[yard.tile_at(13, 4)] == sight
+}
+
+fn text_at(game: Recess, column: Int, row: Int) -> Text {
+  var frame = Frame.new((80, 22))
+  draw(edit frame, game)
+  letters = frame.text().lines()[1 + row].char_list()
+  "{letters[1 + 2 * column]}{letters[2 + 2 * column]}"
+}
+
+test "on Friday with seed 21, three tiles start with two runners each, and say so" {
+  var friday = app.App.practice(:friday, 21)
+  friday.proceed()
+  friday.tick()
+  for (column, row) in [(33, 9), (30, 11), (16, 8)] {
+    expect text_at(friday.game, column, row) == "×2"
+  }
+
+  expect sights(friday.game).count(sight => sight is :runner(_)) == 16
+  expect friday.game.runners().size == 22
+}
+
+// This many runners stand on (20, 10).
+fn huddle(count: Size) -> Recess {
+  recess.scene_in(:blacktop, [(6, 10), (4, 10)], List.filled(count, (20, 10)))
+}
+
+test "a tile that runners share shows how many are on it" {
+  (count, text) = each((1, "Cy"), (2, "×2"), (3, "×3"), (9, "×9"), (10, "10"), (22, "22"))
+  expect text_at(huddle(count), 20, 10) == text
+}
+
+test "a runner who steps off a shared tile shows their name again" {
+  var game = huddle(3)
+  recess.put_at(edit game, 3, body.middle_of(yard.tile_at(21, 10)))
+  expect text_at(game, 20, 10) == "×2" and text_at(game, 21, 10) == "Di"
 }
 
 // Returns the color of the left half of a tile.
