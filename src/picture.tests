@@ -1,9 +1,10 @@
 import random
+import vectors { vec2 }
 import ./app
 import ./players
 
 // What the player sees on a tile.
-type Sight = ground | fixture(Kind) | arms | catcher(Text) | runner(Text)
+type Sight = ground | fixture(Kind) | arms | catcher(Text) | runner(Text) | huddle(Int)
 
 table kind_drawn_as(text: Str) -> Kind? {
   "▒▒" => :shed
@@ -30,6 +31,8 @@ fn sights(game: Recess) -> List<Sight> {
           :catcher(text)
         } else if first is 'A'..='Z' {
           :runner(text)
+        } else if text.trim_prefix("×").to_int() is some(count) {
+          :huddle(count)
         } else if ["━━", "▐▌", "▀▄", "▄▀"].has(text) {
           :arms
         } else if kind_drawn_as(text) is some(kind) {
@@ -48,21 +51,32 @@ fn names_on(tile: Tile, children: [Child], game: Recess) -> List<Text> {
   children.filter(child => game.bodies[child].tile() == tile).map(child => name_of(child))
 }
 
+fn runners_shown(sight: Sight) -> Int {
+  match sight {
+    :runner(_) => 1
+    :huddle(count) => count
+    else => 0
+  }
+}
+
 fn expect_true_picture(game: Recess) {
   (line, runners, walls) = (game.catchers.chain, game.runners(), game.walls())
   leader = line.child_from(game.catchers.lead)
   var has_runner = yard.no_tiles(), has_catcher = yard.no_tiles()
   for child in runners { has_runner[game.bodies[child].tile()] = true }
   for child in line.order { has_catcher[game.bodies[child].tile()] = true }
-  for tile, sight in sights(game) {
+  seen = sights(game)
+  expect seen.sum(runners_shown) == runners.size
+  for tile, sight in seen {
     if game.setup.layout.kind_at(tile) is some(kind) {
       expect sight == :fixture(kind)
         and walls[tile]
         and not has_runner[tile]
         and not has_catcher[tile]
     } else if has_runner[tile] {
-      // Of several things on one tile, a runner is on top, and then the leader.
-      expect sight is :runner(name) and names_on(tile, runners, game).has(name)
+      // Of several things on one tile, the runners are on top, and then the leader.
+      names = names_on(tile, runners, game)
+      expect sight == if names.size == 1 { :runner(names[0]) } else { :huddle(names.size) }
     } else if tile == game.bodies[leader].tile() {
       expect sight == :catcher(name_of(leader).upper_ascii())
     } else if has_catcher[tile] {
@@ -153,12 +167,47 @@ test "a runner who steps off a shared tile shows their name again" {
   expect text_at(game, 20, 10) == "×2" and text_at(game, 21, 10) == "Di"
 }
 
-// Returns the color of the left half of a tile.
-fn color_at(frame: Frame, tile: Tile) -> Color {
+// A place on or beside the chain, or well away from it.
+type Column = Int where 4 <= it <= 11
+type Class = List<(Column, Bool)> where it.size <= 22
+
+test "wherever runners stand, all are shown, and a tile is bright if any on it is sprinting" (
+  class: Class,
+) {
+  var game =
+    recess.scene_in(:blacktop, [(6, 10), (4, 10)], class.map(((column, _)) => (column, 10)))
+  game.steer(vec2(1.0, 0.0))
+  for i, (_, is_sprinting) in class {
+    if is_sprinting { recess.startle(edit game, 2 + i) }
+  }
+
+  expect_true_picture(game)
+  for (column, _) in class {
+    expect_runner_colors(game, column, is_bright: class.has((column, true)))
+  }
+}
+
+fn expect_runner_colors(game: Recess, column: Int, is_bright: Bool) {
+  var frame = Frame.new((80, 22))
+  draw(edit frame, game)
+  background: Color = :numbered(if is_bright { 33 } else { 25 })
+  expect style_at(frame, yard.tile_at(column, 10))
+    == Style { color: white, background, bold: is_bright }
+}
+
+test "a shared tile has the brighter colors if just one of its two runners is sprinting" {
+  var game = huddle(2)
+  expect_runner_colors(game, 20, is_bright: false)
+  recess.startle(edit game, each(2, 3))
+  expect_runner_colors(game, 20, is_bright: true)
+}
+
+// Returns the style of the left half of a tile.
+fn style_at(frame: Frame, tile: Tile) -> Style {
   var column = 0
   for run in frame.runs()[1 + tile / 39] {
     column += run.text.char_count()
-    if column > 1 + 2 * (tile % 39) { return run.style.color }
+    if column > 1 + 2 * (tile % 39) { return run.style }
   }
 
   panic("the fence is further right")
@@ -179,14 +228,14 @@ test "the two who have let go are red, and arms have the color of their strain" 
       tile = game.bodies[line.order[place]].tile()
       if seen[tile] != :catcher(name_of(line.order[place])) { continue }
       has_let_go = place == gap or place == gap + 1
-      expect color_at(frame, tile) == if has_let_go { red } else { orange }
+      expect style_at(frame, tile).color == if has_let_go { red } else { orange }
       if has_let_go { red_children += 1 }
     }
 
     holds = game.holds()
     for tile, sight in seen {
       if sight is not :arms { continue }
-      color = color_at(frame, tile)
+      color = style_at(frame, tile).color
       expect holds.any(
         hold => hold.tiles(game.bodies, game.setup.layout).has(tile)
           and strain_color(hold.strain) == color

@@ -15,6 +15,20 @@ pub fn put_at(edit game: Recess, child: Child, position: Vector) {
   game.bodies[child] = Body { position }
 }
 
+// The runner sees a hand beside them, and starts to sprint.
+pub fn startle(edit game: Recess, child: Child) {
+  spot = game.bodies[child].position
+  outlook = Outlook {
+    walls: game.walls(),
+    hands: [spot, spot],
+    others: [],
+    hangout: spot,
+    layout: game.setup.layout,
+  }
+
+  game.minds[child].think(spot, outlook)
+}
+
 // The first of the class stand in a chain along row 15, with the leader in column 28.
 pub fn stand_in_line(edit game: Recess, size: Size) {
   for child in 2..size { game.catchers.join(child, :back) }
@@ -194,6 +208,14 @@ test "everyone in a ring is caught at once, joins at the steered end and earns a
   expect game.runners() == [16] and game.score() == 300 + 600 and game.last_ring?.count == 3
   expect game.points == Points { runners: 300, rings: 600 }
   expect game.last_ring is some(ring) and ring.tiles.count(is_in => is_in) == 25
+}
+
+test "two runners who share a tile in a ring both join the chain" {
+  var game = scene(diamond, [(20.5, 10.5), (20.5, 10.5), (30.5, 10.5)])
+  line = game.order()
+  expect game.after_moving().bodies[15].tile() == game.after_moving().bodies[16].tile()
+  game.tick()
+  expect game.order() == [16, 15] + line and game.score() == 400
 }
 
 // A chain of eight has just been whipped, and is about to fence off the top left corner.
