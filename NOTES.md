@@ -16,6 +16,7 @@
 13. Each line of the tally counts only its own kind of points, and together they make the day's score.
 14. A whip bonus depends only on the chain's length, and a longer chain never earns less.
 15. Runners never keep each other from going to their friends.
+16. Unless a message covers the yard, the runners' names and counts in it add up to the number that's left to catch.
 
 ## Other rules
 - Each day has its own yard. Columns and rows count from 0, and ranges include both ends.

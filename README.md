@@ -21,6 +21,7 @@ While the window is too small, the game waits as you left it, and only Q and Ctr
 
 - **Tag** a blue runner with either end, for 100 points. They join at that end.
 - **Surround** runners to catch them all at once, in a ring or against the fence or a fixture. Two earn a bonus of 200, three 600, and five 2,000. They scatter if you charge at them, so circle wide.
+- **Count** runners who share a tile by its number, which takes the place of a name: `×2` to `×9`, and just the number from 10. It has a runner's colors, and the brighter ones if any of them is sprinting. They're caught as usual.
 - **Crack the whip** by turning and then swapping ends. The old leader swings round at about twice their speed. If they tag someone while the whip lasts, that earns a bonus of 10 for each child in the chain, up to 90. So a ring of two always beats two whips.
 - **Mind the strain.** A hairpin turn breaks a long chain, and it can't catch until the halves rejoin. To go back the way you came, swap ends.
 - **Hold tight.** For two seconds after the halves rejoin, the meter reads `hold tight` and no grip takes any strain. They catch as usual. Then strain builds from nothing. A bend that's still in the line counts like any other, so it can break the chain again.
@@ -55,7 +56,7 @@ A tick is one step of play, and there are 25 in a second. All of these rules rel
 - **Points.** A tick scores 100 for each catch, 100 × n × (n − 1) for a ring of n, any whip bonus, and nothing else. Each kind is counted apart, and with time to spare they make the day's score. Time to spare only scores in a win. One ring earns more than two smaller rings with the same runners. Counting the seconds to spare, and putting each kind on its own line of the tally, are only tested.
 - **Whip bonuses.** Only a tag by the whipped end during its whip earns one, and that tag ends the whip. It earns 10 for each child who was in the chain when the tick began, up to 90, whatever came before it. So a longer chain never earns less, a ring of two or more beats whipping each of its runners, and adding a runner to a ring beats whipping them. Nothing but a swap starts a whip. That a running swap starts one, that a standing swap earns nothing, and how long a whip lasts are only tested.
 
-The rest of movement and the runners' choices are only tested, and so is the rule that runners never keep each other from their friends. The tests include a scripted player who wins the whole week at four keys a second, recorded Mondays, whole classes who have to get past each other in every yard, chains that are whipped through a crowd without passing through anyone, and whole games in which each tick's picture is read back and compared with the walls.
+The rest of movement and the runners' choices are only tested, and so is the rule that runners never keep each other from their friends. The tests include a scripted player who wins the whole week at four keys a second, recorded Mondays, whole classes who have to get past each other in every yard, chains that are whipped through a crowd without passing through anyone, and whole games in which each tick's picture is read back and compared with the walls and with the runners who are left.
 
 The proofs are about calls that return, so they don't rule out a panic. These are checked as the game runs: that nobody is outside the fence, that a strain is a number in range, that a shoved runner has a clear tile to go to, that joined arms have clear tiles to lie on, that there's a way round the fixtures, and any index or arithmetic that isn't proved safe.
 

@@ -116,17 +116,26 @@ fn draw_catcher(edit frame: Frame, game: Recess, child: Child, name: Str, color:
   put(edit frame, game.bodies[child].tile(), name, style)
 }
 
-// Runners are brighter while they sprint.
+// A tile is brighter while any runner on it sprints.
 fn draw_runners(edit frame: Frame, game: Recess) {
-  for child in game.runners() {
-    is_alarmed = game.minds[child].is_alarmed
+  for tile, children in game.runners().group_by(child => game.bodies[child].tile()) {
+    is_alarmed = children.any(child => game.minds[child].is_alarmed)
     style = Style {
       color: white,
       background: :numbered(if is_alarmed { 33 } else { 25 }),
       bold: is_alarmed,
     }
 
-    put(edit frame, game.bodies[child].tile(), name_of(child), style)
+    put(edit frame, tile, label_for(children), style)
+  }
+}
+
+// A tile only has room for one name, so runners who share it are shown by their number.
+fn label_for(children: [Child]) -> Text {
+  match children.size {
+    1 => name_of(children[0])
+    2..=9 => "×{children.size}"
+    else => "{children.size}"
   }
 }
 
