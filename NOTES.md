@@ -37,7 +37,7 @@
 - A broken chain catches nobody. Its halves keep their order, and the loose half runs to rejoin.
 - Only the two ends can tag, and they reach 1.6 tiles. If both can reach a runner, the nearer one does, and the front wins a tie. An end tags one runner at a time, and of two in reach it takes the one whose name comes first.
 - A new catcher can't tag for 0.6 seconds. One who joins the steered end becomes the leader.
-- Runners move between tiles that are side by side, so they can't slip through a diagonal line of arms. A moving chain shoves them to the nearest clear tile on their own side of it. If they're squeezed against the fence or a fixture, or between two parts of it, they slip out along it. Only one whom a broken chain has cut off, and left no room at all, ducks under its arms.
+- Runners move between tiles that are side by side, so they can't slip through a diagonal line of arms. A moving chain shoves them to the nearest clear tile on their own side of it. If they're squeezed against the fence or a fixture, or between two parts of it, they slip out along it, as far as it takes to get clear, which on rare occasions is several tiles in one tick. Only one whom a broken chain has cut off, and left no room at all, ducks under its arms.
 - In a whole chain of four or more, the two ends join hands when they're close, which closes a ring. The leader can also pass through the chain to close one.
 - Runners who are cut off in separate pockets at the same moment count as one ring. The bonus for n runners is 100 × n × (n − 1).
 - A runner who's surrounded and in reach at the same moment counts as surrounded.
@@ -52,4 +52,6 @@
 - A catch on the last tick before the bell counts.
 - Each day has more runners, and faster ones. A day that's lost is played again with the runners in new places, and without its points. Nothing is saved between runs.
 - The clock stops while the window is too small for the yard. Q and Ctrl-C still quit, and every other key does nothing, then or later. That includes Ctrl-Z. Esc takes up to 50 ms to be read, so one that's read within 50 ms of the yard coming back is dropped too.
-- Alt with a letter counts as Esc and then that letter, since that's what a terminal sends. An arrow with Shift, Ctrl or Alt does nothing.
+- Alt with a letter counts as Esc and then that letter, since that's what a terminal sends. But Alt with a capital O doesn't pause, since some terminals begin an arrow that way.
+- An arrow with Shift, Ctrl or Alt does nothing. But on a terminal that sends Alt with an arrow as Esc and then the arrow, it pauses.
+- With Num Lock off, the number pad's middle key does nothing.
