@@ -1,19 +1,24 @@
 import random
 import vectors { vec2 }
+import ./recess { Point, along_row_15, line_from, point_on }
 
 const right: Vector = vec2(1.0, 0.0)
 const left: Vector = vec2(-1.0, 0.0)
 const up: Vector = vec2(0.0, -1.0)
 const down: Vector = vec2(0.0, 1.0)
 
-type Field { catchers: Catchers, bodies: List<Body>, layout: Layout = :blacktop }
+// A chain that has the yard to itself, with no runners and no clock.
+type Field { catchers: Catchers, bodies: List<Body>, layout: Layout }
 
-// The chain lies straight along a row, with its back at the left fence and child 0 in the lead.
-fn field_of(size: Size, row: F64 = 15.5) -> Field {
-  var catchers = Catchers.new()
-  for child in 2..size { catchers.join(child, :back) }
-  bodies = List.filled_by(size, i => Body { position: vec2(0.5 + 2.0 * F64(size - 1 - i), row) })
-  Field { catchers, bodies }
+// Takes the chain from a scene, so `line` starts with the leader.
+fn Field.new(line: [Point], layout: Layout = :blacktop, lead: End = :front) -> Field {
+  game = recess.scene(line, [], layout, lead)
+  Field { catchers: game.catchers, bodies: game.bodies, layout }
+}
+
+// A line along a row, which stretches from its leader back to the left fence.
+fn to_left_fence(size: Size, y: F64 = 15.5) -> List<Point> {
+  line_from((0.5, y), (2.0, 0.0), size).reversed()
 }
 
 fn Field.wait(edit self, ticks: Size) {
@@ -32,7 +37,7 @@ fn Field.tiles_cut_off(self) -> Int {
 }
 
 test "the middle is pulled along behind the leader" {
-  var field = field_of(4)
+  var field = Field(to_left_fence(4))
   field.run(right, 25)
   expect field.bodies[0].position.x > 13.5
   for i in 1..4 {
@@ -41,20 +46,20 @@ test "the middle is pulled along behind the leader" {
 }
 
 test "after a swap, the other end is the one that's steered" {
-  var field = field_of(6)
+  var field = Field(to_left_fence(6))
   field.swap_ends()
   field.run(up, 10)
   expect field.bodies[5].position.y < 13.5 and field.bodies[0].position.y > 15.4
 }
 
 test "a long chain can fence off nearly half of the yard" {
-  var field = field_of(12, row: 19.5)
+  var field = Field(to_left_fence(12, y: 19.5))
   field.run(up, 66)
   expect field.tiles_cut_off() > 300
 }
 
 test "running in a square closes a ring" {
-  var field = field_of(12), largest = 0
+  var field = Field(to_left_fence(12)), largest = 0
   field.run(right, 20)
   for toward in [up, left, down, right] {
     for _ in 0..17 {
@@ -67,7 +72,7 @@ test "running in a square closes a ring" {
 }
 
 test "a swap just after a turn whips the old leader round, faster than they can run" {
-  var field = field_of(6)
+  var field = Field(to_left_fence(6))
   field.run(right, 15)
   field.run(up, 6)
   var steered = copy field
@@ -80,20 +85,15 @@ test "a swap just after a turn whips the old leader round, faster than they can 
 }
 
 test "a swap leaves an end that's standing where it is" {
-  var field = field_of(6)
+  var field = Field(to_left_fence(6))
   field.swap_ends()
   field.wait(30)
-  expect field.bodies == field_of(6).bodies
+  expect field.bodies == Field(to_left_fence(6)).bodies
 }
 
 // The chain has run right and then turned up, with this end in the lead.
 fn turning_field(lead: End) -> Field {
-  var field = field_of(6)
-  if lead is :back {
-    field.bodies.reverse()
-    field.swap_ends()
-  }
-
+  var field = Field(to_left_fence(6), lead: lead)
   field.run(right, 15)
   field.run(up, 6)
   field
@@ -139,7 +139,7 @@ test "the new leader can be steered at once, while the old one is still being wh
 }
 
 test "a swap from standing is no whip, so the new leader gets the credit" {
-  var field = field_of(6)
+  var field = Field(to_left_fence(6))
   field.swap_ends()
   field.wait(1)
   expect field.catchers.closing_end() == :back
@@ -160,12 +160,12 @@ fn Field.breaks_on(edit self, legs: [(Vector, Int)]) -> Bool {
 const hairpin: List<(Vector, Int)> = [(right, 15), (up, 5), (left, 50)]
 
 test "right angles and wide turns hold, however long the chain" {
-  var field = field_of(each(2..=16))
+  var field = Field(to_left_fence(each(2..=16)))
   expect not field.breaks_on([(right, 15), (up, 20), (left, 20), (down, 20), (right, 20)])
 }
 
 test "a hairpin breaks a long chain at its most strained grip, and keeps the order" {
-  var field = field_of(each(6..=16))
+  var field = Field(to_left_fence(each(6..=16)))
   order = field.catchers.chain.order
   expect field.breaks_on(hairpin)
 
@@ -175,22 +175,22 @@ test "a hairpin breaks a long chain at its most strained grip, and keeps the ord
 }
 
 test "doubling back breaks a long chain, but swapping ends to go back doesn't" {
-  var field = field_of(10)
+  var field = Field(to_left_fence(10))
   expect field.breaks_on([(right, 15), (left, 60)])
 
-  field = field_of(10)
+  field = Field(to_left_fence(10))
   field.run(right, 40)
   field.swap_ends()
   expect not field.breaks_on([(left, 60)])
 }
 
 test "a short chain can turn as it likes" {
-  var field = field_of(each(2, 3))
+  var field = Field(to_left_fence(each(2, 3)))
   expect not field.breaks_on(hairpin)
 }
 
 test "the break is near whichever end is leading" {
-  var field = field_of(12)
+  var field = Field(to_left_fence(12))
   field.run(right, 50)
   field.swap_ends()
   expect field.breaks_on([(left, 15), (up, 5), (right, 50)])
@@ -198,7 +198,7 @@ test "the break is near whichever end is leading" {
 }
 
 test "a broken grip is no wall, until the loose half catches up" {
-  var field = field_of(10)
+  var field = Field(to_left_fence(10))
   expect field.breaks_on(hairpin)
   if each(false, true) { field.swap_ends() }
   field.run(up, 15)
@@ -215,12 +215,12 @@ fn Field.wall_tiles(self) -> List<(Int, Int)> {
 }
 
 test "the walls are the tiles under the children and their arms, and no others" {
-  expect field_of(3).wall_tiles() == [(0, 15), (1, 15), (2, 15), (3, 15), (4, 15)]
+  expect Field(to_left_fence(3)).wall_tiles() == [(0, 15), (1, 15), (2, 15), (3, 15), (4, 15)]
 }
 
 test "the ends of a chain of four or more join hands when they're within two reaches" {
   (size, apart, is_ring) = each((4, 3.15, true), (4, 3.25, false), (3, 3.15, false))
-  var field = field_of(size)
+  var field = Field(to_left_fence(size))
   field.bodies[0].position = vec2(10.5, 10.5)
   field.bodies[1].position = vec2(11.9, 11.5)
   field.bodies[size - 2].position = vec2(12.1, 11.5)
@@ -231,7 +231,7 @@ test "the ends of a chain of four or more join hands when they're within two rea
 
 // Returns a chain of ten that has just broken, and the two who let go, with the loose one last.
 fn broken_field(lead: End) -> (Field, Child, Child) {
-  var field = field_of(10)
+  var field = Field(to_left_fence(10))
   expect field.breaks_on(hairpin)
   gap = field.catchers.chain.gap else panic("it has broken")
   if lead is :front { return (field, gap, gap + 1) }
@@ -269,16 +269,6 @@ test "the halves rejoin as soon as the two who let go can reach each other, and 
   expect field.catchers.chain.is_whole() and field.catchers.chain.strains.all(strain => strain == 0)
 }
 
-// The leader stands in column 28 and the rest to their left, at the fence if they don't fit.
-fn field_from_column_28(size: Size) -> Field {
-  var field = field_of(size)
-  for child in 0..size {
-    field.bodies[child].position.x = max(28.5 - 2.0 * F64(child), 0.5)
-  }
-
-  field
-}
-
 data Break { tick: Size, grip: Size }
 
 // Runs every leg to its end, and returns all the breaks.
@@ -297,32 +287,30 @@ fn Field.all_breaks_on(edit self, legs: [(Vector, Int)]) -> List<Break> {
 }
 
 test "one hairpin breaks a chain of 14 once, behind its second child, after 2.44 seconds" {
-  var field = field_from_column_28(14)
+  var field = Field(along_row_15(14))
   expect field.all_breaks_on([(right, 30), (up, 5), (left, 300)]) == [Break { tick: 61, grip: 1 }]
 }
 
 test "one tighter hairpin breaks a chain of 20 once" {
-  var field = field_from_column_28(20)
+  var field = Field(along_row_15(20))
   expect field.all_breaks_on([(right, 30), (up, 3), (left, 300)]).size == 1
 }
 
 test "two hairpins break a chain of 10 once each" {
-  var field = field_from_column_28(10)
+  var field = Field(along_row_15(10))
   expect field.all_breaks_on([(right, 30), (up, 5), (left, 150)]).size == 1
   expect field.all_breaks_on([(up, 5), (right, 300)]).size == 1
 }
 
 test "a turn strains the same children's grips, whichever end is leading" {
-  var forward = field_of(10), backward = field_of(10)
-  backward.bodies.reverse()
-  backward.swap_ends()
+  var forward = Field(to_left_fence(10)), backward = Field(to_left_fence(10), lead: :back)
   expect forward.breaks_on(hairpin) and backward.breaks_on(hairpin)
   expect backward.catchers.chain.strains == forward.catchers.chain.strains.reversed()
 }
 
 test "a longer chain runs more slowly" {
   size = each(2..12)
-  var short = field_of(size), long = field_of(size + 1)
+  var short = Field(to_left_fence(size)), long = Field(to_left_fence(size + 1))
   short.run(right, 20)
   long.run(right, 20)
   expect long.bodies[0].velocity.x < short.bodies[0].velocity.x - 0.01
@@ -352,7 +340,7 @@ test "however it's steered, joined hands stay in reach and leave no hole" (
   size: ChainSize,
   moves: List<Move>,
 ) {
-  var field = field_of(size)
+  var field = Field(to_left_fence(size))
   for move in moves {
     match move {
       :swap => field.swap_ends()
@@ -368,7 +356,7 @@ test "however it's steered, the leader gets the credit for a ring unless a swap 
   size: ChainSize,
   moves: List<Move>,
 ) {
-  var field = field_of(size), lead = End.front, ticks_since_swap: Int? = none
+  var field = Field(to_left_fence(size)), lead = End.front, ticks_since_swap: Int? = none
   for move in moves {
     match move {
       :swap => {
@@ -389,7 +377,7 @@ test "grips take no strain for two seconds after a rejoin, and all of it at any 
   size: ChainSize,
   seed: Int,
 ) {
-  var field = field_of(size), rng = random.new(seed), rejoined_at: Int? = none
+  var field = Field(to_left_fence(size)), rng = random.new(seed), rejoined_at: Int? = none
   for tick in 0..750 {
     if rng.chance(0.03) { field.swap_ends() }
     if rng.chance(0.1) {
@@ -416,18 +404,6 @@ test "grips take no strain for two seconds after a rejoin, and all of it at any 
   }
 }
 
-// The children stand in the middles of these tiles, with the leader first.
-fn field_in(layout: Layout, places: [(Int, Int)]) -> Field {
-  bodies =
-    places.map(((column, row)) => Body { position: body.middle_of(yard.tile_at(column, row)) })
-  Field { ..field_of(places.size), bodies, layout }
-}
-
-// The rest stand to the leader's left, at the fence if they don't fit.
-fn trailing_from(column: Int, row: Int, size: Size) -> List<(Int, Int)> {
-  List.filled_by(size, i => (max(column - 2 * i, 0), row))
-}
-
 fn Field.place_of(self, child: Child) -> (Int, Int) {
   (yard.column_of(@bodies[child].tile()), yard.row_of(@bodies[child].tile()))
 }
@@ -451,7 +427,7 @@ fn Field.run_checked(edit self, toward: Vector, ticks: Size) {
 }
 
 test "the shed stops a leader, who slides along it at a slant and goes on past its corner" {
-  var field = field_in(:shed, [(6, 10), (4, 10)])
+  var field = Field([(6.5, 10.5), (4.5, 10.5)], :shed)
   for ticks in [75, 25] {
     field.run_checked(right, ticks)
     expect field.bodies[0] == Body { position: vec2(17.5, 10.5) }
@@ -462,8 +438,8 @@ test "the shed stops a leader, who slides along it at a slant and goes on past i
 }
 
 test "a leader meets a fixture just as they meet the fence" {
-  var at_fence = field_in(:blacktop, [(36, 0), (34, 0)])
-  var at_railing = field_in(:bike_racks, [(10, 0), (8, 0)])
+  var at_fence = Field([(36.5, 0.5), (34.5, 0.5)], :blacktop)
+  var at_railing = Field([(10.5, 0.5), (8.5, 0.5)], :bike_racks)
   toward = each(right, right + down)
   for _ in 0..25 {
     at_fence.run(toward, 1)
@@ -473,7 +449,7 @@ test "a leader meets a fixture just as they meet the fence" {
 }
 
 test "a leader who brushes past a fixture keeps their speed and their row" {
-  var field = field_in(:shed, [(10, 12), (8, 12)])
+  var field = Field([(10.5, 12.5), (8.5, 12.5)], :shed)
   field.bodies[0].position.y = each(12.0, 12.01, 12.4)
   field.run(right, 5)
   for _ in 0..50 {
@@ -484,7 +460,8 @@ test "a leader who brushes past a fixture keeps their speed and their row" {
 
 // Returns how long a whip lasts that's flung to the right from this column.
 fn whip_ticks(layout: Layout, column: Int) -> Int {
-  var field = field_in(layout, List.filled_by(5, i => (column - i, 3))), ticks = 0
+  var field = Field(line_from((F64(column) + 0.5, 3.5), (-1.0, 0.0), 5), layout)
+  var ticks = 0
   field.bodies[0].velocity = right * 8.0
   field.swap_ends()
   while field.catchers.closing_end() == :front {
@@ -501,21 +478,21 @@ test "a railing stops a whip as short as the fence does" {
 }
 
 test "a right angle round the shed's corner holds, however long the chain" {
-  var field = field_in(:shed, trailing_from(14, 12, each(2..=24)))
+  var field = Field(line_from((14.5, 12.5), (-2.0, 0.0), each(2..=24)), :shed)
   while field.bodies[0].position.x < 22.8 { field.run_checked(right, 1) }
   expect not field.breaks_on([(up, 50)]) and field.place_of(0) == (23, 0)
 }
 
 test "a hairpin round the end of a railing breaks a long chain, and not a short one" {
   (size, breaks) = each((3, false), (12, true))
-  var field = field_in(:garden, trailing_from(28, 4, size))
-  for edit own in field.bodies { own.position.x = min(57.0 - own.position.x, 38.5) }
+  var field = Field(line_from((28.5, 4.5), (2.0, 0.0), size), :garden)
   while field.bodies[0].position.x > 24.0 { field.run_checked(left, 1) }
   expect field.breaks_on([(down, 7), (right, 25)]) == breaks
 }
 
 fn play_wildly(layout: Layout, size: Size, seed: Int) {
-  var field = field_in(layout, trailing_from(16, 10, size)), rng = random.new(seed)
+  var field = Field(line_from((16.5, 10.5), (-2.0, 0.0), size), layout)
+  var rng = random.new(seed)
   for _ in 0..60 {
     if rng.chance(0.3) { field.swap_ends() }
     aim = vec2(8.0 + 28.0 * rng.float(), 20.0 * rng.float())
@@ -556,7 +533,7 @@ fn Field.wait_to_rejoin(edit self) -> Int {
 }
 
 test "a loose half runs round the end of a railing to rejoin, and not through it" {
-  var field = field_in(:bike_racks, [(10, 2), (12, 2), (14, 2), (16, 2)])
+  var field = Field([(10.5, 2.5), (12.5, 2.5), (14.5, 2.5), (16.5, 2.5)], :bike_racks)
   field.break_at(1)
   field.run_checked(still, 25)
   expect field.place_of(2) == (14, 2) and field.wait_to_rejoin() <= 100
@@ -564,11 +541,8 @@ test "a loose half runs round the end of a railing to rejoin, and not through it
   expect field.catchers.chain.order == [0, 1, 2, 3] and field.catchers.hold_tight_left == 50
 }
 
-fn clear_places(layout: Layout) -> List<(Int, Int)> {
-  List
-    .filled_by(780, tile => tile)
-    .filter(tile => not layout.is_solid(tile))
-    .map(tile => (tile % 39, tile / 39))
+fn clear_tiles(layout: Layout) -> List<Int> {
+  List.filled_by(780, tile => tile).filter(tile => not layout.is_solid(tile))
 }
 
 test "wherever the halves are, they rejoin within ten seconds if the leader stands" (
@@ -576,12 +550,13 @@ test "wherever the halves are, they rejoin within ten seconds if the leader stan
   seed: Int,
 ) {
   set_time_limit(120s)
-  var rng = random.new(seed), places = clear_places(layout)
-  rng.shuffle(edit places)
-  for pair in places[..20].chunks(2) {
+  var rng = random.new(seed), tiles = clear_tiles(layout)
+  rng.shuffle(edit tiles)
+  for pair in tiles[..20].chunks(2) {
     size = rng.between(2, 24)
     grip = rng.below(size - 1)
-    var field = field_in(layout, List.filled_by(size, i => pair[if i <= grip { 0 } else { 1 }]))
+    line = List.filled_by(size, i => point_on(pair[if i <= grip { 0 } else { 1 }]))
+    var field = Field(line, layout)
     field.break_at(grip)
     if rng.chance(0.5) { field.swap_ends() }
     expect field.wait_to_rejoin() <= 250
@@ -613,11 +588,11 @@ fn Field.leads_to(edit self, goal: Tile) -> Bool {
 
 test "a whole chain can be led to every clear tile, one after another" {
   set_time_limit(120s)
-  var field = field_in(each(Layout.all), trailing_from(16, 10, each(3, 24)))
+  var field = Field(line_from((16.5, 10.5), (-2.0, 0.0), each(3, 24)), each(Layout.all))
 
   // With no strain, a chain that snagged couldn't get free by breaking.
   field.catchers.hold_tight_left = 1_000_000
-  var places = clear_places(field.layout), rng = random.new(1)
-  rng.shuffle(edit places)
-  for (column, row) in places { expect field.leads_to(yard.tile_at(column, row)) }
+  var tiles = clear_tiles(field.layout), rng = random.new(1)
+  rng.shuffle(edit tiles)
+  for tile in tiles { expect field.leads_to(tile) }
 }

@@ -127,7 +127,7 @@ test "in every yard, the picture has each fixture on every tick, and nothing cov
 test "a railing still shows between two ends that would otherwise join hands" {
   (layout, sight) =
     each((Layout.bike_racks, Sight.fixture(:railing)), (Layout.blacktop, Sight.arms))
-  var game = recess.scene_in(layout, recess.round_the_railing, [(36, 10)])
+  var game = recess.scene(recess.round_the_railing, [(36.5, 10.5)], layout)
   game.tick()
   expect sights(game)[yard.tile_at(13, 4)] == sight
 }
@@ -153,7 +153,7 @@ test "on Friday with seed 21, three tiles start with two runners each, and say s
 
 // This many runners stand on (20, 10).
 fn huddle(count: Size) -> Recess {
-  recess.scene_in(:blacktop, [(6, 10), (4, 10)], List.filled(count, (20, 10)))
+  recess.scene(recess.starting_pair, List.filled(count, (20.5, 10.5)))
 }
 
 test "a tile that runners share shows how many are on it" {
@@ -175,7 +175,7 @@ test "wherever runners stand, all are shown, and a tile is bright if any on it i
   class: Class,
 ) {
   var game =
-    recess.scene_in(:blacktop, [(6, 10), (4, 10)], class.map(((column, _)) => (column, 10)))
+    recess.scene(recess.starting_pair, class.map(((column, _)) => (F64(column) + 0.5, 10.5)))
   game.steer(vec2(1.0, 0.0))
   for i, (_, is_sprinting) in class {
     if is_sprinting { recess.startle(edit game, 2 + i) }

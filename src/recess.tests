@@ -1,14 +1,44 @@
 import math
 import ./players
 
-// Places a chain, from its front to its back, and then the runners. Children are numbered in that
-// order. Runners have no speed, so they hardly move in a tick or two.
-fn scene(line: [(F64, F64)], runners: [(F64, F64)], seconds: Size = 60) -> Recess {
-  setup = Setup { runner_count: line.size + runners.size - 2, runner_speed: 0.0, seconds }
+// A position in the yard. The middle of the tile in column 3 and row 4 is (3.5, 4.5).
+pub type Point = (F64, F64)
+
+pub fn point_on(tile: Tile) -> Point { (body.middle_of(tile).x, body.middle_of(tile).y) }
+
+// Returns evenly spaced points. Any that don't fit in the yard are at the fence.
+pub fn line_from(first: Point, step: Point, size: Size) -> List<Point> {
+  List.filled_by(size, i => {
+    point = body.within_fence(vec2(first.0, first.1) + vec2(step.0, step.1) * F64(i))
+    (point.x, point.y)
+  })
+}
+
+// Starts a recess with the chain on `line`, leader first. Children are numbered from the chain's
+// front to its back, and then the runners. Runners have no top speed, so they only stroll, and
+// hardly move in a tick or two.
+pub fn scene(
+  line: [Point],
+  runners: [Point],
+  layout: Layout = :blacktop,
+  lead: End = :front,
+  seconds: Size = 60,
+) -> Recess {
+  setup = Setup { runner_count: line.size + runners.size - 2, runner_speed: 0.0, seconds, layout }
   var game = Recess.new(setup, 1)
-  for child in 2..line.size { game.catchers.join(child, :back) }
-  for child, (x, y) in line + runners { game.bodies[child] = Body { position: vec2(x, y) } }
+  if lead is :back { game.swap_ends() }
+  stand_chain(edit game, line)
+  for i, (x, y) in runners { put_at(edit game, line.size + i, vec2(x, y)) }
   game
+}
+
+// Stands the chain of a recess that has begun on `line`, leader first. If the chain is too short
+// for that, the first runners join its back, and score nothing.
+pub fn stand_chain(edit game: Recess, line: [Point]) {
+  for child in game.runners()[..line.size - game.order().size] { game.catchers.join(child, :back) }
+  for place, (x, y) in line {
+    put_at(edit game, game.catchers.chain.child_from(game.catchers.lead, place), vec2(x, y))
+  }
 }
 
 pub fn put_at(edit game: Recess, child: Child, position: Vector) {
@@ -29,14 +59,6 @@ pub fn startle(edit game: Recess, child: Child) {
   game.minds[child].think(spot, outlook)
 }
 
-// The first of the class stand in a chain along row 15, with the leader in column 28.
-pub fn stand_in_line(edit game: Recess, size: Size) {
-  for child in 2..size { game.catchers.join(child, :back) }
-  for child in 0..size {
-    put_at(edit game, child, vec2(28.5 - 2.0 * F64(child), 15.5))
-  }
-}
-
 pub fn ring_bell(edit game: Recess) { leave_seconds(edit game, 0) }
 
 pub fn leave_seconds(edit game: Recess, seconds: Size) {
@@ -45,7 +67,10 @@ pub fn leave_seconds(edit game: Recess, seconds: Size) {
 
 fn Recess.order(self) -> List<Child> { @catchers.chain.order }
 
-const straight: List<(F64, F64)> = [(16.5, 5.5), (14.5, 5.5), (12.5, 5.5), (10.5, 5.5)]
+// This is where the two who are it start every recess.
+pub const starting_pair: List<Point> = [(6.5, 10.5), (4.5, 10.5)]
+
+const straight: List<Point> = [(16.5, 5.5), (14.5, 5.5), (12.5, 5.5), (10.5, 5.5)]
 
 test "a runner joins at the end that tagged them, whichever end is leading" {
   var game = scene(straight, [(9.2, 5.5), (17.8, 5.5), (30.0, 15.0)])
@@ -112,7 +137,7 @@ test "a new catcher can't tag until they have a grip" {
 
 // A chain of ten that has just broken in a hairpin turn, and a runner in the far corner.
 fn broken_chain() -> Recess {
-  var game = scene(List.filled_by(10, i => (18.5 - 2.0 * F64(i), 17.5)), [(38.5, 0.5)])
+  var game = scene(line_from((18.5, 17.5), (-2.0, 0.0), 10), [(38.5, 0.5)])
   for (toward, ticks) in [(vec2(1.0, 0.0), 15), (vec2(0.0, -1.0), 5), (vec2(-1.0, 0.0), 50)] {
     game.steer(toward)
     for _ in 0..ticks {
@@ -133,12 +158,8 @@ test "a broken chain tags nobody" {
 
 // The last two of ten stand across the runner's corner, and the rest are along the top fence.
 fn Recess.corner_the_runner(edit self) {
-  for child in 0..9 {
-    @bodies[child] = Body { position: vec2(29.5 + F64(child), 0.5) }
-  }
-
-  @bodies[9] = Body { position: vec2(38.5, 1.5) }
-  @bodies[10] = Body { position: vec2(38.5, 0.5) }
+  stand_chain(edit self, line_from((29.5, 0.5), (1.0, 0.0), 9) + [(38.5, 1.5)])
+  put_at(edit self, 10, vec2(38.5, 0.5))
 }
 
 test "a broken chain surrounds nobody, even if one half has cut them off" {
@@ -180,7 +201,7 @@ test "a catch on the last tick counts, and one after the bell doesn't" {
 }
 
 // A diamond around (20.5, 10.5), with both ends at its top.
-const diamond: List<(F64, F64)> = [
+const diamond: List<Point> = [
   (20.5, 6.5),
   (21.5, 7.5),
   (22.5, 8.5),
@@ -219,8 +240,8 @@ test "two runners who share a tile in a ring both join the chain" {
 }
 
 // A chain of eight has just been whipped, and is about to fence off the top left corner.
-pub fn whip_round_corner(runners: [(F64, F64)]) -> Recess {
-  var game = scene(List.filled_by(8, i => (10.5 - 1.4 * F64(i), 5.5 + 0.4 * F64(i))), runners)
+pub fn whip_round_corner(runners: [Point]) -> Recess {
+  var game = scene(line_from((10.5, 5.5), (-1.4, 0.4), 8), runners)
   game.bodies[0].velocity = vec2(0.0, -8.0)
   game.swap_ends()
   game
@@ -257,7 +278,7 @@ test "a ring whose ends can't reach each other catches nobody" {
 }
 
 test "a corner can be fenced off, and one runner alone earns no bonus" {
-  line = List.filled_by(7, i => (6.5 - F64(i), 0.5 + F64(i)))
+  line = line_from((6.5, 0.5), (-1.0, 1.0), 7)
   var game = scene(line, [(1.5, 1.5), (30.5, 10.5)])
   game.tick()
   expect game.runners() == [8] and game.score() == 100
@@ -269,7 +290,7 @@ test "a corner can be fenced off, and one runner alone earns no bonus" {
 }
 
 test "a line across the yard catches those on its smaller side" {
-  line = List.filled_by(11, i => (15.5, 0.5 + 1.9 * F64(i)))
+  line = line_from((15.5, 0.5), (0.0, 1.9), 11)
   var game = scene(line, [(5.5, 5.5), (30.5, 10.5), (13.5, 10.5), (17.5, 10.5)])
   game.tick()
   expect game.runners() == [12, 14] and game.score() == 200 + 200
@@ -291,50 +312,38 @@ test "a runner who's surrounded and in reach is caught once, by the end that clo
   expect game.order() == [15] + line and game.score() == 100
 }
 
-// Like `scene`, but in any yard, with everyone in the middle of a tile.
-pub fn scene_in(layout: Layout, line: [(Int, Int)], runners: [(Int, Int)]) -> Recess {
-  var game = scene(middles(line), middles(runners))
-  game.setup.layout = layout
-  game.hangouts = Recess.new(game.setup, 1).hangouts
-  game
-}
-
-fn middles(places: [(Int, Int)]) -> List<(F64, F64)> {
-  places.map(((column, row)) => (F64(column) + 0.5, F64(row) + 0.5))
-}
-
-fn down_column(column: Int, first_row: Int, size: Size) -> List<(Int, Int)> {
-  List.filled_by(size, i => (column, first_row + 2 * i))
-}
-
 test "a chain across both gates of the ball court catches everyone in it" {
-  runners = [(30, 4), (33, 10), (36, 16), (10, 10)]
-  var game = scene_in(:ball_court, down_column(25, 2, 8), runners)
+  runners = [(30.5, 4.5), (33.5, 10.5), (36.5, 16.5), (10.5, 10.5)]
+  var game = scene(line_from((25.5, 2.5), (0.0, 2.0), 8), runners, :ball_court)
   line = game.order()
   game.tick()
   expect game.order() == [10, 9, 8] + line and game.score() == 900
 
   (layout, size) = each((Layout.ball_court, 7), (Layout.blacktop, 8))
-  game = scene_in(layout, down_column(25, 2, size), runners)
+  game = scene(line_from((25.5, 2.5), (0.0, 2.0), size), runners, layout)
   game.tick()
   expect game.runners().size == 4
 }
 
 test "a chain closes the garden even if it only touches a railing at a corner" {
-  runners = [(28, 8), (30, 11), (36, 10)]
-  var game = scene_in(:garden, down_column(23, 5, 5), runners)
+  runners = [(28.5, 8.5), (30.5, 11.5), (36.5, 10.5)]
+  var game = scene(line_from((23.5, 5.5), (0.0, 2.0), 5), runners, :garden)
   game.tick()
   expect game.runners() == [7] and game.score() == 400
   expect game.last_ring is some(ring) and ring.tiles.count(is_in => is_in) == 64
 
-  game = scene_in(:garden, down_column(23, 4, 5), runners)
+  game = scene(line_from((23.5, 4.5), (0.0, 2.0), 5), runners, :garden)
   game.tick()
   expect game.runners() == [5, 6, 7]
 }
 
 test "a fixture's tiles count for neither side of a line down the middle" {
   layout = each(Layout.blacktop, Layout.bike_racks, Layout.ball_court)
-  var game = scene_in(layout, down_column(19, 0, 10) + [(19, 19)], [(5, 10), (33, 10)])
+  var game = scene(
+    line_from((19.5, 0.5), (0.0, 2.0), 10) + [(19.5, 19.5)],
+    [(5.5, 10.5), (33.5, 10.5)],
+    layout,
+  )
   game.tick()
   if layout is :ball_court {
     expect game.runners() == [11] and game.score() == 100
@@ -344,24 +353,24 @@ test "a fixture's tiles count for neither side of a line down the middle" {
   }
 }
 
-pub const round_the_railing: List<(Int, Int)> = [
-  (12, 4),
-  (12, 6),
-  (12, 8),
-  (14, 8),
-  (14, 6),
-  (14, 4),
+pub const round_the_railing: List<Point> = [
+  (12.5, 4.5),
+  (12.5, 6.5),
+  (12.5, 8.5),
+  (14.5, 8.5),
+  (14.5, 6.5),
+  (14.5, 4.5),
 ]
 
 test "the ends don't join hands through a railing" {
   (layout, hold_count) = each((Layout.bike_racks, 5), (Layout.blacktop, 6))
-  var game = scene_in(layout, round_the_railing, [(36, 10)])
+  var game = scene(round_the_railing, [(36.5, 10.5)], layout)
   game.tick()
   expect game.holds().size == hold_count
 }
 
 test "nobody is tagged through a railing, however close to it they both are" {
-  var game = scene_in(:bike_racks, [(12, 3), (10, 3)], [(14, 3)])
+  var game = scene([(12.5, 3.5), (10.5, 3.5)], [(14.5, 3.5)], :bike_racks)
   game.bodies[0].position = vec2(each(12.5, 12.999), each(3.0, 3.5))
   game.bodies[2].position = vec2(14.0, each(3.2, 3.5))
   expect game.distance_to(:front, 2) < 1.6
@@ -371,25 +380,17 @@ test "nobody is tagged through a railing, however close to it they both are" {
 }
 
 test "if the nearer end is behind a railing, the other one tags" {
-  var game = scene([(12.9, 7.5), (13.9, 8.9)], [(14.1, 7.5)])
-  game.setup.layout = :bike_racks
+  var game = scene([(12.9, 7.5), (13.9, 8.9)], [(14.1, 7.5)], :bike_racks)
   game.tag_runners()
   expect game.order() == [0, 1, 2]
 }
 
-// The chain stands along row 15, two columns apart, with its leader in column 28 and the rest to
-// the left. One more runner is far away.
-fn standing_chain(size: Size, runners: [(Int, Int)], lead: End = :front) -> Recess {
-  line = List.filled_by(size, i => (28 - 2 * i, 15))
-  var game =
-    scene_in(:blacktop, if lead is :front { line } else { line.reversed() }, runners + [(36, 2)])
-  if lead is :back { game.swap_ends() }
-  game
-}
+// The leader is in column 28 of row 15, and the rest are at arm's length to the left.
+pub fn along_row_15(size: Size) -> List<Point> { line_from((28.5, 15.5), (-2.0, 0.0), size) }
 
-// The same, but its leader is running up.
-pub fn running_chain(size: Size, runners: [(Int, Int)], lead: End = :front) -> Recess {
-  var game = standing_chain(size, runners, lead)
+// The chain is along row 15, and its leader is running up. One more runner is far away.
+pub fn running_chain(size: Size, runners: [Point], lead: End = :front) -> Recess {
+  var game = scene(along_row_15(size), runners + [(36.5, 2.5)], lead: lead)
   game.run_up()
   game
 }
@@ -410,9 +411,10 @@ fn Recess.scores_over(edit self, ticks: Size) -> List<Int> {
 }
 
 test "a tag by the whip earns 10 for each child in the chain, once, whichever end was leading" {
-  (size, row, scores) = each((6, 12, [0, 0, 160]), (8, 12, [0, 0, 180]), (2, 13, [120, 120, 120]))
+  (size, y, scores) =
+    each((6, 12.5, [0, 0, 160]), (8, 12.5, [0, 0, 180]), (2, 13.5, [120, 120, 120]))
   lead = each(End.all)
-  var game = running_chain(size, [(28, row)], lead)
+  var game = running_chain(size, [(28.5, y)], lead)
   game.swap_ends()
   expect game.scores_over(3) == scores and game.catchers.chain.child_from(lead) == size
   _ = game.scores_over(25)
@@ -420,19 +422,19 @@ test "a tag by the whip earns 10 for each child in the chain, once, whichever en
 }
 
 test "a tag by the leader earns no whip bonus" {
-  var game = running_chain(6, [(28, 12)], each(End.all))
+  var game = running_chain(6, [(28.5, 12.5)], each(End.all))
   game.steer(vec2(0.0, -1.0))
   expect game.scores_over(5) == [0, 0, 0, 0, 100]
 }
 
 test "a swap from standing is no whip, and earns no bonus" {
-  var game = standing_chain(6, [(28, 14)], each(End.all))
+  var game = scene(along_row_15(6), [(28.5, 14.5), (36.5, 2.5)], lead: each(End.all))
   game.swap_ends()
   expect game.scores_over(1) == [100]
 }
 
 test "the steered end earns no bonus during a whip, and its catch doesn't end the whip" {
-  var game = running_chain(6, [(17, 15), (28, 12)], each(End.all))
+  var game = running_chain(6, [(17.5, 15.5), (28.5, 12.5)], each(End.all))
   game.swap_ends()
 
   // By the time that the whip lands, the chain has seven.
@@ -440,14 +442,14 @@ test "the steered end earns no bonus during a whip, and its catch doesn't end th
 }
 
 test "a catch by the other end in the same tick doesn't count toward the whip's bonus" {
-  runners = each([(17, 15), (28, 14)], [(28, 14), (17, 15)])
+  runners = each([(17.5, 15.5), (28.5, 14.5)], [(28.5, 14.5), (17.5, 15.5)])
   var game = running_chain(6, runners, each(End.all))
   game.swap_ends()
   expect game.scores_over(1) == [260]
 }
 
 test "a tag on a whip's last tick earns the bonus, and one on the next doesn't" {
-  var game = running_chain(6, [(5, 2)])
+  var game = running_chain(6, [(5.5, 2.5)])
   game.swap_ends()
   while game.after_moving().after_moving().catchers.whipped_end() is not none { game.tick() }
   expect game.ticks > 10
@@ -458,15 +460,11 @@ test "a tag on a whip's last tick earns the bonus, and one on the next doesn't" 
   expect game.scores_over(1) == [if is_late { 100 } else { 160 }]
 }
 
-// Stands the chain in a row, and has its leader catch the first runner, by a whip or a plain tag.
+// Has the leader catch the first runner in the next tick, by a whip or a plain tag.
 pub fn catch_next(edit game: Recess, by_whip: Bool) {
   for child in game.runners() { put_at(edit game, child, vec2(36.5, 2.5)) }
   size = game.order().size
-  for place in 0..size {
-    child = game.catchers.chain.child_from(game.catchers.lead, place)
-    put_at(edit game, child, vec2(28.5 - F64(place), 15.5))
-  }
-
+  stand_chain(edit game, line_from((28.5, 15.5), (-1.0, 0.0), size))
   (game.front_ready_at, game.back_ready_at) = (0, 0)
   put_at(edit game, game.runners()[0], vec2(28.5, 14.0))
   if by_whip {
@@ -478,12 +476,10 @@ pub fn catch_next(edit game: Recess, by_whip: Bool) {
   expect game.order().size == size + 1
 }
 
-// Stands a chain of eight across the top left corner, and has it catch three runners there.
+// Has a chain of eight catch three runners in the next tick, in the top left corner.
 pub fn ring_three(edit game: Recess) {
-  for place, child in game.order() {
-    put_at(edit game, child, vec2(7.5 - F64(place), 0.5 + F64(place)))
-  }
-
+  expect game.order().size == 8
+  stand_chain(edit game, line_from((7.5, 0.5), (-1.0, 1.0), 8))
   for i, child in game.runners()[..3] { put_at(edit game, child, vec2(1.5 + F64(i), 1.5)) }
   game.tick()
   expect game.order().size == 11
@@ -523,7 +519,7 @@ test "runners who are whipped one by one never score as much as a ring round the
 
 // Returns where a runner is on each tick, and expects them to reach friends who stay put, in time.
 fn stroll(layout: Layout, from: Tile, friends: Tile, seconds: Size) -> List<Tile> {
-  var game = scene_in(layout, [(6, 10), (4, 10)], [(from % 39, from / 39)])
+  var game = scene(starting_pair, [point_on(from)], layout)
   var way: List<Tile> = [from]
   game.hangouts = List.filled(group_count, body.middle_of(friends))
   while game.ticks < seconds * 25 and not game.is_with_friends(2) {
@@ -567,12 +563,12 @@ fn Recess.expect_everyone_arrives(edit self, seconds: Size) {
 
 test "two runners who meet head on get past each other" {
   (layout, first, second, seconds) = each(
-    (Layout.blacktop, (25, 10), (15, 10), 10),
-    (Layout.ball_court, (30, 10), (22, 10), 10),
-    (Layout.garden, (31, 10), (35, 10), 20),
+    (Layout.blacktop, (25.5, 10.5), (15.5, 10.5), 10),
+    (Layout.ball_court, (30.5, 10.5), (22.5, 10.5), 10),
+    (Layout.garden, (31.5, 10.5), (35.5, 10.5), 20),
   )
 
-  var game = scene_in(layout, [(6, 10), (4, 10)], [first, second])
+  var game = scene(starting_pair, [first, second], layout)
   game.hangouts[2 % group_count] = game.bodies[3].position
   game.hangouts[3 % group_count] = game.bodies[2].position
   game.expect_everyone_arrives(seconds)
@@ -718,18 +714,10 @@ test "whatever the player does, the chain only grows at its ends, and nobody is 
 
 test "runners let an end circle them, so a ring can be closed in real play" {
   var game = Recess.new(Setup { runner_count: 15, runner_speed: 8.0, seconds: 60 }, 1)
-  for child in 2..14 { game.catchers.join(child, :back) }
   lead = each(End.all)
   if lead is :back { game.swap_ends() }
-  for place in 0..14 {
-    child = game.catchers.chain.child_from(lead, place)
-    game.bodies[child] = Body { position: vec2(14.5 - F64(place), 14.5) }
-  }
-
-  for child in 14..17 {
-    game.bodies[child] = Body { position: vec2(F64(child) + 5.5, 10.5) }
-  }
-
+  stand_chain(edit game, line_from((14.5, 14.5), (-1.0, 0.0), 14))
+  for child in 14..17 { put_at(edit game, child, vec2(F64(child) + 5.5, 10.5)) }
   game.hangouts = List.filled(group_count, vec2(20.5, 10.5))
 
   legs = [(vec2(1.0, 0.0), 36), (vec2(0.0, -1.0), 28), (vec2(-1.0, 0.0), 28), (vec2(0.0, 1.0), 30)]
@@ -750,7 +738,7 @@ test "runners let an end circle them, so a ring can be closed in real play" {
 }
 
 test "a chain that moves sideways sweeps a runner ahead of it" {
-  var game = scene(List.filled_by(5, i => (10.9, 2.5 + F64(i))), [(11.1, 4.5)])
+  var game = scene(line_from((10.9, 2.5), (0.0, 1.0), 5), [(11.1, 4.5)])
   for child in 0..5 { game.bodies[child].velocity = vec2(12.0, 0.0) }
   game.steer(vec2(1.0, 0.0))
   game.tick()
@@ -772,7 +760,7 @@ test "a ring that bumps a runner from outside doesn't swallow them" {
 }
 
 test "a slanting chain doesn't hop over a runner" {
-  var game = scene(List.filled_by(7, i => (10.95 + F64(i), 10.95 - F64(i))), [(14.5, 7.5)])
+  var game = scene(line_from((10.95, 10.95), (1.0, -1.0), 7), [(14.5, 7.5)])
   game.slide(1.0, 1.0)
   game.tick()
   expect game.bodies[3].tile() == yard.tile_at(14, 8)
@@ -782,7 +770,7 @@ test "a slanting chain doesn't hop over a runner" {
 }
 
 test "a runner who's squeezed against the fence slips out along it, and not through the chain" {
-  var game = scene(List.filled_by(7, i => (10.5 + F64(i), 1.05)), [(12.5, 0.5)])
+  var game = scene(line_from((10.5, 1.05), (1.0, 0.0), 7), [(12.5, 0.5)])
   game.slide(0.0, -1.0)
   game.move_everyone()
   expect game.bodies[2].tile() == yard.tile_at(12, 0)
@@ -790,8 +778,7 @@ test "a runner who's squeezed against the fence slips out along it, and not thro
 }
 
 test "a runner who's squeezed against a railing slips out along it, and not through it" {
-  var game = scene(List.filled_by(7, i => (25.5 + F64(i), 7.05)), [(27.5, 6.5)])
-  game.setup.layout = :garden
+  var game = scene(line_from((25.5, 7.05), (1.0, 0.0), 7), [(27.5, 6.5)], :garden)
   game.slide(0.0, -1.0)
   game.move_everyone()
   expect game.bodies[2].tile() == yard.tile_at(27, 6)
@@ -800,7 +787,7 @@ test "a runner who's squeezed against a railing slips out along it, and not thro
 
 test "a chain that slides past runners without touching them leaves them where they are" {
   spots = [(12.5, 7.5), (13.5, 8.5)]
-  var game = scene(List.filled_by(7, i => (10.05 + F64(i), 10.95 - F64(i))), spots)
+  var game = scene(line_from((10.05, 10.95), (1.0, -1.0), 7), spots)
   game.slide(-1.0, 1.0)
   game.tick()
   expect game.bodies[3].tile() == yard.tile_at(12, 8)
@@ -861,13 +848,13 @@ test "among fixtures, the chain passes through no runner, and shoves none onto o
 ) {
   set_time_limit(120s)
   (layout, start) = each(
-    (Layout.shed, (17, 10)),
-    (Layout.bike_racks, (12, 5)),
-    (Layout.ball_court, (25, 10)),
-    (Layout.garden, (28, 10)),
+    (Layout.shed, (17.5, 10.5)),
+    (Layout.bike_racks, (12.5, 5.5)),
+    (Layout.ball_court, (25.5, 10.5)),
+    (Layout.garden, (28.5, 10.5)),
   )
 
-  play_in_a_crowd(scene_in(layout, List.filled(size, start), List.filled(12, (0, 0))), seed)
+  play_in_a_crowd(scene(List.filled(size, start), List.filled(12, (0.5, 0.5)), layout), seed)
 }
 
 fn play_in_a_crowd(take game: Recess, seed: Int) {

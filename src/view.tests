@@ -217,7 +217,10 @@ fn Player.is_told_to_hold_tight(edit self) -> Bool { @look().contains("Strain ho
 // A chain of 14 has broken in a hairpin through a gate, and its halves have just rejoined.
 fn player_at_rejoin() -> Player {
   var player = Player { app: app.playing_on(:thursday), session: ui.Session.new((80, 24)) }
-  app.arrange(edit player.app, (edit game) => recess.stand_in_line(edit game, 14))
+  app.arrange(
+    edit player.app,
+    (edit game) => recess.stand_chain(edit game, recess.along_row_15(14)),
+  )
   for (key, ticks) in [("d", 30), ("w", 5), ("a", 26)] { player.play_alone(key, ticks) }
   expect player.app.game.catchers.chain.gap == 1
   while not player.app.game.catchers.chain.is_whole() {
@@ -341,7 +344,7 @@ fn player_in(game: Recess) -> Player {
 fn bottom_line(screen: Str) -> Text { screen.lines()[23].trim() }
 
 test "the bottom line names a whipped runner for three seconds of play, in a ring's style" {
-  var player = player_in(recess.running_chain(6, [(28, 12)], each(chain.End.all)))
+  var player = player_in(recess.running_chain(6, [(28.5, 12.5)], each(chain.End.all)))
   expect bottom_line(player.play(" ", 2)) == key_help
   shown = player.play("", 1)
   expect shown.contains("Score 160") and bottom_line(shown) == "Whipped Fi! Bonus 60"
@@ -366,7 +369,7 @@ test "whips with chains of 19 and 20 score 190 each, which is less than a ring o
 }
 
 test "a tag by the leader is no news" {
-  var player = player_in(recess.running_chain(6, [(28, 12)]))
+  var player = player_in(recess.running_chain(6, [(28.5, 12.5)]))
   shown = player.play("\x1b[A", 5)
   expect shown.contains("Score 100") and bottom_line(shown) == key_help
 }
