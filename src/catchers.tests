@@ -7,6 +7,11 @@ const left: Vector = vec2(-1.0, 0.0)
 const up: Vector = vec2(0.0, -1.0)
 const down: Vector = vec2(0.0, 1.0)
 
+// Lets a test of the screen choose the strain.
+pub fn strain_every_grip(edit catchers: Catchers, strain: Size) {
+  catchers.chain.bear(List.filled(catchers.chain.strains.size, strain))
+}
+
 // A chain that has the yard to itself, with no runners and no clock.
 type Field { catchers: Catchers, bodies: List<Body>, layout: Layout }
 

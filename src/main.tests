@@ -85,16 +85,23 @@ test "it says so if there's no terminal" {
   expect main() == 1 and Log.lines.any(line => line.contains("can't use the terminal"))
 }
 
-// Starts play with these options, quits after a second, and returns all that was drawn.
-fn drawn_with(arguments: List<Text>) -> List<u8> {
+// Starts play with these options, types these keys, quits, and returns all that was drawn.
+fn drawn_with(arguments: List<Text>, keys: Str = "") -> List<u8> {
   with Env = FakeEnv { arguments },
       Stdin = FakeStdin { input: [], stays_open: true },
       Stdout, Console = FakeStdout.new() {
-    Stdin.after(1s, "\r")
+    Stdin.after(1s, "\r{keys}")
     Stdin.after(2s, "q")
     expect main() == 0
     Stdout.out
   }
+}
+
+// Main has the library read Alt as Esc, which a Session doesn't.
+test "Up with Shift, Alt or Ctrl, or the middle key, changes nothing that's drawn" {
+  run_as_written()
+  key = each("\x1b[1;2A", "\x1b[1;3A", "\x1b[1;5A", "\x1b[E")
+  expect drawn_with(["--seed", "7"], "d{key}") == drawn_with(["--seed", "7"], "d")
 }
 
 test "the same seed starts the runners in the same places, and another doesn't" {

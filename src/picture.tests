@@ -246,3 +246,25 @@ test "the two who have let go are red, and arms have the color of their strain" 
 
   expect red_children > 0 and red_arms > 0
 }
+
+test "the leader has color 231, and the other end 226" {
+  game = recess.scene(recess.starting_pair, [(36.5, 10.5)], lead: each(chain.End.all))
+  var frame = Frame.new((80, 22))
+  draw(edit frame, game)
+  expect style_at(frame, yard.tile_at(6, 10)).color == :numbered(231)
+  expect style_at(frame, yard.tile_at(4, 10)).color == :numbered(226)
+}
+
+test "the ground in a ring sparkles for ten ticks, and then thins out until the 20th" {
+  line = recess.line_from((6.5, 0.5), (-1.0, 1.0), 7)
+  var game = recess.scene(line, [(1.5, 1.5), (36.5, 10.5)]), counts = List<Int>()
+  corner = List.filled_by(780, tile => tile).filter(tile => tile % 39 + tile / 39 < 6)
+  for _ in 0..30 {
+    game.tick()
+    expect game.runners() == [8]
+    counts.push(corner.count(tile => ["* ", " +"].has(text_at(game, tile % 39, tile / 39))))
+  }
+
+  expect counts[..10].all(count => count == 21) and counts[10] == 15
+  expect counts[18] == 1 and counts[19..].all(count => count == 0)
+}

@@ -65,6 +65,10 @@ pub fn leave_seconds(edit game: Recess, seconds: Size) {
   game.ticks = (game.setup.seconds - seconds) * body.ticks_per_second
 }
 
+pub fn strain_every_grip(edit game: Recess, strain: Size) {
+  catchers.strain_every_grip(edit game.catchers, strain)
+}
+
 fn Recess.order(self) -> List<Child> { @catchers.chain.order }
 
 // This is where the two who are it start every recess.
@@ -109,6 +113,14 @@ test "an end reaches 1.6 tiles" {
   var game = scene(straight, [(x, 5.5)])
   game.tag_runners()
   expect game.runners().is_empty() == is_caught
+}
+
+test "of two runners in reach, an end tags the one whose name comes first, and not the nearer" {
+  var game = scene([(16.5, 5.5), (14.5, 5.5)], [(17.5, 6.5), (17.5, 5.5)])
+  expect (name_of(2), name_of(3)) == ("Cy", "Di")
+  expect game.distance_to(:front, 3) < game.distance_to(:front, 2) < 1.6
+  game.tick()
+  expect game.order() == [2, 0, 1] and game.runners() == [3]
 }
 
 test "a new catcher at the back can't tag until they have a grip" {
@@ -252,6 +264,15 @@ test "a ring that's closed by a whip is joined at the whipped end" {
   for _ in 0..15 { game.tick() }
   expect game.catchers.lead == :back and game.order() == [9, 8, 0, 1, 2, 3, 4, 5, 6, 7]
   expect game.points == Points { runners: 200, rings: 200 }
+}
+
+test "a ring that the steered end closes during a whip is still joined at the whipped end" {
+  var game = scene(line_from((0.5, 7.5), (1.0, -1.0), 7), [(1.5, 1.5), (2.5, 2.5), (36.5, 10.5)])
+  game.bodies[0].velocity = vec2(0.0, 7.0)
+  game.swap_ends()
+  game.steer(vec2(0.0, -1.0))
+  expect game.scores_over(3) == [0, 0, 400] and yard.row_of(game.bodies[6].tile()) == 0
+  expect game.catchers.lead == :back and game.order() == [8, 7, 0, 1, 2, 3, 4, 5, 6]
 }
 
 test "a runner who's surrounded by a whip earns no whip bonus, even in reach of that end" {

@@ -71,6 +71,14 @@ test "each steering key points its own way, until a key says to stand" {
   }
 }
 
+test "Up with Shift, Alt or Ctrl does nothing, and nor does the middle key with Num Lock off" {
+  var player = Player.new()
+  _ = player.play("d", 5)
+  _ = player.play(each("\x1b[1;2A", "\x1b[1;3A", "\x1b[1;5A", "\x1b[E"), 5)
+  expect player.app.game.catchers.heading == vec2(1.0, 0.0)
+  expect player.app.phase() == :playing and player.app.game.ticks == 10
+}
+
 test "a larger window has the yard in its middle" {
   var player = Player.new((120, 40))
   expect player.look().lines()[9].starts_with(" ".repeat(20) + "╬")
@@ -166,6 +174,30 @@ test "the top line has the clock, the runners left and the score" {
   var player = Player.new()
   top = player.play("", 26).lines()[0].words().list().join(" ")
   expect top == "Monday Bell in 1:29 10 to catch Strain ░░░░░░░░░░ Score 0"
+}
+
+// Returns the color of the top line where it has this text.
+fn Player.top_color(self, text: Str) -> tui.Color? {
+  screen(@app).runs()[0].first_where(run => run.text.contains(text))?.style.color
+}
+
+test "the clock is red for its last ten seconds" {
+  (seconds, text, color) = each(
+    (11, "Bell in 0:11", tui.Color.usual),
+    (10, "Bell in 0:10", tui.Color.red),
+    (0, "Bell in 0:00", tui.Color.red),
+  )
+
+  var player = Player.new()
+  app.arrange(edit player.app, (edit game) => recess.leave_seconds(edit game, seconds))
+  expect player.top_color(text) == color
+}
+
+test "the meter's filled part turns yellow at a strain of 300, and red at 600" {
+  (strain, color) = each((299, 223), (300, 226), (599, 226), (600, 196))
+  var player = Player.new()
+  app.arrange(edit player.app, (edit game) => recess.strain_every_grip(edit game, strain))
+  expect player.top_color("█") == :numbered(u8(color))
 }
 
 test "a second on the clock takes a second" {
@@ -421,6 +453,30 @@ test "the bell ends play, and keys that are still being hit don't dismiss it" {
   expect player.look()
     .contains("{12 - player.app.game.catchers.chain.order.size} runners got away.")
   expect player.play("\r").contains("Enter to start")
+}
+
+test "a loss by one runner says so, and offers the same day again" {
+  var player = Player { app: app.playing_on(:tuesday), session: ui.Session.new((80, 24)) }
+  player.catch_in_turn(List.filled(12, false))
+  app.arrange(edit player.app, recess.ring_bell)
+  expect player.look().contains(" 1 runner got away. ")
+  expect player.look().contains(" Enter to try Tuesday again, or q to quit ")
+}
+
+test "a win on Friday offers a new week" {
+  var player = Player { app: app.playing_on(:friday), session: ui.Session.new((80, 24)) }
+  player.catch_everyone()
+  expect player.look().contains(" Enter for a new week, or q to quit ")
+}
+
+test "after a loss, everyone starts where the next seed puts them, and the last seed wraps round" {
+  (seed, next) = each((7, 8), (Int.max_value(), Int.min_value()))
+  var player = Player { app: App.new(seed), session: ui.Session.new((80, 24)) }
+  _ = player.play("\r")
+  for _ in 0..90 * 25 { player.app.tick() }
+  expect player.look().contains("Recess is over")
+  _ = player.play("\r")
+  expect player.app.game.bodies == App.new(next).game.bodies
 }
 
 // Steers straight at the nearest runner, with one of four keys.
