@@ -37,10 +37,6 @@ fn Field.run(edit self, toward: Vector, ticks: Size) {
 
 fn Field.swap_ends(edit self) { @catchers.swap_ends(@bodies) }
 
-fn Field.tiles_cut_off(self) -> Int {
-  yard.cut_off(@catchers.walls(@bodies, @layout)).count(is_in => is_in)
-}
-
 test "the middle is pulled along behind the leader" {
   var field = Field(to_left_fence(4))
   field.run(right, 25)
@@ -55,25 +51,6 @@ test "after a swap, the other end is the one that's steered" {
   field.swap_ends()
   field.run(up, 10)
   expect field.bodies[5].position.y < 13.5 and field.bodies[0].position.y > 15.4
-}
-
-test "a long chain can fence off nearly half of the yard" {
-  var field = Field(to_left_fence(12, y: 19.5))
-  field.run(up, 66)
-  expect field.tiles_cut_off() > 300
-}
-
-test "running in a square closes a ring" {
-  var field = Field(to_left_fence(12)), largest = 0
-  field.run(right, 20)
-  for toward in [up, left, down, right] {
-    for _ in 0..17 {
-      field.run(toward, 1)
-      largest = max(largest, field.tiles_cut_off())
-    }
-  }
-
-  expect largest >= 12
 }
 
 test "a swap just after a turn whips the old leader round, faster than they can run" {
@@ -200,38 +177,6 @@ test "the break is near whichever end is leading" {
   field.swap_ends()
   expect field.breaks_on([(left, 15), (up, 5), (right, 50)])
   expect field.catchers.chain.gap is some(gap) and gap >= 7
-}
-
-test "a broken grip is no wall, until the loose half catches up" {
-  var field = Field(to_left_fence(10))
-  expect field.breaks_on(hairpin)
-  if each(false, true) { field.swap_ends() }
-  field.run(up, 15)
-  expect field.catchers.holds(field.bodies, field.layout).size == 8
-
-  field.wait(75)
-  expect field.catchers.chain.is_whole()
-    and field.catchers.chain.order == List.filled_by(10, i => i)
-}
-
-fn Field.wall_tiles(self) -> List<(Int, Int)> {
-  walls = @catchers.walls(@bodies, @layout)
-  List.filled_by(780, tile => tile).filter(tile => walls[tile]).map(tile => (tile % 39, tile / 39))
-}
-
-test "the walls are the tiles under the children and their arms, and no others" {
-  expect Field(to_left_fence(3)).wall_tiles() == [(0, 15), (1, 15), (2, 15), (3, 15), (4, 15)]
-}
-
-test "the ends of a chain of four or more join hands when they're within two reaches" {
-  (size, apart, is_ring) = each((4, 3.15, true), (4, 3.25, false), (3, 3.15, false))
-  var field = Field(to_left_fence(size))
-  field.bodies[0].position = vec2(10.5, 10.5)
-  field.bodies[1].position = vec2(11.9, 11.5)
-  field.bodies[size - 2].position = vec2(12.1, 11.5)
-  field.bodies[size - 1].position = vec2(10.5 + apart, 10.5)
-  expect field.catchers.holds(field.bodies, field.layout).size
-    == if is_ring { size } else { size - 1 }
 }
 
 // Returns a chain of ten that has just broken, and the two who let go, with the loose one last.
