@@ -1,23 +1,17 @@
-// How the chain moves: the player steers one end, and the rest are pulled along behind it.
+// The chain in play: which end is steered, and the course of a whip or a break.
 part catchers_walls
 
-import vectors { vec2 }
-import ./body { Body, Vector, at_most, direction, distance, still, tick_seconds }
+import ./body { Body, Vector, direction, distance, still }
 import ./chain { Chain, Child, End }
+import ./hauling { arm_span, has_clear_halves, haul, tug }
 import ./layout { Layout, is_clear_both_ways }
 import ./yard { Tile, TileSet }
-
-// How far apart two children can be while they hold hands.
-pub const arm_span = 2.0
 
 // How far a child at an end can stretch their free hand.
 pub const reach = 1.6
 
-const acceleration = 70.0
-
 // A grip's strain is its recent tugs added up, and this much of it is left after each tick.
 const strain_kept = 0.93
-const tug_scale = 15.0
 
 // At a swap, the end that's let go is flung on at this many times its speed, and then slows.
 const whip_boost = 2.0
@@ -229,113 +223,6 @@ proof fn clear_from_lead(catchers: Catchers, bodies: [Body], line: [Body], layou
   is_clear_both_ways(layout)
 }
 
-// Nobody in the line is on a fixture, and only the one at `loose` may have one between them and the
-// child ahead.
-spec fn has_clear_halves(line: [Body], loose: Int, layout: Layout) -> Bool {
-  (every place in 0..line.size { layout.has_room_at(line[place].position) })
-    and every place in 1..line.size {
-      place == loose or layout.is_clear(line[place].position, line[place - 1].position)
-    }
-}
-
-spec fn has_clear_arms(line: [Body], layout: Layout) -> Bool { has_clear_halves(line, 0, layout) }
-
-// Moves children who are holding hands. The first tries to run at `wanted`, and pulls the others.
-// If the last is being whipped, they keep to `whip_speed` and pull too, but can't move the first.
-fn haul(edit line: [Body], wanted: Vector, layout: Layout, whip_speed: F64? = none) {
-  claim if has_clear_arms(old line, layout) {
-    has_clear_arms(line, layout) and every place in 0..line.size {
-      layout.is_clear((old line)[place].position, line[place].position)
-    }
-  }
-
-  before = copy line
-  last = line.size - 1
-  line[0].accelerate(wanted, acceleration)
-  if whip_speed is some(speed) {
-    // The middle swings freely, so that the whole line sweeps round and not just its tip.
-    line[last].velocity = before[last].velocity.normalize_or_zero() * speed
-  } else {
-    for place in 1..line.size { line[place].velocity = following_velocity(before, place) }
-  }
-
-  stride = line[0].next_position() - line[0].position
-  for edit each in line {
-    each.position = step(each.position, each.next_position(), layout)
-  }
-
-  if whip_speed is not none { draw_out(edit line) }
-  for place in 1..line.size {
-    invariant if has_clear_arms(before, layout) {
-      has_clear_arms(line[..place], layout)
-        and every done in 0..place { layout.is_clear(before[done].position, line[done].position) }
-    }
-
-    pull(edit line, place, toward: place - 1)
-    line[place].position = round_fixtures(before, line, place, layout)
-  }
-
-  for place in 0..line.size {
-    line[place].velocity = (line[place].position - before[place].position) / tick_seconds
-  }
-
-  // Being held back from a fixture can stop the first child, but doesn't send them off course.
-  own = stride / tick_seconds
-  line[0].velocity = line[0].velocity.max(own.min(still)).min(own.max(still))
-}
-
-// Among fixtures, not even a whip flings a child further than the next one could follow.
-fn can_step(from: Vector, to: Vector, layout: Layout) -> Bool {
-  layout.is_clear(from, to) and (layout.is_bare() or distance(from, to) <= arm_span)
-}
-
-// Returns where a child's own step ends. If a fixture is in the way, they slide along it or stop.
-fn step(from: Vector, to: Vector, layout: Layout) -> Vector {
-  claim if layout.has_room_at(from) { layout.is_clear(from, result) }
-
-  for aim in [to, vec2(to.x, from.y), vec2(from.x, to.y)] {
-    spot = layout.held_back(aim)
-    if can_step(from, spot, layout) { return spot }
-  }
-
-  from
-}
-
-// Returns where a child ends up, once the one ahead has moved. If a fixture is in the way of their
-// step or their arms, they go along where those arms were, as far as it takes to get round it.
-fn round_fixtures(before: [Body], line: [Body], place: Size, layout: Layout) -> Vector {
-  proved require 0 < place < line.size and before.size == line.size
-  claim if layout.is_clear(before[place].position, before[place - 1].position)
-      and layout.is_clear(before[place - 1].position, line[place - 1].position) {
-    layout.is_clear(before[place].position, result)
-      and layout.is_clear(result, line[place - 1].position)
-  }
-
-  (stood, ahead_stood) = (before[place].position, before[place - 1].position)
-  ahead = line[place - 1].position
-  var spot = line[place].position
-  for part in 0..40 {
-    if can_step(stood, spot, layout) and layout.is_clear(spot, ahead) { return spot }
-    along = layout.held_back(stood.mix(ahead_stood, F64(part) / 40.0))
-    spot = ahead + at_most(along - ahead, arm_span)
-  }
-
-  // Their arms led here and the child ahead has just left, so the chain can't snag.
-  ahead_stood
-}
-
-// Lets the last child straighten the line, without moving the first. Pulling from each end in turn
-// settles on a shape that reaches both, if there is one.
-fn draw_out(edit line: [Body]) {
-  claim line.is_empty() or identical(line[0], (old line)[0])
-
-  last = line.size - 1
-  for _ in 0..20 {
-    for place in 1..last { pull(edit line, place, toward: place - 1) }
-    for place in reverse 1..last { pull(edit line, place, toward: place + 1) }
-  }
-}
-
 // A whip slows down, and ends early if the fence, a fixture or a straight pull stops it short.
 fn Catchers.slow_whip(edit self, far_end: Body) {
   speed = @whip_speed else return
@@ -355,52 +242,4 @@ fn Catchers.strains_in(self, line: [Body]) -> List<Size> {
   }
 
   strains
-}
-
-// Returns how hard a child is tugged by the one ahead. That grows with the speed, with the bend in
-// the line at that child, and with the number of children on both sides of the grip.
-fn tug(line: [Body], place: Size) -> F64 {
-  if place == line.size - 1 or is_slack(line, place) { return 0.0 }
-
-  // Children who have just joined may be on one spot, and there's no bend between those.
-  if distance(line[place].position, line[place + 1].position) < 0.5 { return 0.0 }
-
-  // This is 0 for a straight line, 1 for a right angle and 2 for a line that doubles back.
-  bend = 1.0 - arm_direction(line, place).dot(arm_direction(line, place + 1))
-  weight = F64(place * (line.size - place)) / F64(line.size)
-  tug_scale * line[place - 1].velocity.length() * min(bend * bend, 1.0) * weight
-}
-
-fn is_slack(line: [Body], place: Size) -> Bool {
-  distance(line[place].position, line[place - 1].position) < arm_span * 0.9
-}
-
-// A child runs along the curve of the line, and not straight at the child ahead, which would cut
-// every corner and shrink a ring to nothing. They slow down when the arm ahead goes slack.
-fn following_velocity(line: [Body], place: Size) -> Vector {
-  own = line[place]
-  ahead = arm_direction(line, place)
-  behind = arm_direction(line, min(place + 1, line.size - 1))
-  further_ahead = arm_direction(line, max(place - 1, 1))
-
-  // These weights estimate the curve's tangent in a way that damps any zigzag.
-  along = (behind * 2.0 + ahead * 5.0 - further_ahead).normalize_or_zero()
-  pace = if is_slack(line, place) {
-    0.0
-  } else {
-    max(line[place - 1].velocity.dot(further_ahead), 0.0)
-  }
-
-  own.velocity.mix(along * pace, 0.7)
-}
-
-// Returns the direction from a child to the one ahead of them.
-fn arm_direction(line: [Body], place: Size) -> Vector {
-  direction(line[place].position, line[place - 1].position)
-}
-
-// Drags a child to within an arm span of a neighbor.
-fn pull(edit line: [Body], place: Size, toward: Size) {
-  anchor = line[toward].position
-  line[place].position = anchor + at_most(line[place].position - anchor, arm_span)
 }

@@ -1,3 +1,5 @@
+import vectors { vec2 }
+
 fn Field.tiles_cut_off(self) -> Int {
   yard.cut_off(@catchers.walls(@bodies, @layout)).count(is_in => is_in)
 }
