@@ -3,7 +3,7 @@ part catchers_walls
 
 import ./body { Body, Vector, direction, distance, still }
 import ./chain { Chain, Child, End }
-import ./hauling { arm_span, has_clear_halves, haul, tug }
+import ./hauling { arm_span, has_clear_arms, has_clear_steps, haul, tug, whip }
 import ./layout { Layout, is_clear_both_ways }
 import ./yard { Tile, TileSet }
 
@@ -173,7 +173,12 @@ pub fn Catchers.advance(edit self, edit bodies: [Body], layout: Layout) {
   proof clear_from_lead(self, bodies, line, layout)
 
   @slow_whip(line[line.size - 1])
-  haul(edit line[..led], @heading * @top_speed(), layout, @whip_speed)
+  wanted = @heading * @top_speed()
+  match @whip_speed {
+    some(speed) => whip(edit line[..led], wanted, speed, layout)
+    none => haul(edit line[..led], wanted, layout)
+  }
+
   if @is_holding_tight() {
     @hold_tight_left -= 1
   } else if @chain.is_whole() {
@@ -194,9 +199,7 @@ pub fn Catchers.advance(edit self, edit bodies: [Body], layout: Layout) {
   }
 
   prove if was_clear { has_clear_halves(line, @led_count(), layout) }
-  prove if was_clear {
-    every place in 0..line.size { layout.is_clear(start[place].position, line[place].position) }
-  }
+  prove if was_clear { has_clear_steps(start, line, layout) }
 
   @put_back(line, edit bodies)
 }
@@ -221,6 +224,11 @@ proof fn clear_from_lead(catchers: Catchers, bodies: [Body], line: [Body], layou
   claim catchers.are_clear(bodies, layout) == has_clear_halves(line, catchers.led_count(), layout)
 
   is_clear_both_ways(layout)
+}
+
+// The first `led` children hold hands clear of the fixtures, and so do any who are loose.
+spec fn has_clear_halves(line: [Body], led: Size, layout: Layout) -> Bool {
+  led <= line.size and has_clear_arms(line[..led], layout) and has_clear_arms(line[led..], layout)
 }
 
 // A whip slows down, and ends early if the fence, a fixture or a straight pull stops it short.

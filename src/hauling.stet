@@ -10,62 +10,113 @@ pub const arm_span = 2.0
 const acceleration = 70.0
 const tug_scale = 15.0
 
-// Nobody in the line is on a fixture, and only the one at `loose` may have one between them and the
-// child ahead.
-pub spec fn has_clear_halves(line: [Body], loose: Int, layout: Layout) -> Bool {
+// A child who's blocked tries this many spots along their arms, which is at least 20 in each tile.
+const detour_tries = 40
+
+// A whipped line may never reach both its ends, so it's drawn out this many times and no more.
+const settling_rounds = 20
+
+// Nobody in the line is on a fixture, or has one between them and the child ahead.
+pub spec fn has_clear_arms(line: [Body], layout: Layout) -> Bool {
   (every place in 0..line.size { layout.has_room_at(line[place].position) })
     and every place in 1..line.size {
-      place == loose or layout.is_clear(line[place].position, line[place - 1].position)
+      layout.is_clear(line[place].position, line[place - 1].position)
     }
 }
 
-spec fn has_clear_arms(line: [Body], layout: Layout) -> Bool { has_clear_halves(line, 0, layout) }
+// Nobody's step from `before` has crossed a fixture.
+pub spec fn has_clear_steps(before: [Body], line: [Body], layout: Layout) -> Bool {
+  every place in 0..line.size {
+    layout.is_clear(before[place].position, line[place].position)
+  }
+}
 
-// Moves children who are holding hands. The first tries to run at `wanted`, and pulls the others.
-// If the last is being whipped, they keep to `whip_speed` and pull too, but can't move the first.
-pub fn haul(edit line: [Body], wanted: Vector, layout: Layout, whip_speed: F64? = none) {
+// Moves a line by one tick. The first child tries to run at `wanted`, and the others follow.
+pub fn haul(edit line: [Body], wanted: Vector, layout: Layout) {
   claim if has_clear_arms(old line, layout) {
-    has_clear_arms(line, layout) and every place in 0..line.size {
-      layout.is_clear((old line)[place].position, line[place].position)
-    }
+    has_clear_arms(line, layout) and has_clear_steps(old line, line, layout)
+  }
+
+  before = copy line
+  for place in 1..line.size { line[place].velocity = following_velocity(before, place) }
+  intended = take_steps(edit line, wanted, layout)
+  close_up(edit line, before, layout)
+  set_velocities(edit line, before, intended)
+}
+
+// Like `haul`, but the last child keeps to `speed` and pulls too, though they can't move the first.
+// The middle swings freely, so that the whole line sweeps round and not just its tip.
+pub fn whip(edit line: [Body], wanted: Vector, speed: F64, layout: Layout) {
+  claim if has_clear_arms(old line, layout) {
+    has_clear_arms(line, layout) and has_clear_steps(old line, line, layout)
   }
 
   before = copy line
   last = line.size - 1
-  line[0].accelerate(wanted, acceleration)
-  if whip_speed is some(speed) {
-    // The middle swings freely, so that the whole line sweeps round and not just its tip.
-    line[last].velocity = before[last].velocity.normalize_or_zero() * speed
-  } else {
-    for place in 1..line.size { line[place].velocity = following_velocity(before, place) }
+  line[last].velocity = before[last].velocity.normalize_or_zero() * speed
+  intended = take_steps(edit line, wanted, layout)
+  draw_out(edit line)
+  close_up(edit line, before, layout)
+  set_velocities(edit line, before, intended)
+}
+
+// The first child speeds up toward `wanted`, and everyone steps as if they weren't holding hands.
+// Returns the velocity that the first would then have in a yard with no fixtures.
+fn take_steps(edit line: [Body], wanted: Vector, layout: Layout) -> Vector {
+  claim if layout.has_room_at((old line)[0].position) {
+    layout.is_clear((old line)[0].position, line[0].position)
   }
 
+  line[0].accelerate(wanted, acceleration)
   stride = line[0].next_position() - line[0].position
   for edit each in line {
     each.position = step(each.position, each.next_position(), layout)
   }
 
-  if whip_speed is not none { draw_out(edit line) }
+  stride / tick_seconds
+}
+
+// Brings each child in turn to within arm's length of the one ahead, with no fixture between them.
+fn close_up(edit line: [Body], before: [Body], layout: Layout) {
+  proved require before.size == line.size and line.size > 0
+  claim if has_clear_arms(before, layout)
+      and layout.is_clear(before[0].position, (old line)[0].position) {
+    has_clear_arms(line, layout) and has_clear_steps(before, line, layout)
+  }
+
   for place in 1..line.size {
-    invariant if has_clear_arms(before, layout) {
-      has_clear_arms(line[..place], layout)
-        and every done in 0..place { layout.is_clear(before[done].position, line[done].position) }
+    invariant if has_clear_arms(before, layout)
+        and layout.is_clear(before[0].position, (old line)[0].position) {
+      has_clear_arms(line[..place], layout) and has_clear_steps(before, line[..place], layout)
     }
 
     pull(edit line, place, toward: place - 1)
     line[place].position = round_fixtures(before, line, place, layout)
   }
+}
+
+// Gives everyone the velocity of the move that they really made.
+fn set_velocities(edit line: [Body], before: [Body], intended: Vector) {
+  claim every place in 0..line.size { identical(line[place].position, (old line)[place].position) }
 
   for place in 0..line.size {
     line[place].velocity = (line[place].position - before[place].position) / tick_seconds
   }
 
   // Being held back from a fixture can stop the first child, but doesn't send them off course.
-  own = stride / tick_seconds
-  line[0].velocity = line[0].velocity.max(own.min(still)).min(own.max(still))
+  edit first = line[0].velocity
+  first =
+    vec2(no_more_than_intended(first.x, intended.x), no_more_than_intended(first.y, intended.y))
 }
 
-// Among fixtures, not even a whip flings a child further than the next one could follow.
+// Both speeds are along one axis. The result is between standing still and the intended one.
+fn no_more_than_intended(speed: F64, intended: F64) -> F64 {
+  if intended > 0.0 { speed.clamp(0.0, intended) } else { speed.clamp(intended, 0.0) }
+}
+
+// A child who's blocked by a fixture may have to take the spot that the one ahead has just left, so
+// among fixtures no step is longer than an arm span. A bare yard blocks nobody, and there the limit
+// would only cut a whip short.
 fn can_step(from: Vector, to: Vector, layout: Layout) -> Bool {
   layout.is_clear(from, to) and (layout.is_bare() or distance(from, to) <= arm_span)
 }
@@ -95,9 +146,9 @@ fn round_fixtures(before: [Body], line: [Body], place: Size, layout: Layout) -> 
   (stood, ahead_stood) = (before[place].position, before[place - 1].position)
   ahead = line[place - 1].position
   var spot = line[place].position
-  for part in 0..40 {
+  for part in 0..detour_tries {
     if can_step(stood, spot, layout) and layout.is_clear(spot, ahead) { return spot }
-    along = layout.held_back(stood.mix(ahead_stood, F64(part) / 40.0))
+    along = layout.held_back(stood.mix(ahead_stood, F64(part) / F64(detour_tries)))
     spot = ahead + at_most(along - ahead, arm_span)
   }
 
@@ -111,7 +162,7 @@ fn draw_out(edit line: [Body]) {
   claim line.is_empty() or identical(line[0], (old line)[0])
 
   last = line.size - 1
-  for _ in 0..20 {
+  for _ in 0..settling_rounds {
     for place in 1..last { pull(edit line, place, toward: place - 1) }
     for place in reverse 1..last { pull(edit line, place, toward: place + 1) }
   }
