@@ -10,6 +10,13 @@ import ./yard { Tile, TileSet }
 // How far a child at an end can stretch their free hand.
 pub const reach = 1.6
 
+// A leader's top speed is `base_speed`, plus a share of `spare_speed` that shrinks as the chain
+// grows. Counting three extra children softens the first few catches, so a pair runs at 8.9 and the
+// largest class at 6.9.
+const base_speed = 6.5
+const spare_speed = 12.0
+const extra_children = 3
+
 // A grip's strain is its recent tugs added up, and this much of it is left after each tick.
 const strain_kept = 0.93
 
@@ -17,6 +24,10 @@ const strain_kept = 0.93
 const whip_boost = 2.0
 const whip_speed_kept = 0.97
 const min_whip_speed = 8.0
+
+// A whipped child who moves at less than this share of the whip's speed has been stopped short, and
+// isn't just swinging round a bend.
+const stopped_short_share = 0.25
 
 // After a break the loose half stumbles, and then runs back faster than any leader.
 const stumble_ticks = body.ticks_per_second
@@ -101,7 +112,9 @@ pub fn Catchers.closing_end(self) -> End {
 }
 
 // A long chain is heavier to pull.
-fn Catchers.top_speed(self) -> F64 { 6.5 + 12.0 / F64(@chain.order.size + 3) }
+fn Catchers.top_speed(self) -> F64 {
+  base_speed + spare_speed / F64(@chain.order.size + extra_children)
+}
 
 // Returns the children in order, starting with the leader.
 fn Catchers.from_lead(self) -> List<Child> {
@@ -173,35 +186,58 @@ pub fn Catchers.advance(edit self, edit bodies: [Body], layout: Layout) {
   proof clear_from_lead(self, bodies, line, layout)
 
   @slow_whip(line[line.size - 1])
-  wanted = @heading * @top_speed()
-  match @whip_speed {
-    some(speed) => whip(edit line[..led], wanted, speed, layout)
-    none => haul(edit line[..led], wanted, layout)
-  }
-
-  if @is_holding_tight() {
-    @hold_tight_left -= 1
-  } else if @chain.is_whole() {
-    @chain.bear(@strains_in(line))
-    if not @chain.is_whole() { @stumble_left = stumble_ticks }
-  } else if @stumble_left > 0 {
-    @stumble_left -= 1
-    haul(edit line[led..], still, layout)
+  @move_led_part(edit line[..led], layout)
+  if @chain.is_whole() {
+    @take_strain(line)
   } else {
-    partner = line[led - 1].position
-    aim = layout.waypoint(line[led].position, partner)
-    haul(edit line[led..], direction(line[led].position, aim) * rejoining_speed, layout)
-    loose = line[led].position
-    if distance(loose, partner) <= arm_span and layout.is_clear(loose, partner) {
-      @chain.mend()
-      @hold_tight_left = hold_tight_ticks
-    }
+    @move_loose_half(edit line[led..], line[led - 1].position, layout)
   }
 
   prove if was_clear { has_clear_halves(line, @led_count(), layout) }
   prove if was_clear { has_clear_steps(start, line, layout) }
 
   @put_back(line, edit bodies)
+}
+
+// Moves the leader and everyone who's still attached to them.
+fn Catchers.move_led_part(self, edit line: [Body], layout: Layout) {
+  wanted = @heading * @top_speed()
+  match @whip_speed {
+    some(speed) => whip(edit line, wanted, speed, layout)
+    none => haul(edit line, wanted, layout)
+  }
+}
+
+// A whole chain bears the strain of its move, and may break, unless it's holding tight.
+fn Catchers.take_strain(edit self, line: [Body]) {
+  proved require @chain.is_whole()
+
+  if @is_holding_tight() {
+    @hold_tight_left -= 1
+    return
+  }
+
+  @chain.bear(@strains_in(line))
+  if not @chain.is_whole() { @stumble_left = stumble_ticks }
+}
+
+// The loose half stumbles to a stop, and then runs back to `partner`, the child who let go of it.
+fn Catchers.move_loose_half(edit self, edit half: [Body], partner: Vector, layout: Layout) {
+  if @stumble_left > 0 {
+    @stumble_left -= 1
+    haul(edit half, still, layout)
+  } else {
+    aim = layout.waypoint(half[0].position, partner)
+    haul(edit half, direction(half[0].position, aim) * rejoining_speed, layout)
+    @rejoin_if_in_reach(half[0].position, partner, layout)
+  }
+}
+
+fn Catchers.rejoin_if_in_reach(edit self, loose: Vector, partner: Vector, layout: Layout) {
+  if distance(loose, partner) <= arm_span and layout.is_clear(loose, partner) {
+    @chain.mend()
+    @hold_tight_left = hold_tight_ticks
+  }
 }
 
 // Stores each child's place in `line`, which starts with the leader.
@@ -234,7 +270,7 @@ spec fn has_clear_halves(line: [Body], led: Size, layout: Layout) -> Bool {
 // A whip slows down, and ends early if the fence, a fixture or a straight pull stops it short.
 fn Catchers.slow_whip(edit self, far_end: Body) {
   speed = @whip_speed else return
-  is_over = speed < min_whip_speed or far_end.velocity.length() < speed * 0.25
+  is_over = speed < min_whip_speed or far_end.velocity.length() < speed * stopped_short_share
   @whip_speed = if is_over or not @chain.is_whole() { none } else { speed * whip_speed_kept }
 }
 
