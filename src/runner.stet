@@ -17,18 +17,38 @@ const headings: List<Vector> = [still] + List.filled_by(16, turn => {
   vec2(angle.cos(), angle.sin())
 })
 
-// They look this many half tiles ahead.
+// They look ahead in steps of half a tile, and a stride is this many of those.
+const look_step = 0.5
 const strolling_stride = 2
 const sprinting_stride = 6
 
-// A runner has joined their friends once they're this close to where they're meeting. They can
-// then drift further out to make room, or those at a group's edge would keep pushing back in.
-const joining_distance = 2.5
+// A runner is with their friends once they're this close to where they're meeting. They can then
+// drift further out to make room, or those at a group's edge would keep pushing back in.
+const arrival_distance = 2.5
 const parting_distance = 4.0
 
-// A stride straight toward friends gains 0.8 in comfort. If none gains this much, the chain is in
-// the way.
-const min_headway = 0.25
+// A runner likes to be this far from a hand, from each other runner and from the fence, and no
+// further than this from their goal. They begin to avoid a hand before it's near enough to alarm
+// them.
+const hand_margin = alarm_distance + 0.7
+const runner_margin = 1.6
+const fence_margin = 3.0
+const goal_radius = 1.5
+
+// This is how much each of those counts against a spot. A hand or a crowd matters more than the
+// fence or the way to their friends.
+const danger_weight = 3.0
+const crowding_weight = 3.0
+const cornering_weight = 0.8
+const loneliness_weight = 0.8
+
+// The way to a spot is checked for danger at this share of its length.
+const passing_share = 0.4
+
+// A stroll straight toward friends gains `full_headway` in comfort with each stride. If no stride
+// gains about a third of that, the chain is in the way.
+const full_headway = loneliness_weight * look_step * F64(strolling_stride)
+const min_headway = full_headway * 5.0 / 16.0
 
 // To get round others, a runner settles for this share of the best stride's gain.
 const sidestep_share = 0.5
@@ -37,8 +57,8 @@ const sidestep_share = 0.5
 const seconds_of_breath = 3.0
 const winded_share = 0.65
 
-// What a runner goes by. `hands` are the chain's two ends, and `hangout` is where their friends
-// are meeting.
+// What a runner goes by. `hands` are the chain's two ends, `others` are the other runners, and
+// `hangout` is where their friends are meeting.
 pub data Outlook {
   walls: TileSet,
   hands: [Vector; 2],
@@ -47,11 +67,15 @@ pub data Outlook {
   layout: Layout,
 }
 
-// `joined_at` is where their friends are meeting, for as long as they're with them.
+// How a runner is comparing headings: by a stride of this many half tiles `from` where they are,
+// with their friends seeming to be at `goal`.
+data Plan { from: Vector, goal: Vector, stride: Size, minds_others: Bool }
+
+// `with_friends_at` is where their friends are meeting, for as long as they're with them.
 pub type Runner {
   pub readonly heading: Vector = still,
   pub readonly is_alarmed: Bool = false,
-  joined_at: Vector? = none,
+  with_friends_at: Vector? = none,
   breath: F64 = 1.0,
 }
 
@@ -68,73 +92,90 @@ fn apparent_hangout(position: Vector, hangout: Vector, waypoint: Vector) -> Vect
 pub fn Runner.think(edit self, position: Vector, outlook: Outlook) {
   @is_alarmed = outlook.hands.any(hand => distance(hand, position) < alarm_distance)
   waypoint = outlook.layout.waypoint(position, outlook.hangout)
-  seen = Outlook { ..outlook, hangout: apparent_hangout(position, outlook.hangout, waypoint) }
-  near_enough = if @joined_at == outlook.hangout { parting_distance } else { joining_distance }
-  @joined_at = if distance(position, seen.hangout) < near_enough { outlook.hangout } else { none }
-  @heading = if @is_alarmed {
-    best_of(headings, position, sprinting_stride, seen)
-  } else if @joined_at is not none {
-    best_of(headings, position, strolling_stride, seen)
+  goal = apparent_hangout(position, outlook.hangout, waypoint)
+  near_enough = if @with_friends_at == outlook.hangout {
+    parting_distance
   } else {
-    choices = ways_forward(position, waypoint, Outlook { ..seen, others: [] })
-    best_of(choices, position, strolling_stride, seen)
+    arrival_distance
+  }
+
+  @with_friends_at = if distance(position, goal) < near_enough { outlook.hangout } else { none }
+
+  stride = if @is_alarmed { sprinting_stride } else { strolling_stride }
+  plan = Plan { from: position, goal, stride, minds_others: true }
+  @heading = if @is_alarmed or @with_friends_at is not none {
+    best_of(headings, plan, outlook)
+  } else {
+    best_of(ways_forward(position, goal, waypoint, outlook), plan, outlook)
   }
 }
 
-// A runner who has yet to join their friends has to make headway, unless the chain is in the way.
-// That's judged as if they were `alone`, so other runners can turn them aside but never stop them.
-fn ways_forward(position: Vector, waypoint: Vector, alone: Outlook) -> List<Vector> {
-  direct = best_of(headings, position, strolling_stride, alone)
-  headway = gain(position, direct, strolling_stride, alone)
+// A runner who has yet to reach their friends has to make headway, unless the chain is in the way.
+// That's judged as if they were alone, so other runners can turn them aside but never stop them.
+fn ways_forward(from: Vector, goal: Vector, waypoint: Vector, outlook: Outlook) -> List<Vector> {
+  alone = Plan { from, goal, stride: strolling_stride, minds_others: false }
+  direct = best_of(headings, alone, outlook)
+  headway = gain(direct, alone, outlook)
   if headway < min_headway { return headings }
 
   // One who stepped aside and lost sight of their waypoint would turn back, and a crowd could make
   // them do that for ever.
   choices = headings.filter(
-    heading => gain(position, heading, strolling_stride, alone) >= headway * sidestep_share
-      and alone.layout.is_clear(position + heading, waypoint)
+    heading => gain(heading, alone, outlook) >= headway * sidestep_share
+      and outlook.layout.is_clear(from + heading, waypoint)
   )
   if choices.is_empty() { [direct] } else { choices }
 }
 
-fn best_of(choices: [Vector], position: Vector, stride: Size, outlook: Outlook) -> Vector {
-  choices.max_by(heading => gain(position, heading, stride, outlook)) else panic("there's a choice")
+fn best_of(choices: [Vector], plan: Plan, outlook: Outlook) -> Vector {
+  choices.max_by(heading => gain(heading, plan, outlook)) else panic("there's a choice")
 }
 
-// Returns how much more comfortable a runner would be after a stride of this many half tiles.
-fn gain(position: Vector, heading: Vector, stride: Size, outlook: Outlook) -> F64 {
-  spot = look_along(position, heading, stride, outlook.walls)
+// Returns how much more comfortable a runner would be after one stride.
+fn gain(heading: Vector, plan: Plan, outlook: Outlook) -> F64 {
+  spot = look_along(plan.from, heading, plan.stride, outlook.walls)
 
   // A safe spot is no good if the way there passes a hand.
-  risk = danger(position.mix(spot, 0.4), outlook) - danger(position, outlook)
-  comfort(spot, outlook) - comfort(position, outlook) - risk
+  risk = danger(plan.from.mix(spot, passing_share), outlook) - danger(plan.from, outlook)
+  comfort(spot, plan, outlook) - comfort(plan.from, plan, outlook) - risk
 }
 
 // Returns how far a runner would get in this many half tiles.
 fn look_along(from: Vector, heading: Vector, half_tiles: Size, walls: TileSet) -> Vector {
   var spot = from
-  for _ in 0..half_tiles { spot = step(spot, heading * 0.5, walls) }
+  for _ in 0..half_tiles { spot = step(spot, heading * look_step, walls) }
   spot
+}
+
+// Runners like to be near their friends, but not on top of them, by the fence or near a hand.
+fn comfort(spot: Vector, plan: Plan, outlook: Outlook) -> F64 {
+  crowded = if plan.minds_others { crowding(spot, outlook) } else { 0.0 }
+  -(danger(spot, outlook) + crowded + cornering(spot) + loneliness(spot, plan.goal))
 }
 
 fn danger(spot: Vector, outlook: Outlook) -> F64 {
   var total = 0.0
   for hand in outlook.hands {
-    total += max(alarm_distance + 0.7 - distance(spot, hand), 0.0).powi(2)
+    total += max(hand_margin - distance(spot, hand), 0.0).powi(2)
   }
 
-  3.0 * total
+  danger_weight * total
 }
 
-// Runners like to be near their friends, but not on top of them, by the fence or near a hand.
-fn comfort(spot: Vector, outlook: Outlook) -> F64 {
-  var crowding = 0.0
-  for other in outlook.others { crowding += max(1.6 - distance(spot, other), 0.0) }
-  across = min(spot.x, F64(yard.columns) - spot.x)
-  down = min(spot.y, F64(yard.rows) - spot.y)
-  cornering = max(3.0 - across, 0.0).powi(2) + max(3.0 - down, 0.0).powi(2)
-  loneliness = max(distance(spot, outlook.hangout) - 1.5, 0.0)
-  -(danger(spot, outlook) + 3.0 * crowding + 0.8 * cornering + 0.8 * loneliness)
+fn crowding(spot: Vector, outlook: Outlook) -> F64 {
+  var total = 0.0
+  for other in outlook.others { total += max(runner_margin - distance(spot, other), 0.0) }
+  crowding_weight * total
+}
+
+fn cornering(spot: Vector) -> F64 {
+  across = max(fence_margin - min(spot.x, F64(yard.columns) - spot.x), 0.0)
+  down = max(fence_margin - min(spot.y, F64(yard.rows) - spot.y), 0.0)
+  cornering_weight * (across.powi(2) + down.powi(2))
+}
+
+fn loneliness(spot: Vector, goal: Vector) -> F64 {
+  loneliness_weight * max(distance(spot, goal) - goal_radius, 0.0)
 }
 
 spec fn is_off(walls: TileSet, point: Vector) -> Bool {
