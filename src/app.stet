@@ -14,6 +14,15 @@ pub table Day | title: Str | runner_count: Size | runner_speed: F64 | seconds: S
 
 pub fn Day.next(self) -> Day? { Day.all.get(Int(self) + 1) }
 
+pub fn Day.setup(self) -> Setup {
+  Setup {
+    runner_count: @runner_count,
+    runner_speed: @runner_speed,
+    seconds: @seconds,
+    layout: @layout,
+  }
+}
+
 // Each day has more runners, and faster ones.
 claim every day: Day {
   if day.next() is some(next) {
@@ -43,23 +52,12 @@ pub type App {
   // Practice never carries points over.
   claim if @is_practice { @banked == 0 }
 
-pub fn App.new(seed: Int) -> App { App { game: recess_on(:monday, seed), seed } }
+pub fn App.new(seed: Int) -> App { App { game: Recess.new(Day.monday.setup(), seed), seed } }
 
 pub fn App.practice(day: Day, seed: Int) -> App {
   claim result.is_practice and result.day == day and result.game.points.total() == 0
 
-  App { day, game: recess_on(day, seed), is_practice: true, seed }
-}
-
-fn recess_on(day: Day, seed: Int) -> Recess {
-  setup = Setup {
-    runner_count: day.runner_count,
-    runner_speed: day.runner_speed,
-    seconds: day.seconds,
-    layout: day.layout,
-  }
-
-  Recess.new(setup, seed)
+  App { day, game: Recess.new(day.setup(), seed), is_practice: true, seed }
 }
 
 pub fn App.phase(self) -> Phase {
@@ -153,5 +151,5 @@ fn App.line_up(edit self, day: Day, banked: Int) {
   proved require banked == 0 or not @is_practice
 
   seed = @seed +% 1
-  self = App { day, game: recess_on(day, seed), banked, is_practice: @is_practice, seed }
+  self = App { day, game: Recess.new(day.setup(), seed), banked, is_practice: @is_practice, seed }
 }

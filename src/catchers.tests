@@ -1,5 +1,6 @@
 import random
 import vectors { vec2 }
+import ./players { ChainSize, Move }
 import ./recess { Point, along_row_15, line_from, point_on }
 
 const right: Vector = vec2(1.0, 0.0)
@@ -21,7 +22,8 @@ fn Field.new(line: [Point], layout: Layout = :blacktop, lead: End = :front) -> F
   Field { catchers: game.catchers, bodies: game.bodies, layout }
 }
 
-// A line along a row, which stretches from its leader back to the left fence.
+// A line along a row, which stretches from its leader back to the left fence. Any who don't fit
+// stand with the leader, at the right fence.
 fn to_left_fence(size: Size, y: F64 = 15.5) -> List<Point> {
   line_from((0.5, y), (2.0, 0.0), size).reversed()
 }
@@ -265,11 +267,6 @@ test "a longer chain runs more slowly" {
   long.run(right, 20)
   expect long.bodies[0].velocity.x < short.bodies[0].velocity.x - 0.01
 }
-
-type Slope = Int where -1 <= it <= 1
-type Move = run(Slope, Slope, Ticks) | swap
-type Ticks = Int where 1 <= it <= 30
-type ChainSize = Int where 2 <= it <= 20
 
 fn Field.expect_unbroken_walls(self) {
   chain = @catchers.chain

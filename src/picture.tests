@@ -1,4 +1,3 @@
-import random
 import vectors { vec2 }
 import ./app
 import ./players
@@ -96,32 +95,22 @@ fn has_closing_arms(game: Recess) -> Bool {
 
 test "on every tick of a game, the picture has each child and each wall, and nothing else" {
   set_time_limit(120s)
-  seed = each(0..6)
-  var game = players.slow_class(seed), rng = random.new(seed)
+  seed = each(players.wild_seeds)
   var has_broken = false, has_closed = false
-  while game.outcome() is none {
-    _ = players.press_wildly(edit game, edit rng)
-    game.tick()
+  ending = players.play_wild_game(seed, :blacktop, (_, game) => {
     expect_true_picture(game)
     has_broken = has_broken or not game.catchers.chain.is_whole()
     has_closed = has_closed or has_closing_arms(game)
-  }
+  })
 
-  // Games 0, 1 and 4 are won by tags alone.
-  expect has_broken and has_closed and (game.last_ring is none) == [0, 1, 4].has(seed)
+  expect has_broken and has_closed and (ending.last_ring is not none) == players.has_ring(seed)
 }
 
 test "in every yard, the picture has each fixture on every tick, and nothing covers one" {
   set_time_limit(120s)
   layout = each(Layout.shed, Layout.bike_racks, Layout.ball_court, Layout.garden)
-  var game = players.slow_class(1, layout), rng = random.new(1)
-  while game.outcome() is none {
-    _ = players.press_wildly(edit game, edit rng)
-    game.tick()
-    expect_true_picture(game)
-  }
-
-  expect game.catchers.chain.order.size > 12
+  ending = players.play_wild_game(1, layout, (_, game) => expect_true_picture(game))
+  expect ending.catchers.chain.order.size > 12
 }
 
 test "a railing still shows between two ends that would otherwise join hands" {
@@ -169,6 +158,8 @@ test "a runner who steps off a shared tile shows their name again" {
 
 // A place on or beside the chain, or well away from it.
 type Column = Int where 4 <= it <= 11
+
+// The limit is Friday's. It has to be written out, or generated classes never reach it.
 type Class = List<(Column, Bool)> where it.size <= 22
 
 test "wherever runners stand, all are shown, and a tile is bright if any on it is sprinting" (
@@ -214,12 +205,10 @@ fn style_at(frame: Frame, tile: Tile) -> Style {
 }
 
 test "the two who have let go are red, and arms have the color of their strain" {
-  var game = players.slow_class(0), rng = random.new(0), red_children = 0, red_arms = 0
-  while game.outcome() is none {
-    _ = players.press_wildly(edit game, edit rng)
-    game.tick()
+  var red_children = 0, red_arms = 0
+  _ = players.play_wild_game(0, :blacktop, (_, game) => {
     line = game.catchers.chain
-    gap = line.gap else continue
+    gap = line.gap else return
 
     var frame = Frame.new((80, 22))
     draw(edit frame, game)
@@ -242,7 +231,7 @@ test "the two who have let go are red, and arms have the color of their strain" 
       )
       if color == red { red_arms += 1 }
     }
-  }
+  })
 
   expect red_children > 0 and red_arms > 0
 }

@@ -185,5 +185,3 @@ pub fn is_on_their_own(game: Recess, child: Child) -> Bool {
   body.distance(own, game.hangouts[child % group_count]) > 7.0
     and game.order().all(catcher => body.distance(own, game.bodies[catcher].position) > 8.0)
 }
-
-type RunnerCount = Int where 1 <= it <= 22

@@ -1,4 +1,4 @@
-import ./players
+import ./players { Move, RunnerCount }
 
 test "a runner joins at the end that tagged them, whichever end is leading" {
   var game = scene(straight, [(9.2, 5.5), (17.8, 5.5), (30.0, 15.0)])
@@ -257,10 +257,6 @@ test "if the nearer end is behind a railing, the other one tags" {
   expect game.order() == [0, 1, 2]
 }
 
-type Slope = Int where -1 <= it <= 1
-type Ticks = Int where 1 <= it <= 25
-type Move = run(Slope, Slope, Ticks) | swap
-
 test "whatever the player does, the chain only grows at its ends, and nobody is lost" (
   runner_count: RunnerCount,
   seed: Int,
@@ -312,15 +308,10 @@ test "runners let an end circle them, so a ring can be closed in real play" {
 // Generated moves are too few to grow a long chain, so this plays the largest class to the end.
 test "in a long wild game, no runner is left under the chain or inside a whole one" {
   set_time_limit(120s)
-  seed = each(0..6)
-  var game = players.slow_class(seed), rng = random.new(seed), has_broken = false
-  while game.outcome() is none {
-    _ = players.press_wildly(edit game, edit rng)
-    size = game.order().size
-    game.tick()
-
+  var has_broken = false
+  ending = players.play_wild_game(each(players.wild_seeds), :blacktop, (before, game) => {
     // A catch changes the walls, and the runners only meet those on the next tick.
-    if game.order().size > size { continue }
+    if game.order().size > before.order().size { return }
     (walls, pockets) = (game.walls(), game.pockets())
     is_whole = game.catchers.chain.is_whole()
     has_broken = has_broken or not is_whole
@@ -328,7 +319,7 @@ test "in a long wild game, no runner is left under the chain or inside a whole o
       tile = game.bodies[child].tile()
       expect not walls[tile] and not (is_whole and pockets[tile])
     }
-  }
+  })
 
-  expect has_broken and game.order().size > 12
+  expect has_broken and ending.order().size > 12
 }

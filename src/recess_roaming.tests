@@ -1,3 +1,5 @@
+import ./players { RunnerCount, friday_in }
+
 // Returns where a runner is on each tick, and expects them to reach friends who stay put, in time.
 fn stroll(layout: Layout, from: Tile, friends: Tile, seconds: Size) -> List<Tile> {
   var game = scene(starting_pair, [point_on(from)], layout)
@@ -55,12 +57,8 @@ test "wherever they start and meet, runners never keep each other from their fri
   seed: Int,
 ) {
   set_time_limit(120s)
-  var game = Recess.new(Setup { runner_count, runner_speed: 8.5, seconds: 120, layout }, seed)
+  var game = Recess.new(Setup { ..friday_in(layout), runner_count }, seed)
   game.expect_everyone_arrives(30)
-}
-
-fn friday_class(layout: Layout, seed: Int) -> Recess {
-  Recess.new(Setup { runner_count: 22, runner_speed: 8.5, seconds: 120, layout }, seed)
 }
 
 // In these games, a careless step aside would lose the way round a fixture again and again.
@@ -71,13 +69,13 @@ test "nobody dithers in a crowd at a corner, or between the two ways out of the 
     (Layout.ball_court, 382),
     (Layout.garden, 472),
   )
-  var game = friday_class(layout, seed)
+  var game = Recess.new(friday_in(layout), seed)
   game.expect_everyone_arrives(30)
 }
 
 test "friends gather in loose groups, and scatter when the chain comes" (seed: Int) {
   set_time_limit(120s)
-  var game = friday_class(:blacktop, seed)
+  var game = Recess.new(friday_in(:blacktop), seed)
   game.hangouts = [vec2(16.5, 4.5), vec2(24.5, 14.5), vec2(33.5, 5.5)]
   for _ in 0..20 * 25 { game.tick_with_friends_staying() }
   runners = game.runners()
@@ -99,7 +97,7 @@ test "a runner gets through a crowd that won't budge, wherever it stands" (
   seed: Int,
 ) {
   set_time_limit(120s)
-  var game = friday_class(layout, seed), rng = random.new(seed)
+  var game = Recess.new(friday_in(layout), seed), rng = random.new(seed)
 
   // The rest of the class stand round a tile on the way that the runner would take alone.
   way = stroll(layout, game.bodies[2].tile(), body.tile_under(game.hangouts[2]), 30)
@@ -107,7 +105,10 @@ test "a runner gets through a crowd that won't budge, wherever it stands" (
   nearby = List
     .filled_by(780, tile => tile)
     .filter(tile => body.distance(body.middle_of(tile), middle) < 3.0 and not layout.is_solid(tile))
-  crowd = List.filled_by(21, _ => rng.choice(nearby) else panic("that tile is clear"))
+  crowd = List.filled_by(
+    game.runners().size - 1,
+    _ => rng.choice(nearby) else panic("that tile is clear"),
+  )
   while game.ticks < 30 * 25 and not game.is_with_friends(2) {
     for i, tile in crowd { put_at(edit game, 3 + i, body.middle_of(tile)) }
     game.tick_with_friends_staying()
@@ -132,7 +133,7 @@ test "no fixture keeps a runner from their friends" (layout: Layout, seed: Int) 
 
 test "runners who are left alone roam on every side of the fixtures" {
   set_time_limit(120s)
-  setup = Setup { runner_count: 9, runner_speed: 8.5, seconds: 120, layout: each(Layout.all) }
+  setup = Setup { ..friday_in(each(Layout.all)), runner_count: 9 }
   var game = Recess.new(setup, 1), parts = Set<(Int, Int)>()
   while game.outcome() is none {
     game.tick()
@@ -150,7 +151,7 @@ test "everyone starts on a clear tile, and so do the places where friends meet" 
   layout: Layout,
   seed: Int,
 ) {
-  game = Recess.new(Setup { runner_count: 22, runner_speed: 8.5, seconds: 120, layout }, seed)
+  game = Recess.new(friday_in(layout), seed)
   for spot in game.bodies.map(own => own.position) + game.hangouts {
     expect not layout.is_solid(body.tile_under(spot))
   }

@@ -1,4 +1,5 @@
 import random
+import ./players
 
 expect [0, 1, 2, 3, 5].map(count => ring_bonus(count)) == [0, 0, 200, 600, 2000]
 
@@ -85,7 +86,7 @@ test "a runner who's surrounded by a whip earns no whip bonus, even in reach of 
 
 // Returns what each whip earns, in a recess that has one with a chain of each of these sizes.
 fn bonuses_for(sizes: [Int]) -> List<Int> {
-  var game = Recess.new(Setup { runner_count: 22, runner_speed: 0.0, seconds: 60 }, 1)
+  var game = Recess.new(Setup { ..players.friday_in(:blacktop), runner_speed: 0.0 }, 1)
   var bonuses = List<Int>()
   for size in sizes {
     while game.order().size < size { catch_next(edit game, false) }

@@ -1,5 +1,5 @@
 import math
-import ./players
+import ./players { ChainSize }
 
 test "a chain that moves sideways sweeps a runner ahead of it" {
   var game = scene(line_from((10.9, 2.5), (0.0, 1.0), 5), [(11.1, 4.5)])
@@ -96,8 +96,6 @@ fn Recess.is_by_loose_end(self, runner: Child, holds: [catchers.Hold]) -> Bool {
   })
 }
 
-type ChainSize = Int where 2 <= it <= 23
-
 test "however the chain moves, it never passes through a runner in the open yard" (
   size: ChainSize,
   seed: Int,
@@ -124,7 +122,7 @@ test "among fixtures, the chain passes through no runner, and shoves none onto o
 fn play_in_a_crowd(take game: Recess, seed: Int) {
   var rng = random.new(seed)
   for _ in 0..250 {
-    _ = players.press_wildly(edit game, edit rng)
+    players.press_wildly(edit game, edit rng)
     game.crowd_the_chain(edit rng)
     before = copy game
     game.move_everyone()

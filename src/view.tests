@@ -1,5 +1,4 @@
 // A Session runs the view with no terminal.
-import random
 import ./players
 
 type Player { app: App, session: ui.Session }
@@ -333,13 +332,10 @@ test "a new recess doesn't hold tight, even if the last one ended that way" {
 }
 
 test "the bottom line tells of the latest ring or whip for three seconds, but a break comes first" {
-  seed = each(0..6)
-  var game = players.slow_class(seed), rng = random.new(seed), ticks_told = 0
-  var news = "", told_until = 0
-  while game.outcome() is none {
-    _ = players.press_wildly(edit game, edit rng)
-    (whipped, whip_points) = (game.catchers.lead.other(), game.points.whips)
-    game.tick()
+  seed = each(players.wild_seeds)
+  var news = "", told_until = 0, ticks_told = 0
+  _ = players.play_wild_game(seed, :blacktop, (before, game) => {
+    (whipped, whip_points) = (before.catchers.lead.other(), before.points.whips)
     if game.last_ring is some(ring) and ring.tick == game.ticks {
       news = if ring.count == 1 { "Surrounded one!" } else { "Surrounded {ring.count} at" }
       told_until = game.ticks + 75
@@ -360,10 +356,9 @@ test "the bottom line tells of the latest ring or whip for three seconds, but a 
     } else {
       expect bottom.starts_with("arrows steer")
     }
-  }
+  })
 
-  // Games 0, 1 and 4 are won by tags alone.
-  expect (ticks_told == 0) == [0, 1, 4].has(seed)
+  expect (ticks_told > 0) == players.has_ring(seed)
 }
 
 // Play has just begun, in a yard that's set out like this.
