@@ -3,9 +3,13 @@ import ./players
 
 type Player { app: App, session: ui.Session }
 
+fn Player.of(app: App, size: (Int, Int) = (80, 24)) -> Player {
+  Player { app, session: ui.Session.new(size) }
+}
+
 // Play has just begun.
 fn Player.new(size: (Int, Int) = (80, 24)) -> Player {
-  var player = Player { app: App.new(1), session: ui.Session.new(size) }
+  var player = Player.of(App.new(1), size)
   _ = player.play("\r")
   player
 }
@@ -93,7 +97,7 @@ test "play waits while the window is too small" {
 }
 
 test "keys that are pressed in a small window don't get past the title" {
-  var player = Player { app: App.new(1), session: ui.Session.new((70, 20)) }
+  var player = Player.of(App.new(1), (70, 20))
   expect player.play("\r d", 30).contains("The yard needs a window of 80 by 24")
   player.session.resize((80, 24))
   title = player.play("", 30)
@@ -128,7 +132,7 @@ fn is_same_game(a: App, b: App) -> Bool {
 type Stage = title | running | paused | after_bell
 
 fn player_at(stage: Stage) -> Player {
-  var player = Player { app: App.new(1), session: ui.Session.new((80, 24)) }
+  var player = Player.of(App.new(1))
   match stage {
     :title => {}
     :running => _ = player.play("\rw", 5)
@@ -247,7 +251,7 @@ fn Player.is_told_to_hold_tight(edit self) -> Bool { @look().contains("Strain ho
 
 // A chain of 14 has broken in a hairpin through a gate, and its halves have just rejoined.
 fn player_at_rejoin() -> Player {
-  var player = Player { app: app.playing_on(:thursday), session: ui.Session.new((80, 24)) }
+  var player = Player.of(app.playing_on(:thursday))
   app.arrange(
     edit player.app,
     (edit game) => recess.stand_chain(edit game, recess.along_row_15(14)),
@@ -408,7 +412,7 @@ test "a ring that's closed by a whip is told of as a ring" {
 }
 
 test "news of a ring replaces that of a whip, and the other way round" {
-  var player = Player { app: app.playing_on(:tuesday), session: ui.Session.new((80, 24)) }
+  var player = Player.of(app.playing_on(:tuesday))
   player.catch_in_turn([false, false, false, false, true])
   expect bottom_line(player.look()) == "Whipped Fi! Bonus 60"
   player.catch_in_turn([true])
@@ -427,7 +431,7 @@ test "the next day opens with no news of a whip" {
 }
 
 test "the rules show first, and only Enter starts the clock" {
-  var player = Player { app: App.new(1), session: ui.Session.new((80, 24)) }
+  var player = Player.of(App.new(1))
   screen = player.play(" w", 30)
   expect screen.contains("CRACK THE CHAIN")
     and screen.contains("Catch all 10 runners in 90 seconds.")
@@ -451,7 +455,7 @@ test "the bell ends play, and keys that are still being hit don't dismiss it" {
 }
 
 test "a loss by one runner says so, and offers the same day again" {
-  var player = Player { app: app.playing_on(:tuesday), session: ui.Session.new((80, 24)) }
+  var player = Player.of(app.playing_on(:tuesday))
   player.catch_in_turn(List.filled(12, false))
   app.arrange(edit player.app, recess.ring_bell)
   expect player.look().contains(" 1 runner got away. ")
@@ -459,14 +463,14 @@ test "a loss by one runner says so, and offers the same day again" {
 }
 
 test "a win on Friday offers a new week" {
-  var player = Player { app: app.playing_on(:friday), session: ui.Session.new((80, 24)) }
+  var player = Player.of(app.playing_on(:friday))
   player.catch_everyone()
   expect player.look().contains(" Enter for a new week, or q to quit ")
 }
 
 test "after a loss, everyone starts where the next seed puts them, and the last seed wraps round" {
   (seed, next) = each((7, 8), (Int.max_value(), Int.min_value()))
-  var player = Player { app: App.new(seed), session: ui.Session.new((80, 24)) }
+  var player = Player.of(App.new(seed))
   _ = player.play("\r")
   for _ in 0..90 * 25 { player.app.tick() }
   expect player.look().contains("Recess is over")
@@ -577,7 +581,7 @@ test "Space swaps ends at every moment of a game, even while the chain is broken
     before = copy player.app.game.catchers
 
     // The second swap comes in the whip that the first one starts.
-    var trial = Player { app: player.app, session: ui.Session.new((80, 24)) }
+    var trial = Player.of(player.app)
     for lead in [before.lead.other(), before.lead] {
       shown = trial.play(" ")
       expect trial.app.game.catchers.lead == lead and trial.app.game.catchers.chain == before.chain
@@ -616,18 +620,18 @@ test "each day has its own yard, and its opening message says which and how to u
     (app.Day.friday, "The garden", "%%%%%%%%"),
   )
 
-  var player = Player { app: app.ready_on(day), session: ui.Session.new((80, 24)) }
+  var player = Player.of(app.ready_on(day))
   expect player.look().contains(name) and player.look().contains(day.layout.hint)
   expect player.play("\r").contains(glyph)
 }
 
 test "Friday's clock keeps time too" {
-  var player = Player { app: app.playing_on(:friday), session: ui.Session.new((80, 24)) }
+  var player = Player.of(app.playing_on(:friday))
   expect player.play("", 75).contains("Bell in 1:57") and player.app.game.ticks == 75
 }
 
 test "practice opens on its day's yard, with the rules" {
-  var player = Player { app: App.practice(:friday, 7), session: ui.Session.new((80, 24)) }
+  var player = Player.of(App.practice(:friday, 7))
   shown = player.look()
   expect ["Practice", "The garden", "Space swaps ends."].all(text => shown.contains(text))
   top = shown.lines()[0].words().list().join(" ")
@@ -635,7 +639,7 @@ test "practice opens on its day's yard, with the rules" {
 }
 
 test "the rules end with the whip's bonus, and their whole border fits in 80 by 24" {
-  var player = Player { app: App.practice(:friday, 7), session: ui.Session.new((80, 24)) }
+  var player = Player.of(App.practice(:friday, 7))
   shown = player.play(each("", "\rp"))
   expect row_with(shown, "crack the whip!") is some(row)
     and row_with(shown, "Tag someone with the whip for a bonus.") == row + 1
@@ -650,7 +654,7 @@ test "the rules end with the whip's bonus, and their whole border fits in 80 by 
 
 test "after a win or a loss, practice lines up the same day afresh, and speaks of no other" {
   day = each(app.Day.all)
-  var player = Player { app: App.practice(day, 7), session: ui.Session.new((80, 24)) }
+  var player = Player.of(App.practice(day, 7))
   start = copy player.app.game.bodies
   var messages: List<Text> = [player.look(), player.play("\rp"), player.play("\r")]
   wins = each(false, true)
