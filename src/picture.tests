@@ -1,6 +1,29 @@
 import vectors { vec2 }
 import ./app
 import ./players
+import ./yard { tile_at }
+
+// The two characters that are drawn on a tile, and the style of the first.
+data Mark { text: Text, style: Style }
+
+// Reads each tile back from the picture, going only by what's drawn.
+fn read_back(game: Recess) -> List<Mark> {
+  var frame = Frame.new((80, 22)), drawn = List<Mark>()
+  draw(edit frame, game)
+  for runs in frame.runs()[1..21] {
+    var cells = List<(Char, Style)>()
+    for run in runs {
+      for letter in run.text.chars { cells.push((letter, run.style)) }
+    }
+
+    for column in 0..39 {
+      ((first, style), (second, _)) = (cells[1 + 2 * column], cells[2 + 2 * column])
+      drawn.push(Mark { text: "{first}{second}", style })
+    }
+  }
+
+  drawn
+}
 
 // What the player sees on a tile.
 type Sight = ground | fixture(Kind) | arms | catcher(Text) | runner(Text) | huddle(Int)
@@ -12,38 +35,20 @@ table kind_drawn_as(text: Str) -> Kind? {
   else => none
 }
 
-// Reads the yard back from the picture, going only by what's drawn.
-fn sights(game: Recess) -> List<Sight> {
-  var frame = Frame.new((80, 22)), seen = List<Sight>()
-  draw(edit frame, game)
-  for runs in frame.runs()[1..21] {
-    var cells = List<(Char, Style)>()
-    for run in runs {
-      for letter in run.text.chars { cells.push((letter, run.style)) }
-    }
-
-    for column in 0..39 {
-      ((first, style), (second, _)) = (cells[1 + 2 * column], cells[2 + 2 * column])
-      text = "{first}{second}"
-      seen.push(
-        if style.reverse {
-          :catcher(text)
-        } else if first is 'A'..='Z' {
-          :runner(text)
-        } else if text.trim_prefix("×").to_int() is some(count) {
-          :huddle(count)
-        } else if ["━━", "▐▌", "▀▄", "▄▀"].has(text) {
-          :arms
-        } else if kind_drawn_as(text) is some(kind) {
-          :fixture(kind)
-        } else {
-          :ground
-        }
-      )
-    }
+fn Mark.sight(self) -> Sight {
+  if @style.reverse {
+    :catcher(@text)
+  } else if @text[0] is 'A'..='Z' {
+    :runner(@text)
+  } else if @text.trim_prefix("×").to_int() is some(count) {
+    :huddle(count)
+  } else if ["━━", "▐▌", "▀▄", "▄▀"].has(@text) {
+    :arms
+  } else if kind_drawn_as(@text) is some(kind) {
+    :fixture(kind)
+  } else {
+    :ground
   }
-
-  seen
 }
 
 fn names_on(tile: Tile, children: [Child], game: Recess) -> List<Text> {
@@ -64,7 +69,7 @@ fn expect_true_picture(game: Recess) {
   var has_runner = yard.no_tiles(), has_catcher = yard.no_tiles()
   for child in runners { has_runner[game.bodies[child].tile()] = true }
   for child in line.order { has_catcher[game.bodies[child].tile()] = true }
-  seen = sights(game)
+  seen = read_back(game).map(mark => mark.sight())
   expect seen.sum(runners_shown) == runners.size
   for tile, sight in seen {
     if game.setup.layout.kind_at(tile) is some(kind) {
@@ -118,25 +123,19 @@ test "a railing still shows between two ends that would otherwise join hands" {
     each((Layout.bike_racks, Sight.fixture(:railing)), (Layout.blacktop, Sight.arms))
   var game = recess.scene(recess.round_the_railing, [(36.5, 10.5)], layout)
   game.tick()
-  expect sights(game)[yard.tile_at(13, 4)] == sight
-}
-
-fn text_at(game: Recess, column: Int, row: Int) -> Text {
-  var frame = Frame.new((80, 22))
-  draw(edit frame, game)
-  letters = frame.text().lines()[1 + row].char_list()
-  "{letters[1 + 2 * column]}{letters[2 + 2 * column]}"
+  expect read_back(game)[tile_at(13, 4)].sight() == sight
 }
 
 test "on Friday with seed 21, three tiles start with two runners each, and say so" {
   var friday = app.App.practice(:friday, 21)
   friday.proceed()
   friday.tick()
+  drawn = read_back(friday.game)
   for (column, row) in [(33, 9), (30, 11), (16, 8)] {
-    expect text_at(friday.game, column, row) == "×2"
+    expect drawn[tile_at(column, row)].text == "×2"
   }
 
-  expect sights(friday.game).count(sight => sight is :runner(_)) == 16
+  expect drawn.count(mark => mark.sight() is :runner(_)) == 16
   expect friday.game.runners().size == 22
 }
 
@@ -147,13 +146,14 @@ fn huddle(count: Size) -> Recess {
 
 test "a tile that runners share shows how many are on it" {
   (count, text) = each((1, "Cy"), (2, "×2"), (3, "×3"), (9, "×9"), (10, "10"), (22, "22"))
-  expect text_at(huddle(count), 20, 10) == text
+  expect read_back(huddle(count))[tile_at(20, 10)].text == text
 }
 
 test "a runner who steps off a shared tile shows their name again" {
   var game = huddle(3)
-  recess.put_at(edit game, 3, body.middle_of(yard.tile_at(21, 10)))
-  expect text_at(game, 20, 10) == "×2" and text_at(game, 21, 10) == "Di"
+  recess.put_at(edit game, 3, body.middle_of(tile_at(21, 10)))
+  drawn = read_back(game)
+  expect drawn[tile_at(20, 10)].text == "×2" and drawn[tile_at(21, 10)].text == "Di"
 }
 
 // A place on or beside the chain, or well away from it.
@@ -179,10 +179,8 @@ test "wherever runners stand, all are shown, and a tile is bright if any on it i
 }
 
 fn expect_runner_colors(game: Recess, column: Int, is_bright: Bool) {
-  var frame = Frame.new((80, 22))
-  draw(edit frame, game)
   background: Color = :numbered(if is_bright { 33 } else { 25 })
-  expect style_at(frame, yard.tile_at(column, 10))
+  expect read_back(game)[tile_at(column, 10)].style
     == Style { color: white, background, bold: is_bright }
 }
 
@@ -193,38 +191,25 @@ test "a shared tile has the brighter colors if just one of its two runners is sp
   expect_runner_colors(game, 20, is_bright: true)
 }
 
-// Returns the style of the left half of a tile.
-fn style_at(frame: Frame, tile: Tile) -> Style {
-  var column = 0
-  for run in frame.runs()[1 + tile / 39] {
-    column += run.text.char_count()
-    if column > 1 + 2 * (tile % 39) { return run.style }
-  }
-
-  panic("the fence is further right")
-}
-
 test "the two who have let go are red, and arms have the color of their strain" {
   var red_children = 0, red_arms = 0
   _ = players.play_wild_game(0, :blacktop, (_, game) => {
     line = game.catchers.chain
     gap = line.gap else return
 
-    var frame = Frame.new((80, 22))
-    draw(edit frame, game)
-    seen = sights(game)
+    drawn = read_back(game)
     for place in 1..line.order.size - 1 {
       tile = game.bodies[line.order[place]].tile()
-      if seen[tile] != :catcher(name_of(line.order[place])) { continue }
+      if drawn[tile].sight() != :catcher(name_of(line.order[place])) { continue }
       has_let_go = place == gap or place == gap + 1
-      expect style_at(frame, tile).color == if has_let_go { red } else { orange }
+      expect drawn[tile].style.color == if has_let_go { red } else { orange }
       if has_let_go { red_children += 1 }
     }
 
     holds = game.holds()
-    for tile, sight in seen {
-      if sight is not :arms { continue }
-      color = style_at(frame, tile).color
+    for tile, mark in drawn {
+      if mark.sight() is not :arms { continue }
+      color = mark.style.color
       expect holds.any(
         hold => hold.tiles(game.bodies, game.setup.layout).has(tile)
           and strain_color(hold.strain) == color
@@ -238,10 +223,9 @@ test "the two who have let go are red, and arms have the color of their strain" 
 
 test "the leader has color 231, and the other end 226" {
   game = recess.scene(recess.starting_pair, [(36.5, 10.5)], lead: each(chain.End.all))
-  var frame = Frame.new((80, 22))
-  draw(edit frame, game)
-  expect style_at(frame, yard.tile_at(6, 10)).color == :numbered(231)
-  expect style_at(frame, yard.tile_at(4, 10)).color == :numbered(226)
+  drawn = read_back(game)
+  expect drawn[tile_at(6, 10)].style.color == :numbered(231)
+  expect drawn[tile_at(4, 10)].style.color == :numbered(226)
 }
 
 test "the ground in a ring sparkles for ten ticks, and then thins out until the 20th" {
@@ -251,7 +235,8 @@ test "the ground in a ring sparkles for ten ticks, and then thins out until the 
   for _ in 0..30 {
     game.tick()
     expect game.runners() == [8]
-    counts.push(corner.count(tile => ["* ", " +"].has(text_at(game, tile % 39, tile / 39))))
+    drawn = read_back(game)
+    counts.push(corner.count(tile => ["* ", " +"].has(drawn[tile].text)))
   }
 
   expect counts[..10].all(count => count == 21) and counts[10] == 15
