@@ -1,4 +1,5 @@
 // The fixtures that stand in each day's yard, and what they get in the way of.
+import random { Rng }
 import vectors { vec2 }
 import ./body { Vector, distance, find_tile, middle_of, tile_under }
 import ./yard { Tile, TileSet, column_of, row_of }
@@ -95,6 +96,20 @@ fn Fixture.has_corner_to_right(self, from: Vector, to: Vector) -> Bool {
 // The point is in the yard, on a tile that has no fixture.
 pub spec fn Layout.has_room_at(self, point: Vector) -> Bool {
   find_tile(point) is some(tile) and not @is_solid(tile)
+}
+
+// A random spot has at least this many tiles between it and the fence.
+const fence_clearance = 4
+
+// Returns the middle of a tile that's well clear of the fence, and isn't a fixture's.
+pub fn Layout.random_spot(self, edit rng: Rng, first_column: Int = fence_clearance) -> Vector {
+  claim @has_room_at(result)
+
+  loop {
+    column = rng.between(first_column, yard.columns - 1 - fence_clearance)
+    tile = yard.tile_at(column, rng.between(fence_clearance, yard.rows - 1 - fence_clearance))
+    if not @is_solid(tile) { return middle_of(tile) }
+  }
 }
 
 // Returns whether the straight line between two points stays in the yard and off every fixture.

@@ -6,6 +6,7 @@ import vectors { vec2 }
 import ./body { Body, Vector }
 import ./catchers { Catchers, Hold }
 import ./chain { Child, End }
+import ./hangouts { Hangouts }
 import ./layout { Layout }
 import ./runner { Outlook, Runner }
 import ./yard { Tile, TileSet }
@@ -17,9 +18,8 @@ const names: List<Text> =
 
 pub fn name_of(child: Child) -> Text { names[child] }
 
-// Runners hang around in this many groups of friends, and a group moves on every so often.
-const group_count = 3
-const ticks_between_moves = 4 * body.ticks_per_second
+// Runners start no further left than this, and so do the places where they first meet.
+const first_runner_column = 14
 
 pub data Setup { runner_count: Size, runner_speed: F64, seconds: Size, layout: Layout = :blacktop }
 
@@ -38,7 +38,7 @@ pub type Recess {
   pub readonly last_whip_tag: WhipTag? = none,
   front_ready_at: Size = 0,
   back_ready_at: Size = 0,
-  hangouts: List<Vector>,
+  hangouts: Hangouts,
   rng: Rng,
 }
   // Nobody leaves the yard or comes into it, so the only way to win is to catch the whole class.
@@ -61,23 +61,12 @@ pub fn Recess.new(setup: Setup, seed: Int) -> Recess {
   var rng = random.new(seed)
   var bodies: List<Body> = [Body { position: vec2(6.5, 10.5) }, Body { position: vec2(4.5, 10.5) }]
   for _ in 0..setup.runner_count {
-    bodies.push(Body { position: random_spot(edit rng, 14, setup.layout) })
+    bodies.push(Body { position: setup.layout.random_spot(edit rng, first_runner_column) })
   }
 
-  hangouts = List.filled_by(group_count, _ => random_spot(edit rng, 14, setup.layout))
+  hangouts = Hangouts.new(edit rng, setup.layout, first_runner_column)
   minds = List.filled(bodies.size, Runner.new())
   Recess { setup, bodies, minds, hangouts, rng }
-}
-
-// Returns a spot that's clear of the fence, and isn't on a fixture.
-fn random_spot(edit rng: Rng, first_column: Int, layout: Layout) -> Vector {
-  claim layout.has_room_at(result)
-
-  loop {
-    column = rng.between(first_column, yard.columns - 5)
-    tile = yard.tile_at(column, rng.between(4, yard.rows - 5))
-    if not layout.is_solid(tile) { return body.middle_of(tile) }
-  }
 }
 
 pub fn Recess.is_runner(self, child: Child) -> Bool {

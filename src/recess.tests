@@ -182,6 +182,6 @@ fn Recess.after_moving(self) -> Recess {
 // They're over 7 tiles from where their friends are meeting, and over 8 from every catcher.
 pub fn is_on_their_own(game: Recess, child: Child) -> Bool {
   own = game.bodies[child].position
-  body.distance(own, game.hangouts[child % group_count]) > 7.0
+  body.distance(own, game.hangouts.spot_for(child)) > 7.0
     and game.order().all(catcher => body.distance(own, game.bodies[catcher].position) > 8.0)
 }

@@ -286,7 +286,7 @@ test "runners let an end circle them, so a ring can be closed in real play" {
   if lead is :back { game.swap_ends() }
   stand_chain(edit game, line_from((14.5, 14.5), (-1.0, 0.0), 14))
   for child in 14..17 { put_at(edit game, child, vec2(F64(child) + 5.5, 10.5)) }
-  game.hangouts = List.filled(group_count, vec2(20.5, 10.5))
+  game.hangouts.spots.fill(vec2(20.5, 10.5))
 
   legs = [(vec2(1.0, 0.0), 36), (vec2(0.0, -1.0), 28), (vec2(-1.0, 0.0), 28), (vec2(0.0, 1.0), 30)]
   for (toward, ticks) in legs {

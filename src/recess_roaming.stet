@@ -10,10 +10,7 @@ fn Recess.move_runners(edit self, walls: TileSet, swept: TileSet, previous_walls
   // The chain stays where it is, so these are still its walls when a ring is looked for.
   claim every child in @catchers.chain.order { identical(@bodies[child], (old @bodies)[child]) }
 
-  if @ticks % ticks_between_moves == 0 {
-    @hangouts[@ticks / ticks_between_moves % group_count] = random_spot(edit @rng, 4, @setup.layout)
-  }
-
+  @hangouts.move_on(@ticks, edit @rng, @setup.layout)
   runners = @runners()
   hands = [@looming_hand(:front), @looming_hand(:back)]
   for child in runners {
@@ -22,7 +19,7 @@ fn Recess.move_runners(edit self, walls: TileSet, swept: TileSet, previous_walls
     runner.shove(edit @bodies[child], swept, previous_walls, @setup.layout)
     if (@ticks + child) % reaction_ticks == 0 {
       others = runners.filter(other => other != child).map(other => @bodies[other].position)
-      hangout = @hangouts[child % group_count]
+      hangout = @hangouts.spot_for(child)
       outlook = Outlook { walls, hands, others, hangout, layout: @setup.layout }
       @minds[child].think(@bodies[child].position, outlook)
     }

@@ -4,7 +4,7 @@ import ./players { RunnerCount, friday_in }
 fn stroll(layout: Layout, from: Tile, friends: Tile, seconds: Size) -> List<Tile> {
   var game = scene(starting_pair, [point_on(from)], layout)
   var way: List<Tile> = [from]
-  game.hangouts = List.filled(group_count, body.middle_of(friends))
+  game.hangouts.spot_for(2) = body.middle_of(friends)
   while game.ticks < seconds * 25 and not game.is_with_friends(2) {
     game.tick_with_friends_staying()
     expect game.runners() == [2] and not layout.is_solid(game.bodies[2].tile())
@@ -16,7 +16,7 @@ fn stroll(layout: Layout, from: Tile, friends: Tile, seconds: Size) -> List<Tile
 }
 
 fn Recess.is_with_friends(self, child: Child) -> Bool {
-  (own, hangout) = (@bodies[child].position, @hangouts[child % group_count])
+  (own, hangout) = (@bodies[child].position, @hangouts.spot_for(child))
   body.distance(own, hangout) < 2.5 and @setup.layout.is_clear(own, hangout)
 }
 
@@ -45,8 +45,8 @@ test "two runners who meet head on get past each other" {
   )
 
   var game = scene(starting_pair, [first, second], layout)
-  game.hangouts[2 % group_count] = game.bodies[3].position
-  game.hangouts[3 % group_count] = game.bodies[2].position
+  game.hangouts.spot_for(2) = game.bodies[3].position
+  game.hangouts.spot_for(3) = game.bodies[2].position
   game.expect_everyone_arrives(seconds)
 }
 
@@ -76,17 +76,17 @@ test "nobody dithers in a crowd at a corner, or between the two ways out of the 
 test "friends gather in loose groups, and scatter when the chain comes" (seed: Int) {
   set_time_limit(120s)
   var game = Recess.new(friday_in(:blacktop), seed)
-  game.hangouts = [vec2(16.5, 4.5), vec2(24.5, 14.5), vec2(33.5, 5.5)]
+  game.hangouts.spots = [vec2(16.5, 4.5), vec2(24.5, 14.5), vec2(33.5, 5.5)]
   for _ in 0..20 * 25 { game.tick_with_friends_staying() }
   runners = game.runners()
   for child in runners {
     own = game.bodies[child]
-    expect body.distance(own.position, game.hangouts[child % group_count]) < 4.5
+    expect body.distance(own.position, game.hangouts.spot_for(child)) < 4.5
     expect runners.count(other => game.bodies[other].tile() == own.tile()) == 1
   }
 
   // The two catchers stand among one group, and don't tag.
-  hand = game.hangouts[1]
+  hand = game.hangouts.spots[1]
   for child in game.order() { put_at(edit game, child, hand) }
   for _ in 0..2 * 25 { game.move_everyone() }
   expect runners.all(child => body.distance(hand, game.bodies[child].position) > 3.0)
@@ -100,7 +100,7 @@ test "a runner gets through a crowd that won't budge, wherever it stands" (
   var game = Recess.new(friday_in(layout), seed), rng = random.new(seed)
 
   // The rest of the class stand round a tile on the way that the runner would take alone.
-  way = stroll(layout, game.bodies[2].tile(), body.tile_under(game.hangouts[2]), 30)
+  way = stroll(layout, game.bodies[2].tile(), body.tile_under(game.hangouts.spot_for(2)), 30)
   middle = body.middle_of(rng.choice(way) else panic("the way has a tile"))
   nearby = List
     .filled_by(780, tile => tile)
@@ -128,7 +128,7 @@ test "no fixture keeps a runner from their friends" (layout: Layout, seed: Int) 
   starts =
     List.filled_by(780, tile => tile).filter(tile => tile % 39 > 11 and not layout.is_solid(tile))
   from = rng.choice(starts) else panic("most tiles are clear")
-  _ = stroll(layout, from, body.tile_under(random_spot(edit rng, 12, layout)), 30)
+  _ = stroll(layout, from, body.tile_under(layout.random_spot(edit rng, 12)), 30)
 }
 
 test "runners who are left alone roam on every side of the fixtures" {
@@ -152,7 +152,7 @@ test "everyone starts on a clear tile, and so do the places where friends meet" 
   seed: Int,
 ) {
   game = Recess.new(friday_in(layout), seed)
-  for spot in game.bodies.map(own => own.position) + game.hangouts {
+  for spot in game.bodies.map(own => own.position) + game.hangouts.spots {
     expect not layout.is_solid(body.tile_under(spot))
   }
 }
