@@ -26,7 +26,7 @@ pub data Setup { runner_count: Size, runner_speed: F64, seconds: Size, layout: L
 pub type Outcome = caught_everyone | bell_rang
 
 // `bodies` and `minds` have the whole class, in the order of the register. A runner is any child
-// who isn't in the chain.
+// who isn't in the chain. `ready_ticks` has the first tick on which each end may tag.
 pub type Recess {
   pub readonly setup: Setup,
   pub readonly catchers: Catchers = Catchers.new(),
@@ -36,8 +36,7 @@ pub type Recess {
   pub readonly points: Points = Points {},
   pub readonly last_ring: Ring? = none,
   pub readonly last_whip_tag: WhipTag? = none,
-  front_ready_at: Size = 0,
-  back_ready_at: Size = 0,
+  ready_ticks: [Size; 2] = [0, 0],
   hangouts: Hangouts,
   rng: Rng,
 }

@@ -138,7 +138,7 @@ pub fn catch_next(edit game: Recess, by_whip: Bool) {
   for child in game.runners() { put_at(edit game, child, vec2(36.5, 2.5)) }
   size = game.order().size
   stand_chain(edit game, line_from((28.5, 15.5), (-1.0, 0.0), size))
-  (game.front_ready_at, game.back_ready_at) = (0, 0)
+  game.ready_ticks = [0, 0]
   put_at(edit game, game.runners()[0], vec2(28.5, 14.0))
   if by_whip {
     game.run_up()

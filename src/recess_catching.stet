@@ -158,9 +158,7 @@ fn Recess.tagging_end(self, child: Child) -> End? {
   ends.min_by(end => @distance_to(end, child))
 }
 
-fn Recess.is_ready(self, end: End) -> Bool {
-  @ticks >= if end is :front { @front_ready_at } else { @back_ready_at }
-}
+fn Recess.is_ready(self, end: End) -> Bool { @ticks >= @ready_ticks[Int(end)] }
 
 fn Recess.distance_to(self, end: End, child: Child) -> F64 {
   claim identical(result, body.distance(@bodies[@end_child(end)].position, @bodies[child].position))
@@ -198,6 +196,5 @@ fn Recess.catch_runner(edit self, child: Child, end: End) {
   @bodies[child] = @end_body(end)
   @catchers.join(child, end)
   @points.runners += points_per_runner
-  ready_at = @ticks + ticks_to_take_hold
-  if end is :front { @front_ready_at = ready_at } else { @back_ready_at = ready_at }
+  @ready_ticks[Int(end)] = @ticks + ticks_to_take_hold
 }

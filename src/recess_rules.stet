@@ -47,12 +47,7 @@ spec fn Recess.end_child(self, end: End) -> Child {
 }
 
 // The first tick on which this end may tag.
-spec fn Recess.ready_at(self, end: End) -> Int {
-  match end {
-    :front => @front_ready_at
-    :back => @back_ready_at
-  }
-}
+spec fn Recess.ready_at(self, end: End) -> Int { @ready_ticks[Int(end)] }
 
 spec fn Recess.can_tag(self, end: End, child: Child) -> Bool {
   @ticks >= @ready_at(end)
