@@ -73,9 +73,8 @@ pub fn Recess.is_runner(self, child: Child) -> Bool {
 }
 
 pub fn Recess.runners(self) -> List<Child> {
-  claim every child: Child { result.has(child) == @is_runner(child) }
   claim every child: Child {
-    result.has(child) != (child >= @bodies.size or @catchers.chain.order.has(child))
+    result.has(child) == (child < @bodies.size and not @catchers.chain.order.has(child))
   }
 
   claim is_rising(result)

@@ -16,7 +16,6 @@ pub fn Points.total(self) -> Int { @runners + @rings + @whips }
 
 // This is on top of the points for each runner.
 pub fn ring_bonus(count: Size) -> Size {
-  claim (result > 0) == (count >= 2)
   claim result == 100 * count * (count - 1)
 
   points_per_runner * count * (count - 1)
