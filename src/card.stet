@@ -1,6 +1,7 @@
 // The messages that are shown over the yard while play is stopped.
 import extra/tui { Frame, Style }
 import ./app { App }
+import ./picture { dark_green, white, yellow }
 
 pub data Card { title: Text, lines: List<Text>, prompt: Text }
 
@@ -15,35 +16,47 @@ const rules: List<Text> = [
 ]
 
 pub fn card_for(app: App) -> Card? {
-  game = app.game
-  left = game.runners().size
   match app.phase() {
     :playing => none
     :paused => Card { title: "Paused", lines: rules, prompt: "Enter to play on" }
-    :ready => {
-      task = "Catch all {left} runners in {app.day.seconds} seconds."
-      lines: List<Text> = [app.day.layout.title, app.day.layout.hint, "", task]
-      if app.is_practice {
-        Card { title: "Practice", lines: lines + [""] + rules, prompt: "Enter to start" }
-      } else if app.day is :monday {
-        Card { title: "CRACK THE CHAIN", lines: lines + [""] + rules, prompt: "Enter to start" }
-      } else {
-        Card { title: app.day.title, lines, prompt: "Enter to start" }
-      }
-    }
-    :over(:bell_rang) => Card {
-      title: "RIIING! Recess is over",
-      lines: ["{left.with_noun("runner", "runners")} got away."],
-      prompt: "Enter to try {app.day.title} again",
-    }
-    :over(:caught_everyone) => if app.is_practice {
-      Card { title: "Everyone's caught!", lines: tally(app), prompt: "Enter to play again" }
-    } else if app.day.next() is some(day) {
-      Card { title: "Everyone's caught!", lines: tally(app), prompt: "Enter for {day.title}" }
-    } else {
-      Card { title: "You won the whole week!", lines: tally(app), prompt: "Enter for a new week" }
-    }
+    :ready => opening(app)
+    :over(:bell_rang) => loss(app)
+    :over(:caught_everyone) => win(app)
   }
+}
+
+fn opening(app: App) -> Card {
+  (title, shows_rules): (Str, Bool) = if app.is_practice {
+    ("Practice", true)
+  } else if app.day is :monday {
+    ("CRACK THE CHAIN", true)
+  } else {
+    (app.day.title, false)
+  }
+
+  task = "Catch all {app.game.runners().size} runners in {app.day.seconds} seconds."
+  var lines: List<Text> = [app.day.layout.title, app.day.layout.hint, "", task]
+  if shows_rules { lines += [""] + rules }
+  Card { title, lines, prompt: "Enter to start" }
+}
+
+fn loss(app: App) -> Card {
+  Card {
+    title: "RIIING! Recess is over",
+    lines: ["{app.game.runners().size.with_noun("runner", "runners")} got away."],
+    prompt: "Enter to try {app.day.title} again",
+  }
+}
+
+fn win(app: App) -> Card {
+  ends_week = not app.is_practice and app.day.next() is none
+  title = if ends_week { "You won the whole week!" } else { "Everyone's caught!" }
+  Card { title, lines: tally(app), prompt: prompt_after_win(app) }
+}
+
+fn prompt_after_win(app: App) -> Text {
+  if app.is_practice { return "Enter to play again" }
+  if app.day.next() is some(day) { "Enter for {day.title}" } else { "Enter for a new week" }
 }
 
 fn tally(app: App) -> List<Text> {
@@ -60,8 +73,8 @@ fn tally(app: App) -> List<Text> {
 pub fn Card.picture(self) -> Frame {
   lines = [@title, ""] + @lines + ["", "{@prompt}, or q to quit"]
   inner = 2 + (lines.map(line => line.char_count()).max() else panic("there's a title"))
-  paper = Style { color: :numbered(231), background: :numbered(22) }
-  accent = Style { ..paper, color: :numbered(226), bold: true }
+  paper = Style { color: white, background: dark_green }
+  accent = Style { ..paper, color: yellow, bold: true }
 
   var frame = Frame.new((inner + 2, lines.size + 2))
   frame.put(0, 0, "╭{"─".repeat(inner)}╮", paper)

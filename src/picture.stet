@@ -13,9 +13,10 @@ pub const height = yard.rows + 2
 
 const asphalt: Color = :numbered(235)
 const orange: Color = :numbered(208)
-const yellow: Color = :numbered(226)
+pub const yellow: Color = :numbered(226)
 const red: Color = :numbered(196)
-const white: Color = :numbered(231)
+pub const white: Color = :numbered(231)
+pub const dark_green: Color = :numbered(22)
 
 pub fn draw(edit frame: Frame, game: Recess) {
   draw_ground(edit frame)
@@ -49,7 +50,7 @@ fn draw_ground(edit frame: Frame) {
 table fixture_look(kind: Kind) -> (Str, Style) {
   :shed    => ("▒▒", Style { color: :numbered(137), background: :numbered(52) })
   :railing => ("╫╫", on_ground(:numbered(109)))
-  :bed     => ("%%", Style { color: :numbered(213), background: :numbered(22) })
+  :bed     => ("%%", Style { color: :numbered(213), background: dark_green })
 }
 
 fn draw_fixtures(edit frame: Frame, layout: Layout) {
