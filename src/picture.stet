@@ -18,6 +18,13 @@ const red: Color = :numbered(196)
 pub const white: Color = :numbered(231)
 pub const dark_green: Color = :numbered(22)
 
+// All of a ring sparkles for `sparkle_ticks`, and each tile for less than `thinning_ticks` more.
+const sparkle_ticks = 10
+const thinning_ticks = 13
+
+// A sparkle changes its look this often.
+const twinkle_ticks = 3
+
 pub fn draw(edit frame: Frame, game: Recess) {
   draw_ground(edit frame)
   draw_ring(edit frame, game)
@@ -65,12 +72,17 @@ fn draw_ring(edit frame: Frame, game: Recess) {
   ring = game.last_ring else return
   age = game.ticks - ring.tick
   for tile, is_inside in ring.tiles {
-    if is_inside and age < 10 + tile * 7 % 13 {
-      glyph = if (tile + age / 3) % 2 == 0 { "* " } else { " +" }
+    if is_inside and age < sparkle_ticks + lingering_ticks(tile) {
+      glyph = if (tile + age / twinkle_ticks) % 2 == 0 { "* " } else { " +" }
       put(edit frame, tile, glyph, Style { color: yellow, background: :numbered(28) })
     }
   }
 }
+
+// Each tile lingers about half the thinning time more or less than the one beside it. So the
+// sparkles go out in a scattered order, with no need for random numbers. Since a row is a multiple
+// of 13 tiles, each column goes out all at once.
+fn lingering_ticks(tile: Tile) -> Size { tile * thinning_ticks.ceil_div(2) % thinning_ticks }
 
 table arm_glyph(across: Int, down: Int) -> Str {
   _  | 0  => "━━"
@@ -100,14 +112,14 @@ fn draw_arms(edit frame: Frame, game: Recess, hold: Hold) {
 
 // Reverse video and the leader's capitals tell the children apart on a terminal with no colors.
 fn draw_catchers(edit frame: Frame, game: Recess) {
-  line = game.catchers.chain
-  for place, child in line.order {
-    has_let_go = line.gap == place or line.gap is some(gap) and gap + 1 == place
+  chain = game.catchers.chain
+  for place, child in chain.order {
+    has_let_go = chain.gap == place or chain.gap is some(gap) and gap + 1 == place
     draw_catcher(edit frame, game, child, name_of(child), if has_let_go { red } else { orange })
   }
 
-  leader = line.child_from(game.catchers.lead)
-  tail = line.child_from(game.catchers.lead.other())
+  leader = chain.child_from(game.catchers.lead)
+  tail = chain.child_from(game.catchers.lead.other())
   draw_catcher(edit frame, game, tail, name_of(tail), yellow)
   draw_catcher(edit frame, game, leader, name_of(leader).upper_ascii(), white)
 }

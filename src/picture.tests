@@ -64,11 +64,11 @@ fn runners_shown(sight: Sight) -> Int {
 }
 
 fn expect_true_picture(game: Recess) {
-  (line, runners, walls) = (game.catchers.chain, game.runners(), game.walls())
-  leader = line.child_from(game.catchers.lead)
+  (chain, runners, walls) = (game.catchers.chain, game.runners(), game.walls())
+  leader = chain.child_from(game.catchers.lead)
   var has_runner = yard.no_tiles(), has_catcher = yard.no_tiles()
   for child in runners { has_runner[game.bodies[child].tile()] = true }
-  for child in line.order { has_catcher[game.bodies[child].tile()] = true }
+  for child in chain.order { has_catcher[game.bodies[child].tile()] = true }
   seen = read_back(game).map(mark => mark.sight())
   expect seen.sum(runners_shown) == runners.size
   for tile, sight in seen {
@@ -84,7 +84,7 @@ fn expect_true_picture(game: Recess) {
     } else if tile == game.bodies[leader].tile() {
       expect sight == :catcher(name_of(leader).upper_ascii())
     } else if has_catcher[tile] {
-      expect sight is :catcher(name) and names_on(tile, line.order, game).has(name)
+      expect sight is :catcher(name) and names_on(tile, chain.order, game).has(name)
     } else {
       expect sight == if walls[tile] { :arms } else { :ground }
     }
@@ -194,13 +194,13 @@ test "a shared tile has the brighter colors if just one of its two runners is sp
 test "the two who have let go are red, and arms have the color of their strain" {
   var red_children = 0, red_arms = 0
   _ = players.play_wild_game(0, :blacktop, (_, game) => {
-    line = game.catchers.chain
-    gap = line.gap else return
+    chain = game.catchers.chain
+    gap = chain.gap else return
 
     drawn = read_back(game)
-    for place in 1..line.order.size - 1 {
-      tile = game.bodies[line.order[place]].tile()
-      if drawn[tile].sight() != :catcher(name_of(line.order[place])) { continue }
+    for place in 1..chain.order.size - 1 {
+      tile = game.bodies[chain.order[place]].tile()
+      if drawn[tile].sight() != :catcher(name_of(chain.order[place])) { continue }
       has_let_go = place == gap or place == gap + 1
       expect drawn[tile].style.color == if has_let_go { red } else { orange }
       if has_let_go { red_children += 1 }

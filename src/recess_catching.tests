@@ -118,11 +118,11 @@ test "a chain that's holding tight surrounds as usual, and goes on holding tight
 
 test "everyone in a ring is caught at once, joins at the steered end and earns a bonus" {
   var game = scene(diamond, [(19.5, 11.5), (30.5, 10.5), (20.5, 10.5), (21.5, 11.5)])
-  line = game.order()
+  order = game.order()
   leads_with_back = each(false, true)
   if leads_with_back { game.swap_ends() }
   game.tick()
-  expect game.order() == if leads_with_back { line + [15, 17, 18] } else { [18, 17, 15] + line }
+  expect game.order() == if leads_with_back { order + [15, 17, 18] } else { [18, 17, 15] + order }
   expect game.runners() == [16] and game.score() == 300 + 600 and game.last_ring?.count == 3
   expect game.points == Points { runners: 300, rings: 600 }
   expect game.last_ring is some(ring) and ring.tiles.count(is_in => is_in) == 25
@@ -130,10 +130,10 @@ test "everyone in a ring is caught at once, joins at the steered end and earns a
 
 test "two runners who share a tile in a ring both join the chain" {
   var game = scene(diamond, [(20.5, 10.5), (20.5, 10.5), (30.5, 10.5)])
-  line = game.order()
+  order = game.order()
   expect game.after_moving().bodies[15].tile() == game.after_moving().bodies[16].tile()
   game.tick()
-  expect game.order() == [16, 15] + line and game.score() == 400
+  expect game.order() == [16, 15] + order and game.score() == 400
 }
 
 test "a ring that's closed by a whip is joined at the whipped end" {
@@ -187,18 +187,18 @@ test "runners in two pockets count as one ring" {
 
 test "a runner who's surrounded and in reach is caught once, by the end that closed the ring" {
   var game = scene(diamond, [(19.5, 9.5), (30.5, 10.5)])
-  line = game.order()
+  order = game.order()
   expect game.distance_to(:back, 15) < 1.6
   game.tick()
-  expect game.order() == [15] + line and game.score() == 100
+  expect game.order() == [15] + order and game.score() == 100
 }
 
 test "a chain across both gates of the ball court catches everyone in it" {
   runners = [(30.5, 4.5), (33.5, 10.5), (36.5, 16.5), (10.5, 10.5)]
   var game = scene(line_from((25.5, 2.5), (0.0, 2.0), 8), runners, :ball_court)
-  line = game.order()
+  order = game.order()
   game.tick()
-  expect game.order() == [10, 9, 8] + line and game.score() == 900
+  expect game.order() == [10, 9, 8] + order and game.score() == 900
 
   (layout, size) = each((Layout.ball_court, 7), (Layout.blacktop, 8))
   game = scene(line_from((25.5, 2.5), (0.0, 2.0), size), runners, layout)

@@ -20,7 +20,19 @@ const escape_delay = 50ms
 const width = picture.width
 const height = picture.height + 2
 
+// Where each part of the top line starts. The score is at the right of its width.
+const day_column = 1
+const clock_column = 13
+const runners_column = 29
+const strain_column = 42
+const meter_column = 49
 const meter_width = 10
+const score_column = 63
+const score_width = 16
+
+// The clock is red for this many seconds before the bell.
+const warning_seconds = 10
+
 const news_ticks = 3 * body.ticks_per_second
 const key_help = "arrows steer  space swap ends  x stand  p pause  q quit"
 
@@ -135,34 +147,35 @@ fn screen(app: App) -> Frame {
 
 fn draw_status(edit frame: Frame, app: App) {
   game = app.game
-  frame.put(1, 0, app.day.title, Style { bold: true })
+  frame.put(day_column, 0, app.day.title, Style { bold: true })
   seconds = game.seconds_left()
-  clock = Style { bold: true, color: if seconds <= 10 { :red } else { :usual } }
-  frame.put(13, 0, "Bell in {seconds / 60}:{(seconds % 60).zero_pad(2)}", clock)
-  frame.put(29, 0, "{game.runners().size} to catch", Style { bold: true })
-  frame.put(42, 0, "Strain", Style {})
+  clock = Style { bold: true, color: if seconds <= warning_seconds { :red } else { :usual } }
+  frame.put(clock_column, 0, "Bell in {seconds / 60}:{(seconds % 60).zero_pad(2)}", clock)
+  frame.put(runners_column, 0, "{game.runners().size} to catch", Style { bold: true })
+  frame.put(strain_column, 0, "Strain", Style {})
   draw_meter(edit frame, game.catchers)
-  frame.put(63, 0, "Score {app.score().with_commas()}".pad_start(16), Style { bold: true })
+  score = "Score {app.score().with_commas()}"
+  frame.put(score_column, 0, score.pad_start(score_width), Style { bold: true })
 }
 
 // The meter shows the most strained grip, and is full when that breaks.
-fn draw_meter(edit frame: Frame, line: Catchers) {
-  if line.is_holding_tight() {
-    frame.put(49, 0, "hold tight", Style { color: :green })
+fn draw_meter(edit frame: Frame, catchers: Catchers) {
+  if catchers.is_holding_tight() {
+    frame.put(meter_column, 0, "hold tight", Style { color: :green })
     return
   }
 
-  strain = line.chain.strains.max() else panic("a chain has a grip")
+  strain = catchers.chain.strains.max() else panic("a chain has a grip")
   filled = min(strain * meter_width / chain.breaking_strain, meter_width)
-  frame.put(49, 0, "░".repeat(meter_width), Style { dim: true })
-  frame.put(49, 0, "█".repeat(filled), Style { color: picture.strain_color(strain) })
+  frame.put(meter_column, 0, "░".repeat(meter_width), Style { dim: true })
+  frame.put(meter_column, 0, "█".repeat(filled), Style { color: picture.strain_color(strain) })
 }
 
 // The bottom line tells of a break, a ring or a whip, and otherwise lists the keys.
 fn draw_news(edit frame: Frame, game: Recess) {
-  line = game.catchers.chain
-  (text, style): (Text, Style) = if line.gap is some(gap) {
-    pair = "{name_of(line.order[gap])} and {name_of(line.order[gap + 1])}"
+  chain = game.catchers.chain
+  (text, style): (Text, Style) = if chain.gap is some(gap) {
+    pair = "{name_of(chain.order[gap])} and {name_of(chain.order[gap + 1])}"
     ("CRACK! {pair} let go. No catching until they join hands.", Style { color: :red, bold: true })
   } else if latest_news(game) is some((told_at, news)) and game.ticks - told_at < news_ticks {
     (news, Style { color: :green, bold: true })

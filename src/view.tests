@@ -217,8 +217,8 @@ test "the top line keeps up with the runners left, the worst strain and the scor
   var player = Player.new(), fullest = 0
   while player.app.phase() is :playing {
     top = player.play(key_to_chase(player.app.game), 6).lines()[0].words().list().join(" ")
-    line = player.app.game.catchers.chain
-    filled = min(line.strains.sorted()[line.strains.size - 1] / 100, 10)
+    chain = player.app.game.catchers.chain
+    filled = min(chain.strains.sorted()[chain.strains.size - 1] / 100, 10)
     meter = if player.app.game.catchers.is_holding_tight() {
       "hold tight"
     } else {
@@ -226,7 +226,7 @@ test "the top line keeps up with the runners left, the worst strain and the scor
     }
 
     score = player.app.score().with_commas()
-    expect top.ends_with(" {12 - line.order.size} to catch Strain {meter} Score {score}")
+    expect top.ends_with(" {12 - chain.order.size} to catch Strain {meter} Score {score}")
     fullest = max(fullest, filled)
   }
 
@@ -495,10 +495,12 @@ test "a whole game shows who let go at a break, and ends with the tally" {
   while player.app.phase() is :playing {
     shown = player.play(key_to_chase(player.app.game), 6)
     bottom = shown.lines()[23].trim_start()
-    line = player.app.game.catchers.chain
-    expect bottom.starts_with("CRACK!") == not line.is_whole()
-    if line.gap is some(gap) {
-      expect bottom.contains("{name_of(line.order[gap])} and {name_of(line.order[gap + 1])} let go")
+    chain = player.app.game.catchers.chain
+    expect bottom.starts_with("CRACK!") == not chain.is_whole()
+    if chain.gap is some(gap) {
+      expect bottom.contains(
+        "{name_of(chain.order[gap])} and {name_of(chain.order[gap + 1])} let go"
+      )
       breaks_seen += 1
     }
   }
