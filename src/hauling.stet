@@ -33,6 +33,7 @@ pub spec fn has_clear_steps(before: [Body], line: [Body], layout: Layout) -> Boo
 
 // Moves a line by one tick. The first child tries to run at `wanted`, and the others follow.
 pub fn haul(edit line: [Body], wanted: Vector, layout: Layout) {
+  require line.size > 0
   claim if has_clear_arms(old line, layout) {
     has_clear_arms(line, layout) and has_clear_steps(old line, line, layout)
   }
@@ -47,6 +48,7 @@ pub fn haul(edit line: [Body], wanted: Vector, layout: Layout) {
 // Like `haul`, but the last child keeps to `speed` and pulls too, though they can't move the first.
 // The middle swings freely, so that the whole line sweeps round and not just its tip.
 pub fn whip(edit line: [Body], wanted: Vector, speed: F64, layout: Layout) {
+  require line.size > 0
   claim if has_clear_arms(old line, layout) {
     has_clear_arms(line, layout) and has_clear_steps(old line, line, layout)
   }
