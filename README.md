@@ -1,15 +1,48 @@
 # Crack the Chain
 
-Chain tag in your terminal. You lead a line of children that grows with everyone it catches. Catch them all before the bell, on each day from Monday to Friday.
+Crack the Chain is a game of chain tag for one player, in a terminal. You lead a line of children that grows with everyone it catches. The aim is to catch the whole class before the bell, on each day from Monday to Friday.
+
+## Building and starting it
+You need `stet`, and a terminal of at least 80 by 24. Run these from the top of the project:
 
     stet build
-    tmp/main                   # needs a terminal of at least 80 by 24
-    tmp/main --seed 7          # starts the runners in the same places each time
-    tmp/main --day thursday    # practice: one day's yard again and again, each time from 0 points
+    tmp/main --seed 7
 
+The game opens on this screen, and waits for you:
+
+     Monday      Bell in 1:30    10 to catch  Strain ░░░░░░░░░░             Score 0
+    ╬╪╪╪╪╪╪╪╪╪╪╪╪╪╪╪╪╪╪╪╪╪╪╪╪╪╪╪╪╪╪╪╪╪╪╪╪╪╪╪╪╪╪╪╪╪╪╪╪╪╪╪╪╪╪╪╪╪╪╪╪╪╪╪╪╪╪╪╪╪╪╪╪╪╪╪╪╪╪╬
+    ╫                                                                              ╫
+    ╫       ╭─────────────────────────────────────────────────────────────╮        ╫
+    ╫       │                       CRACK THE CHAIN                       │        ╫
+    ╫·      │                                                             │  ·     ╫
+    ╫       │                        The blacktop                         │        ╫
+    ╫    ·  │          There's nowhere to hide, so circle wide.           │      · ╫
+    ╫       │                                                             │        ╫
+    ╫       │             Catch all 10 runners in 90 seconds.             │        ╫
+    ╫       │                                                             │        ╫
+    ╫·      │ Tag runners with either end of the chain, and they join it. │  ·     ╫
+    ╫       │   Ring them, or pen them against the fence, for a bonus.    │        ╫
+    ╫    ·  │ Hairpin turns break grips, and a broken chain can't catch.  │      · ╫
+    ╫       │                                                             │        ╫
+    ╫       │      Arrows or WASD steer the end that's in CAPITALS.       │        ╫
+    ╫       │   Space swaps ends. Turn and then swap to crack the whip!   │        ╫
+    ╫·      │           Tag someone with the whip for a bonus.            │  ·     ╫
+    ╫       │                                                             │        ╫
+    ╫    ·  │                Enter to start, or q to quit                 │      · ╫
+    ╫       ╰─────────────────────────────────────────────────────────────╯        ╫
+    ╫        ·           ·           ·           ·           ·           ·         ╫
+    ╬╪╪╪╪╪╪╪╪╪╪╪╪╪╪╪╪╪╪╪╪╪╪╪╪╪╪╪╪╪╪╪╪╪╪╪╪╪╪╪╪╪╪╪╪╪╪╪╪╪╪╪╪╪╪╪╪╪╪╪╪╪╪╪╪╪╪╪╪╪╪╪╪╪╪╪╪╪╪╬
+     arrows steer  space swap ends  x stand  p pause  q quit
+
+Press Enter, and you'll see your chain on the left, as `Bo━━AL`. The leader's name is in capitals. Press the right arrow to send Al after the runners, who are blue.
+
+`--seed` starts the runners in the same places each time, and without it they start at random. `tmp/main --day thursday` is practice, in which you play that day's yard again and again, each time from 0 points.
+
+## Playing
 | Key | What it does |
 |-|-|
-| Arrows or W, A, S, D | Send the leader, whose name is in capitals, running that way |
+| Arrows or W, A, S, D | Send the leader running that way |
 | 1 to 9 | The same in eight directions, as on a number pad |
 | X or 5 | Stand still |
 | Space | Swap ends |
@@ -19,15 +52,16 @@ Chain tag in your terminal. You lead a line of children that grows with everyone
 
 While the window is too small, the game waits as you left it, and only Q and Ctrl-C do anything.
 
-- **Tag** a blue runner with either end, for 100 points. They join at that end.
-- **Surround** runners to catch them all at once, in a ring or against the fence or a fixture. Two earn a bonus of 200, three 600, and five 2,000. They scatter if you charge at them, so circle wide.
-- **Count** runners who share a tile by its number, which takes the place of a name: `×2` to `×9`, and just the number from 10. It has a runner's colors, and the brighter ones if any of them is sprinting. They're caught as usual.
-- **Crack the whip** by turning and then swapping ends. The old leader swings round at about twice their speed. If they tag someone while the whip lasts, that earns a bonus of 10 for each child in the chain, up to 90. So a ring of two always beats two whips.
+- **Tag** a runner with either end, for 100 points. They join at that end.
+- **Surround** runners to catch them all at once, in a ring or against the fence or a fixture. On top of 100 each, two earn a bonus of 200, three 600, and five 2,000. They scatter if you charge at them, so circle wide.
+- **Count** runners who share a tile by its number, which takes the place of a name. It reads `×2` to `×9`, and just the number from 10. It has a runner's colors, and the brighter ones if any of them is sprinting.
+- **Crack the whip** by turning and then swapping ends. The old leader swings round at about twice their speed. If they tag someone while the whip lasts, that earns a bonus of 10 for each child in the chain, up to 90.
 - **Mind the strain.** A hairpin turn breaks a long chain, and it can't catch until the halves rejoin. To go back the way you came, swap ends.
-- **Hold tight.** For two seconds after the halves rejoin, the meter reads `hold tight` and no grip takes any strain. They catch as usual. Then strain builds from nothing. A bend that's still in the line counts like any other, so it can break the chain again.
-- Each second to spare is worth 10 points.
+- **Hold tight.** For two seconds after the halves rejoin, the meter reads `hold tight` and no grip takes any strain. Then strain builds from nothing, so a bend that's still in the line can break it again.
+- **Beat the bell.** When you win, each second to spare is worth 10 points.
 
-## The yards
+Each day has its own yard, with fixtures to get round.
+
 | Day | Yard | What's in it |
 |-|-|-|
 | Monday | The blacktop | Nothing |
@@ -39,36 +73,53 @@ While the window is too small, the game waits as you left it, and only Q and Ctr
 Fixtures are solid, and count as fence when you surround. Nobody can tag, close a ring or rejoin through one. The chain follows you round them, but a hairpin round a railing's end strains it like any other.
 
 ## What's proved
-A tick is one step of play, and there are 25 in a second. All of these rules rely on some things that are only tested: where the fixtures are, which tile a child stands on, how far apart two children are, whether a line crosses a fixture, that ticks keep real time, and that the screen shows what's happening. Each point ends with any gap of its own.
+`stet prove` proves these rules for every game. They rely on the basics that the next section lists first. A tick is one step of play, and there are 25 in a second.
 
-- **Fixtures.** No child is ever on a fixture. No catcher steps through one, even in a whip, and no hands are joined through one. That no arm lies on a fixture's tile is checked on every call. That runners never step or are shoved through one, sliding along them and finding the way round are only tested.
-- **Walls.** The walls that hold runners in are exactly the tiles under the fixtures, the catchers and their joined arms. Arms run from one child to the other with no hole or detour. Neighbors hold hands unless their grip has broken. So do the ends of a whole chain of four or more, when they're close and no fixture is between them.
-- **Surrounding.** The walls cut the yard into patches. The open yard is the largest, or all of the largest in a tie. Every runner in another patch is surrounded, and nobody who could walk to the open yard is. Nor is anyone who has the run of half the yard. That runners don't walk through walls is only tested.
-- **Shoving.** A shove takes a runner out of the chain's way, to a tile that they could have walked to before it moved, unless their side has no room left. That everyone in its way is shoved, and by the nearest way out, is only tested. So it's only tested that the chain never passes through a runner.
-- **Catching.** In each tick, a whole chain catches everyone who's surrounded, and leaves nobody in reach of an end that's ready to tag. It catches nobody else, no end reaches through a fixture, and a broken chain catches nobody. An end takes one ring or tags one runner in a tick, and its new catcher waits 0.6 seconds to tag. How far an end reaches is only tested.
-- **Joining.** A tagged runner joins at the end that tagged them. If both ends can tag them, the nearer does, and the front wins a tie. Surrounded runners join at the whipped end during a whip, and otherwise at the steered end, whichever part of the chain closed the ring.
-- **Breaks.** Unless it's holding tight, a whole chain takes the strain of every move, and breaks exactly when a grip reaches the limit. The most strained grip breaks, or the one nearer the front in a tie. The break lasts at least a second, and stays at that grip until it's mended. How much strain a turn makes, and how the halves move and rejoin, are only tested.
-- **Holding tight.** For two seconds of play after a rejoin, no grip breaks or has any strain, even in a whip or for a new catcher. Only a rejoin starts that time, no catch or key changes it, and a new recess begins without it.
-- **Order.** A tick only adds to the chain's ends, even if it breaks or mends. Nobody is in the chain twice, or leaves the class. That the children also stand in that order, within arm's length, is only tested.
-- **Keys.** Space swaps ends at any moment of play, and no other key does. Until the recess is over, no key by itself moves anyone, or changes the chain, the score or the time that's left. No key that's read in a window under 80 by 24 changes the game at all. Getting keys and the window's size from the terminal, quitting and steering are only tested.
-- **Winning.** A recess is won exactly when the whole class is in the chain. It's over once time is up, and no tick changes anything after that. Only a win leads to the next day or keeps a day's points. Each day has more runners, with a higher top speed.
-- **Practice.** No key leads out of practice or to another day, and no points are carried over. Reading `--day` is only tested.
-- **Points.** A tick scores 100 for each catch, 100 × n × (n − 1) for a ring of n, any whip bonus, and nothing else. Each kind is counted apart, and with time to spare they make the day's score. Time to spare only scores in a win. One ring earns more than two smaller rings with the same runners. Counting the seconds to spare, and putting each kind on its own line of the tally, are only tested.
-- **Whip bonuses.** Only a tag by the whipped end during its whip earns one, and that tag ends the whip. It earns 10 for each child who was in the chain when the tick began, up to 90, whatever came before it. So a longer chain never earns less, a ring of two or more beats whipping each of its runners, and adding a runner to a ring beats whipping them. Nothing but a swap starts a whip. That a running swap starts one, that a standing swap earns nothing, and how long a whip lasts are only tested.
+- **Fixtures.** No child is ever on a fixture. No catcher steps, tags or holds hands through one.
+- **Walls.** The walls are exactly the tiles under the fixtures, the catchers and their joined arms, and arms leave no hole.
+- **Surrounding.** The walls cut the yard into patches, and the largest is the open yard. Runners in the others are surrounded, and nobody who could walk to the open yard is.
+- **Shoving.** A shove takes a runner to a tile that they could have walked to, unless their side of the chain has no room left.
+- **Catching.** In each tick, a whole chain catches everyone who's surrounded, and leaves nobody in reach of an end that's ready to tag. It catches nobody else, and a broken chain catches nobody.
+- **Order.** A new catcher joins at the end that caught them. A tick only adds to the chain's ends, and nobody is in it twice.
+- **Breaks.** The chain breaks exactly when a grip's strain reaches the limit, at the most strained grip, and for at least a second. No grip has any strain for two seconds after a rejoin, and nothing else spares one.
+- **Keys.** Space swaps ends at any moment of play, and no other key does. During a recess, no key by itself moves anyone or changes the score. No key that's read in a small window changes the game.
+- **Winning.** A recess is won exactly when the whole class is in the chain, and no tick changes it once it's over. Only a win leads to the next day or keeps a day's points, and practice does neither.
+- **Points.** A catch scores 100, a ring of n adds 100 × n × (n − 1), and a tag by the whip adds the bonus that's given above. Nothing else scores in play, and with time to spare they make the day's score. One ring beats two smaller rings with the same runners, and a ring of several beats whipping each of them.
 
-The rest of movement and the runners' choices are only tested, and so is the rule that runners never keep each other from their friends. The tests include a scripted player who wins the whole week at four keys a second, recorded Mondays, whole classes who have to get past each other in every yard, chains that are whipped through a crowd without passing through anyone, and whole games in which each tick's picture is read back and compared with the walls and with the runners who are left.
+## What's only tested
+Nothing else is proved. `stet test --scripts` tries the rest on examples, on generated input and in whole games. Those include recorded Mondays, and a scripted player who wins the week at four keys a second.
 
-The proofs are about calls that return, so they don't rule out a panic. These are checked as the game runs: that nobody is outside the fence, that a strain is a number in range, that a shoved runner has a clear tile to go to, that joined arms have clear tiles to lie on, that there's a way round the fixtures, and any index or arithmetic that isn't proved safe.
+- **The basics.** The proofs rely on where the fixtures are, which tile a child stands on, how far apart two children are, and whether a line crosses a fixture. They also take it that ticks keep real time, and that the screen shows what's happening.
+- **The chain's movement.** The leader goes where they're steered, and the rest follow in order, within arm's length and round the fixtures. An end reaches 1.6 tiles. A hairpin strains a long chain enough to break it, and the halves find each other again.
+- **Whips.** A running swap starts a whip, a standing swap earns nothing, and a whip dies down in about a second.
+- **Runners.** They never walk through a wall, are never shoved through a fixture, and find their way to their friends past each other. Everyone in the chain's way is shoved, by the nearest way out, so it never passes through a runner.
+- **The terminal.** Keys, options and the window's size are read correctly, and quitting puts the terminal back.
+- **The tally.** The seconds to spare are counted correctly, and each kind of points is on its own line.
+
+## What's checked as the game runs
+The proofs are about calls that return, so they don't rule out a panic. The game checks that nobody is outside the fence, that a strain is in range, that a shoved runner has a clear tile to go to, and that there's a way round the fixtures. It also checks that no arm lies on a fixture's tile, and any index or arithmetic that isn't proved safe.
 
 ## The code
 | In src/ | What it has |
 |-|-|
-| chain.stet | The order of the line, its grips and its breaks |
-| yard.stet, yard_lemmas.stet | The tiles, which of them are cut off, and the ways between them |
-| layout.stet | Each yard's fixtures, the lines that they block, and the ways round them |
-| body.stet, catchers.stet, runner.stet | How everyone moves |
-| recess.stet | Catching, the clock and the score |
-| recess_rules.stet | The rules of catching, as the claims state them |
+| main.stet | The options, and taking over the terminal |
+| view.stet, picture.stet, card.stet | The keys and the screen, the yard's picture, and the messages |
 | app.stet | The days of the week, practice and pausing |
-| view.stet, picture.stet, card.stet | The keys and the screen |
-| players.tests | A scripted player that several tests share |
+| recess.stet | One recess, its clock and its tick. The next five files are parts of it |
+| recess_catching.stet | Tags and rings |
+| recess_scoring.stet | Points and bonuses |
+| recess_shoving.stet | The chain's move in a tick, and the tiles that it sweeps runners off |
+| recess_roaming.stet | The runners' turn in a tick |
+| recess_rules.stet | The rules of catching, as the claims state them |
+| runner.stet, hangouts.stet | How a runner chooses where to go, and where friends meet |
+| catchers.stet | Which end is steered, and the course of a whip or a break |
+| catchers_walls.stet | Joined hands, and the walls that they make |
+| hauling.stet | How a line of children is pulled along |
+| chain.stet | The chain's order, its grips and its breaks |
+| layout.stet | Each yard's fixtures, the lines that they block, and the ways round them |
+| yard.stet, yard_lemmas.stet | The tiles, which of them are cut off, and the ways between them |
+| body.stet | A child's position and velocity |
+| recess.tests | Helpers that set up a yard for any test |
+| players.tests | The classes, generated moves and wild player that tests share |
+
+A file's tests are in the .tests file of the same name. Hauling is tested in catchers.tests, hangouts in recess_roaming.tests, and the messages in view.tests. test/run.stet types into the built program. NOTES.md has the finer rules, and the known limits.
