@@ -77,7 +77,7 @@ Fixtures are solid, and count as fence when you surround. Nobody can tag, close 
 
 - **Fixtures.** No child is ever on a fixture. No catcher steps, tags or holds hands through one.
 - **Walls.** The walls are exactly the tiles under the fixtures, the catchers and their joined arms, and arms leave no hole.
-- **Surrounding.** The walls cut the yard into patches, and the largest is the open yard. Runners in the others are surrounded, and nobody who could walk to the open yard is.
+- **Surrounding.** The walls cut the yard into patches, and the open yard is the largest, or all of the largest in a tie. Runners in the other patches are surrounded, and nobody who could walk to the open yard is.
 - **Shoving.** A shove takes a runner to a tile that they could have walked to, unless their side of the chain has no room left.
 - **Catching.** In each tick, a whole chain catches everyone who's surrounded, and leaves nobody in reach of an end that's ready to tag. It catches nobody else, and a broken chain catches nobody.
 - **Order.** A new catcher joins at the end that caught them. A tick only adds to the chain's ends, and nobody is in it twice.
@@ -87,7 +87,7 @@ Fixtures are solid, and count as fence when you surround. Nobody can tag, close 
 - **Points.** A catch scores 100, a ring of n adds 100 × n × (n − 1), and a tag by the whip adds the bonus that's given above. Nothing else scores in play, and with time to spare they make the day's score. One ring beats two smaller rings with the same runners, and a ring of several beats whipping each of them.
 
 ## What's only tested
-Nothing else is proved. `stet test --scripts` tries the rest on examples, on generated input and in whole games. Those include recorded Mondays, and a scripted player who wins the week at four keys a second.
+These aren't proved. `stet test --scripts` tries them on examples, on generated input and in whole games. Those include recorded Mondays, and a scripted player who wins the week at four keys a second.
 
 - **The basics.** The proofs rely on where the fixtures are, which tile a child stands on, how far apart two children are, and whether a line crosses a fixture. They also take it that ticks keep real time, and that the screen shows what's happening.
 - **The chain's movement.** The leader goes where they're steered, and the rest follow in order, within arm's length and round the fixtures. An end reaches 1.6 tiles. A hairpin strains a long chain enough to break it, and the halves find each other again.
